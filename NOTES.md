@@ -1,0 +1,23 @@
+# Notes
+
+## Open questions about the spec
+- **Which explanations are incompatible?** The spec doesn't say. Skill and effort both say "it was
+  you", and weather and luck both say "it wasn't", so each pair can stand together. One from each
+  pair is a contradiction.
+- **How do effort and luck reach a flight, if its outcome follows skill and weather?** Effort only
+  does so by practice, which raises her real skill. Luck is a fluke that's drawn with the day's
+  weather, and it counts for less than the weather does.
+- **Should a season be saved?** The spec doesn't ask for it, so a season is one sitting, and the
+  program touches no files.
+
+## Rules that must always hold
+1. She picks her route by what she believes about herself, and never by how good she really is.
+2. A flight goes by her real skill and the day's conditions. Nothing I say can fly the plane.
+3. She takes an explanation more to heart when her own evidence backs it, and I can never convince
+   her of one that goes against it.
+4. What she learns from a moment spreads to similar situations, more weakly, and her confidence in
+   unlike ones stays as it was.
+5. Every belief adds up exactly from flights that she flew and remarks that I made.
+6. If I give one moment incompatible explanations, she notices, however long ago the first was.
+   Neither that nor repeating myself gains me anything.
+7. Too much praise makes her overconfident, and it shows in her letters.
