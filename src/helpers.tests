@@ -1,0 +1,34 @@
+// Ways for tests to give her a past.
+import ./evidence { Cause }
+import ./flying { Event, Outcome }
+import ./memory { MomentId }
+import ./mind { Mind }
+import ./sky { Conditions, Weather }
+import ./world { Leg, Situation }
+
+// She lives through one more moment, as a flight of its own.
+pub fn live(edit mind: Mind, situation: Situation, outcome: Outcome, weather: Weather = :ordinary) {
+  leg = Leg { situation, difficulty: 20, place: "in the Narrows" }
+  event = Event { leg, conditions: Conditions { weather, luck: :even }, skill: 20, outcome }
+  mind.remember(MomentId { flight: mind.memories.size + 1, number: 1 }, event, false)
+}
+
+pub fn explain_latest(edit mind: Mind, cause: Cause) {
+  _ = mind.hear(mind.memories.size - 1, cause, mind.memories.size)
+}
+
+pub type Step = live(Situation, Outcome, Weather) | explain(u8, Cause)
+
+pub fn mind_after(steps: [Step]) -> Mind {
+  var mind = Mind.new()
+  for step in steps {
+    match step {
+      :live(situation, outcome, weather) => live(edit mind, situation, outcome, weather)
+      :explain(pick, cause) => if mind.memories.size > 0 {
+        _ = mind.hear(Int(pick) % mind.memories.size, cause, mind.memories.size)
+      }
+    }
+  }
+
+  mind
+}

@@ -1,0 +1,107 @@
+// What she believes about herself. A belief is never stored: it's worked out from her memories each
+// time, so it can't come from anywhere else.
+import ./evidence { Cause, Evidence, Fit, Percent }
+import ./flying { Event }
+import ./memory { Lesson, Memory, MomentId, Response }
+import ./world { Situation, likeness }
+
+pub const first_trust = 70
+
+pub type Mind {
+  pub readonly memories: List<Memory> = [],
+  pub readonly trust: Percent = first_trust,  // Her trust in the bird.
+}
+
+pub fn Mind.new() -> Mind { Mind {} }
+
+// The part of a lesson learned in one situation that she applies to another.
+pub fn carried(lesson: Lesson, from: Situation, to: Situation) -> Lesson {
+  claim result == if from == to { lesson } else if from.cousin == to { lesson / 2 } else { 0 }
+
+  lesson * likeness(from, to) / 2
+}
+
+// How hard a leg she thinks she can manage, in tenths of a Level.
+pub fn Mind.confidence(self, situation: Situation) -> Int {
+  @memories.sum(memory => carried(memory.lesson(), memory.leg.situation, situation))
+}
+
+// How much of her successes, or of her failures, she puts down to a cause.
+pub fn Mind.weight(self, cause: Cause, went_well: Bool) -> Int {
+  @memories.sum(memory => if memory.went_well() == went_well { memory.weight(cause) } else { 0 })
+}
+
+// How she explains things before anyone has taught her otherwise.
+table nervous_cause(went_well: Bool) -> Cause {
+  true  => :luck
+  false => :skill
+}
+
+// Her nerves weigh as much as one moment that she's sure about.
+const nerves = 100
+
+// The story that she tells about her successes, or her failures.
+pub fn Mind.story(self, went_well: Bool) -> Cause { strongest(cause => @habit(cause, went_well)) }
+
+// How strongly she leans toward a cause, as a percentage of all four.
+fn Mind.habit(self, cause: Cause, went_well: Bool) -> Int {
+  total = nerves + Cause.all.sum(each_cause => @weight(each_cause, went_well))
+  temperament = if cause == nervous_cause(went_well) { nerves } else { 0 }
+  (@weight(cause, went_well) + temperament) * 100 / total
+}
+
+fn strongest(score: fn(Cause) -> Int) -> Cause {
+  Cause.all.max_by(cause => score(cause)) else panic("there are four causes")
+}
+
+table pull_of_evidence(fit: Fit) -> Int {
+  :against => -25
+  :open    => 0
+  :backed  => 20
+}
+
+// How she explains a new moment to herself. A strong enough habit overrides the evidence.
+fn Mind.first_thought(self, evidence: Evidence) -> Cause {
+  went_well = evidence.outcome.went_well
+  strongest(cause => @habit(cause, went_well) + pull_of_evidence(evidence.judge(cause).fit))
+}
+
+fn Mind.is_pattern(self, situation: Situation, went_well: Bool) -> Bool {
+  tries = @memories.filter(memory => likeness(memory.leg.situation, situation) > 0)
+  tries.size >= 2 and tries.last_items(2).all(memory => memory.went_well() == went_well)
+}
+
+pub fn Mind.remember(edit self, id: MomentId, event: Event, had_practised: Bool) {
+  is_pattern = @is_pattern(event.leg.situation, event.outcome.went_well)
+  evidence = Evidence.of(event, had_practised, is_pattern)
+  @memories.push(Memory.new(id, event.leg, evidence, @first_thought(evidence)))
+}
+
+pub fn Mind.find(self, id: MomentId) -> Size? { @memories.find_where(memory => memory.id == id) }
+
+table trust_earned(fit: Fit) -> Int {
+  :against => -4
+  :open    => 0
+  :backed  => 2
+}
+
+// The bird puts the memory at this position down to a cause.
+pub fn Mind.hear(edit self, at: Size, cause: Cause, evening: Int) -> Response {
+  require at < @memories.size
+
+  // A remark leaves her confidence in unlike situations as it was.
+  claim every other: Situation {
+    if likeness((old @memories)[at].leg.situation, other) == 0 {
+      @confidence(other) == (old self).confidence(other)
+    }
+  }
+
+  response = @memories[at].hear(cause, evening, @trust)
+  change = match response {
+    :weighed(remark) => trust_earned(remark.judgment.fit)
+    :heard_before(_) => 0
+  }
+
+  @trust = (@trust + change).clamp(0, 100)
+  response
+}

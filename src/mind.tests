@@ -1,0 +1,45 @@
+import ./helpers { explain_latest, live }
+
+test "left alone, she thanks luck for a success and blames herself for a failure" {
+  var mind = Mind.new()
+  live(edit mind, :fog, :clean)
+  live(edit mind, :ice, :botched)
+  expect mind.memories.map(memory => memory.first_thought) == [:luck, :skill]
+  expect (mind.story(true), mind.story(false)) == (:luck, :skill)
+}
+
+test "praise in fog spreads by half to navigation, and no further" {
+  var mind = Mind.new()
+  live(edit mind, :fog, :clean, :foul)
+  explain_latest(edit mind, :skill)
+  expect Situation.all.map(situation => mind.confidence(situation)) == [0, 0, 95, 47, 0, 0]
+}
+
+test "an explanation that she keeps hearing becomes her own first thought" {
+  cause = each(Cause.skill, Cause.effort, Cause.weather)
+  var mind = Mind.new()
+  for _ in 0..4 {
+    live(edit mind, :fog, :scraped)
+    explain_latest(edit mind, cause)
+  }
+
+  live(edit mind, :engine, :scraped)
+  expect mind.memories[4].first_thought == cause
+  expect mind.story(true) == cause
+}
+
+test "after two successes at the same sort of thing, luck is hard to believe" {
+  var mind = Mind.new()
+  live(edit mind, :fog, :clean)
+  live(edit mind, :navigation, :clean)
+  live(edit mind, :fog, :clean)
+  expect mind.memories.map(memory => memory.evidence.judge(:luck).fit) == [:open, :open, :against]
+}
+
+test "her trust follows how well the bird's remarks fit her evidence" {
+  (cause, trust): (Cause, Int) = each((:skill, 72), (:luck, 70), (:weather, 66))
+  var mind = Mind.new()
+  live(edit mind, :fog, :clean, :foul)
+  explain_latest(edit mind, cause)
+  expect mind.trust == trust
+}
