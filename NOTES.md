@@ -19,5 +19,5 @@
    unlike ones stays as it was.
 5. Every belief adds up exactly from flights that she flew and remarks that I made.
 6. If I give one moment incompatible explanations, she notices, however long ago the first was.
-   Neither that nor repeating myself gains me anything.
+   She then throws out what I said of it and trusts me less. Repeating myself gains me nothing.
 7. Too much praise makes her overconfident, and it shows in her letters.

@@ -1,5 +1,5 @@
 // One remembered moment: what she made of it, what the bird said of it, and what it teaches her.
-import ./evidence { Cause, Evidence, Judgment, Percent, credence }
+import ./evidence { Cause, Evidence, Judgment, Percent, are_incompatible, credence }
 import ./flying { Outcome }
 import ./world { Leg }
 
@@ -33,6 +33,9 @@ pub data Remark {
   credence: Percent,
 }
 
+// A remark that couldn't be true along with an earlier one.
+pub data Contradiction { evening: Int, cause: Cause, earlier: Remark }
+
 // How sure she is of an explanation that nobody has given her.
 const own_credence = 50
 
@@ -42,7 +45,14 @@ pub type Memory {
   pub readonly evidence: Evidence,
   pub readonly first_thought: Cause,
   pub readonly remarks: List<Remark> = [],
+  pub readonly contradiction: Contradiction? = none,
 }
+  claim every a in @remarks {
+    every b in @remarks { not are_incompatible(a.cause, b.cause) }
+  }
+  claim if @contradiction is some(clash) {
+    @remarks.has(clash.earlier) and are_incompatible(clash.earlier.cause, clash.cause)
+  }
 
 pub fn Memory.new(id: MomentId, leg: Leg, evidence: Evidence, first_thought: Cause) -> Memory {
   Memory { id, leg, evidence, first_thought }
@@ -79,11 +89,17 @@ pub fn Memory.lesson_after(self, count: Size) -> Lesson {
   lesson
 }
 
-pub fn Memory.lesson(self) -> Lesson { @lesson_after(@remarks.size) }
+// Once the bird has contradicted itself about a moment, she throws out all that it said of it.
+pub fn Memory.lesson(self) -> Lesson {
+  claim if @went_well() { result > 0 } else { result < 0 }
+
+  if @contradiction is none { @lesson_after(@remarks.size) } else { @own_lesson() }
+}
 
 // How much of this moment she now puts down to a cause. Remarks crowd out her first thought.
 pub fn Memory.weight(self, cause: Cause) -> Percent {
   var weight: Percent = if cause == @first_thought { own_credence } else { 0 }
+  if @contradiction is not none { return weight }
   for remark in @remarks {
     target = if remark.cause == cause { 100 } else { 0 }
     weight += (target - weight) * remark.credence / 100
@@ -105,10 +121,43 @@ pub fn Memory.account(self) -> Cause {
 pub type Response =
   | weighed(Remark)
   | heard_before(Remark)  // This holds the earlier remark.
+  | contradicted(Contradiction)
+  | still_in_doubt(Contradiction)  // The bird had contradicted itself already.
+
+pub spec fn Memory.was_told(self, cause: Cause) -> Bool {
+  @remarks.any(remark => remark.cause == cause)
+    or (@contradiction is some(clash) and clash.cause == cause)
+}
+
+// The claims below spell out the two sides, so that they don't rest on `are_incompatible`.
+pub spec fn Memory.was_told_otherwise(self, cause: Cause) -> Bool {
+  match cause {
+    :skill | :effort => @was_told(:weather) or @was_told(:luck)
+    :weather | :luck => @was_told(:skill) or @was_told(:effort)
+  }
+}
 
 pub fn Memory.hear(edit self, cause: Cause, evening: Int, trust: Percent) -> Response {
+  // She notices every contradiction, imagines none, and falls back on her own view.
+  claim (result is :contradicted(_) | :still_in_doubt(_)) == (old self).was_told_otherwise(cause)
+  claim if (old self).was_told_otherwise(cause) { @lesson() == (old self).own_lesson() }
+
+  // She forgets nothing that she's told, up to the contradiction.
+  claim every said: Cause {
+    if (old self).was_told(said) { @was_told(said) }
+  }
+
+  claim @was_told(cause) or result is :still_in_doubt(_)
+
   // Saying the same thing again changes nothing.
-  claim if (old @remarks).any(remark => remark.cause == cause) { self == old self }
+  claim if (old self).was_told(cause) { self == old self }
+
+  if @contradiction is some(clash) { return :still_in_doubt(clash) }
+  if @remarks.first_where(remark => are_incompatible(remark.cause, cause)) is some(earlier) {
+    clash = Contradiction { evening, cause, earlier }
+    @contradiction = clash
+    return :contradicted(clash)
+  }
 
   if @remarks.first_where(remark => remark.cause == cause) is some(earlier) {
     return :heard_before(earlier)

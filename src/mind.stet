@@ -85,6 +85,8 @@ table trust_earned(fit: Fit) -> Int {
   :backed  => 2
 }
 
+const contradiction_cost = 15
+
 // The bird puts the memory at this position down to a cause.
 pub fn Mind.hear(edit self, at: Size, cause: Cause, evening: Int) -> Response {
   require at < @memories.size
@@ -96,10 +98,17 @@ pub fn Mind.hear(edit self, at: Size, cause: Cause, evening: Int) -> Response {
     }
   }
 
+  // A contradiction is noticed and costs trust, and a repetition gains nothing.
+  claim (result is :contradicted(_) | :still_in_doubt(_))
+    == (old @memories)[at].was_told_otherwise(cause)
+  claim if result is :contradicted(_) { @trust < old @trust or @trust == 0 }
+  claim if (old @memories)[at].was_told(cause) { self == old self }
+
   response = @memories[at].hear(cause, evening, @trust)
   change = match response {
     :weighed(remark) => trust_earned(remark.judgment.fit)
-    :heard_before(_) => 0
+    :contradicted(_) => -contradiction_cost
+    :heard_before(_) | :still_in_doubt(_) => 0
   }
 
   @trust = (@trust + change).clamp(0, 100)

@@ -43,3 +43,36 @@ test "her trust follows how well the bird's remarks fit her evidence" {
   explain_latest(edit mind, cause)
   expect mind.trust == trust
 }
+
+test "she notices a contradiction long afterward, and takes back what she had believed" {
+  var mind = Mind.new()
+  live(edit mind, :fog, :clean, :foul)
+  explain_latest(edit mind, :skill)
+  for _ in 0..10 { live(edit mind, :ice, :clean) }
+
+  :contradicted(clash) = mind.hear(0, :luck, 11) else panic("she didn't notice")
+  expect (clash.earlier.cause, clash.earlier.evening, clash.cause) == (:skill, 1, :luck)
+  expect (mind.confidence(:fog), mind.confidence(:navigation), mind.trust) == (5, 2, 57)
+  expect mind.memories[0].weight(:skill) == 0
+
+  doubting = mind
+  expect mind.hear(0, each(Cause.all), 12) == :still_in_doubt(clash)
+  expect mind == doubting
+}
+
+test "skill stands with effort, and weather with luck" {
+  (first, second) = (each(Cause.all), each(Cause.all))
+  var mind = Mind.new()
+  live(edit mind, :fog, :scraped)
+  explain_latest(edit mind, first)
+  is_mixed = (first is :skill | :effort) != (second is :skill | :effort)
+  expect (mind.hear(0, second, 1) is :contradicted(_)) == is_mixed
+}
+
+test "two different moments may have opposite causes" {
+  var mind = Mind.new()
+  live(edit mind, :fog, :scraped)
+  live(edit mind, :fog, :scraped)
+  _ = mind.hear(0, :skill, 2)
+  expect mind.hear(1, :luck, 2) is :weighed(_)
+}
