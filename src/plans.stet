@@ -1,0 +1,68 @@
+// What she decides to do. Each decision is made from her Mind, which doesn't hold her real skill.
+import ./evidence { Cause }
+import ./mind { Mind }
+import ./sky { Board, Forecast }
+import ./world { Leg, Route, Situation, likeness }
+
+// She heeds the forecast once she blames the weather for about one whole failure.
+pub fn heeds_forecast(mind: Mind) -> Bool { mind.weight(:weather, false) >= 100 }
+
+// The confidence that she needs for a leg, in tenths of a Level.
+pub fn nerve_needed(mind: Mind, leg: Leg, forecast: Forecast) -> Int {
+  is_wary = forecast == :stormy and heeds_forecast(mind)
+  (leg.difficulty + if is_wary { 10 } else { 0 }) * 10
+}
+
+fn shortfall(mind: Mind, leg: Leg, forecast: Forecast) -> Int {
+  nerve_needed(mind, leg, forecast) - mind.confidence(leg.situation)
+}
+
+pub fn dares(mind: Mind, route: Route, forecast: Forecast) -> Bool {
+  // She never dares a leg that she thinks is beyond her. Unless a storm is forecast, that's all
+  // that stops her.
+  claim if result { believes_equal_to(mind, route) }
+  claim if forecast != :stormy and believes_equal_to(mind, route) { result }
+
+  route.legs().all(leg => shortfall(mind, leg, forecast) <= 0)
+}
+
+spec fn believes_equal_to(mind: Mind, route: Route) -> Bool {
+  every leg in route.legs() { mind.confidence(leg.situation) >= leg.difficulty * 10 }
+}
+
+// The leg of a route that she's furthest from daring.
+pub fn worst_fear(mind: Mind, route: Route, forecast: Forecast) -> Leg {
+  route.legs().max_by(leg => shortfall(mind, leg, forecast)) else panic("a route has legs")
+}
+
+pub fn choose_route(mind: Mind, board: Board, forecast: Forecast) -> Route {
+  // She takes the grandest route that she dares.
+  claim result == board.duty or (board.offers.has(result) and dares(mind, result, forecast))
+  claim every route in board.offers {
+    if dares(mind, route, forecast) { route.rank <= result.rank }
+  }
+
+  var best = board.duty
+  for route in board.offers {
+    if route.rank > best.rank and dares(mind, route, forecast) { best = route }
+  }
+
+  best
+}
+
+// How much she puts down to a cause in this situation and its cousin.
+fn weight_near(mind: Mind, situation: Situation, cause: Cause) -> Int {
+  mind.memories.sum(memory => memory.weight(cause) * likeness(memory.leg.situation, situation) / 2)
+}
+
+// She practises what she believes that work can change, unless she thinks it's mostly luck.
+pub fn thinks_worth_practising(mind: Mind, situation: Situation) -> Bool {
+  effort = weight_near(mind, situation, :effort)
+  effort >= 50 and effort * 2 > weight_near(mind, situation, :luck)
+}
+
+// What she practises before a flight: the leg that she's least sure of, among those worth the work.
+pub fn choose_practice(mind: Mind, route: Route) -> Situation? {
+  worthwhile = route.legs().filter(leg => thinks_worth_practising(mind, leg.situation))
+  worthwhile.max_by(leg => shortfall(mind, leg, :fair))?.situation
+}
