@@ -110,7 +110,7 @@ pub const convincing = 60
 // How far she believes an explanation. It's easier to believe what she thought already.
 pub fn credence(fit: Fit, is_her_own_view: Bool, trust: Percent) -> Percent {
   claim if fit == :against { result < convincing }
-  claim if fit == :backed and trust >= 50 { result >= convincing }
+  claim if fit == :backed and trust >= 65 { result >= convincing }
 
   base = match fit {
     :against => 25
@@ -119,7 +119,7 @@ pub fn credence(fit: Fit, is_her_own_view: Bool, trust: Percent) -> Percent {
   }
 
   plausibility = if is_her_own_view { base + 15 } else { base }
-  plausibility * (100 + trust) / 200
+  plausibility * (100 + 3 * trust) / 400
 }
 
 pub proof fn evidence_always_counts(is_her_own_view: Bool, trust: Percent) {

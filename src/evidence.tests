@@ -29,7 +29,7 @@ test "some explanation is always open to her" (evidence: Evidence) {
   expect fits(evidence).any(fit => fit != :against)
 }
 
-test "a bird that she doesn't trust is half as convincing" {
+test "a bird that she doesn't trust is a quarter as convincing" {
   expect credence(:backed, true, 100) == 100
-  expect credence(:backed, true, 0) == 50
+  expect credence(:backed, true, 0) == 25
 }

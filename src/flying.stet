@@ -25,7 +25,7 @@ pub fn outcome(skill: Level, difficulty: Level, conditions: Conditions) -> Outco
   margin = skill + conditions.weather.help + conditions.luck.help - difficulty
   if margin >= 8 { return :clean }
   if margin >= 0 { return :scraped }
-  if margin >= -15 { :botched } else { :mishap }
+  if margin >= -12 { :botched } else { :mishap }
 }
 
 pub proof fn more_skill_never_hurts(low: Level, high: Level, difficulty: Level, met: Conditions) {
@@ -39,7 +39,7 @@ pub data Skills { levels: [Level; 6] }
 // Each season's pilot has different gifts, and all of them are greater than she thinks.
 pub fn Skills.of_novice(seed: Int) -> Skills {
   var rng = random.stream(seed, 0), levels: [Level; 6] = [0; 6]
-  for edit level in levels { level = 17 + rng.below(12) }
+  for edit level in levels { level = 17 + rng.below(9) }
   Skills { levels }
 }
 
@@ -52,11 +52,15 @@ fn Skills.improve(edit self, situation: Situation, step: Level) {
   }
 }
 
-pub fn Skills.practise(edit self, situation: Situation) { @improve(situation, 2) }
+pub fn Skills.after_practice(self, practised: Situation?) -> Skills {
+  var skills = self
+  if practised is some(situation) { skills.improve(situation, 4) }
+  skills
+}
 
-// A leg that's far too easy teaches nothing, and nor does one that ends in the water.
+// A leg that's far too easy teaches nothing, and a failure only shows her what to practise.
 pub fn Skills.learn_from(edit self, event: Event) {
-  if event.outcome == :mishap or event.skill - event.leg.difficulty > 20 { return }
+  if not event.outcome.went_well or event.skill - event.leg.difficulty > 20 { return }
   @improve(event.leg.situation, 1)
 }
 

@@ -1,7 +1,7 @@
 const still = Conditions { weather: :ordinary, luck: :even }
 
 test "the outcome follows the margin of skill over difficulty" {
-  outcomes = [38, 37, 30, 29, 15, 14].map(skill => outcome(skill, 30, still))
+  outcomes = [38, 37, 30, 29, 18, 17].map(skill => outcome(skill, 30, still))
   expect outcomes == [:clean, :scraped, :scraped, :botched, :botched, :mishap]
 }
 
@@ -19,13 +19,13 @@ test "a mishap ends the flight" {
 }
 
 test "practice helps a situation, and its cousin by half" {
-  var skills = Skills { levels: [20; 6] }
-  skills.practise(:fog)
-  expect skills.levels == [20, 20, 24, 22, 20, 20]
+  skills = Skills { levels: [20; 6] }
+  expect skills.after_practice(none) == skills
+  expect skills.after_practice(:fog).levels == [20, 20, 28, 24, 20, 20]
 }
 
 test "only a leg that stretches her teaches her" {
-  (skill, learned): (Level, Level) = each((30, 32), (33, 33))
+  (skill, learned): (Level, Level) = each((28, 30), (29, 29))
   var skills = Skills { levels: [skill; 6] }
   skills.learn_from(fly(skills, :harbour_round, [still; 3])[0])
   expect skills.at(:engine) == learned

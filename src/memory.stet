@@ -11,18 +11,21 @@ pub MomentId is Shown {
 }
 
 // What a moment does to her confidence in the same situation. It's in tenths of a Level.
-pub type Lesson = Int where -200 <= it <= 200
+pub type Lesson = Int where -400 <= it <= 400
 
-// The lesson of a moment, if she's entirely sure of its cause.
-table full_lesson(outcome: Outcome, cause: Cause) -> Lesson {
-  :clean or :scraped  | :skill            => 130
-  :clean or :scraped  | :effort           => 80
+// How hard a moment strikes her, as a percentage of an everyday one.
+pub type Impact = Int where 100 <= it <= 200
+
+// The lesson of an everyday moment, if she's entirely sure of its cause.
+table everyday_lesson(outcome: Outcome, cause: Cause) -> Lesson {
+  :clean or :scraped  | :skill            => 150
+  :clean or :scraped  | :effort           => 110
   :clean or :scraped  | :weather          => 20
   :clean or :scraped  | :luck             => 10
-  :botched            | :skill            => -100
-  :botched            | :effort           => -40
+  :botched            | :skill            => -140
+  :botched            | :effort           => -70
   :mishap             | :skill            => -200
-  :mishap             | :effort           => -100
+  :mishap             | :effort           => -120
   :botched or :mishap | :weather or :luck => -10
 }
 
@@ -43,6 +46,7 @@ pub type Memory {
   pub readonly id: MomentId,
   pub readonly leg: Leg,
   pub readonly evidence: Evidence,
+  pub readonly impact: Impact,
   pub readonly first_thought: Cause,
   pub readonly remarks: List<Remark> = [],
   pub readonly contradiction: Contradiction? = none,
@@ -54,16 +58,24 @@ pub type Memory {
     @remarks.has(clash.earlier) and are_incompatible(clash.earlier.cause, clash.cause)
   }
 
-pub fn Memory.new(id: MomentId, leg: Leg, evidence: Evidence, first_thought: Cause) -> Memory {
-  Memory { id, leg, evidence, first_thought }
+pub fn Memory.new(
+  id: MomentId,
+  leg: Leg,
+  evidence: Evidence,
+  impact: Impact,
+  first_thought: Cause,
+) -> Memory {
+  Memory { id, leg, evidence, impact, first_thought }
 }
 
 pub fn Memory.went_well(self) -> Bool { @evidence.outcome.went_well }
 
-// What she'd have learned if the bird had kept quiet.
-pub fn Memory.own_lesson(self) -> Lesson {
-  full_lesson(@evidence.outcome, @first_thought) * own_credence / 100
+fn Memory.full_lesson(self, cause: Cause) -> Lesson {
+  everyday_lesson(@evidence.outcome, cause) * @impact / 100
 }
+
+// What she'd have learned if the bird had kept quiet.
+pub fn Memory.own_lesson(self) -> Lesson { @full_lesson(@first_thought) * own_credence / 100 }
 
 fn moved_toward(from: Lesson, to: Lesson, share: Percent) -> Lesson {
   claim min(from, to) <= result <= max(from, to)
@@ -83,7 +95,7 @@ pub fn Memory.lesson_after(self, count: Size) -> Lesson {
   for remark in @remarks[..count] {
     invariant if @went_well() { lesson > 0 } else { lesson < 0 }
 
-    lesson = moved_toward(lesson, full_lesson(@evidence.outcome, remark.cause), remark.credence)
+    lesson = moved_toward(lesson, @full_lesson(remark.cause), remark.credence)
   }
 
   lesson

@@ -1,26 +1,26 @@
 fn remembered(evidence: Evidence, first_thought: Cause) -> Memory {
   leg = Leg { situation: :fog, difficulty: 20, place: "in the Narrows" }
-  Memory.new(MomentId { flight: 1, number: 1 }, leg, evidence, first_thought)
+  Memory.new(MomentId { flight: 1, number: 1 }, leg, evidence, 100, first_thought)
 }
 
 test "praise that the evidence backs replaces her own account" {
   var memory = remembered(Evidence { outcome: :clean, weather: :foul }, :luck)
   expect (memory.lesson(), memory.account()) == (5, :luck)
   _ = memory.hear(:skill, 1, 100)
-  expect (memory.lesson(), memory.account()) == (111, :skill)
+  expect (memory.lesson(), memory.account()) == (128, :skill)
 }
 
 test "praise for a fluke that she saw moves her only a little" {
   var memory = remembered(Evidence { outcome: :clean, luck: :good }, :luck)
   _ = memory.hear(:skill, 1, 100)
-  expect (memory.lesson(), memory.account()) == (36, :luck)
+  expect (memory.lesson(), memory.account()) == (41, :luck)
 }
 
 test "blaming the weather lifts most of the blame from her" {
   var memory = remembered(Evidence { outcome: :botched, weather: :foul }, :skill)
-  expect memory.lesson() == -50
+  expect memory.lesson() == -70
   _ = memory.hear(:weather, 1, 100)
-  expect (memory.lesson(), memory.account()) == (-16, :weather)
+  expect (memory.lesson(), memory.account()) == (-19, :weather)
 }
 
 test "a repeated remark is pointed out, and adds nothing" {

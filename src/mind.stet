@@ -2,10 +2,10 @@
 // time, so it can't come from anywhere else.
 import ./evidence { Cause, Evidence, Fit, Percent }
 import ./flying { Event }
-import ./memory { Lesson, Memory, MomentId, Response }
+import ./memory { Impact, Lesson, Memory, MomentId, Response }
 import ./world { Situation, likeness }
 
-pub const first_trust = 70
+pub const first_trust = 80
 
 pub type Mind {
   pub readonly memories: List<Memory> = [],
@@ -71,10 +71,18 @@ fn Mind.is_pattern(self, situation: Situation, went_well: Bool) -> Bool {
   tries.size >= 2 and tries.last_items(2).all(memory => memory.went_well() == went_well)
 }
 
+// A moment strikes her harder when it surprises her: a success that she thought beyond her, or a
+// failure that she thought beneath her.
+fn Mind.impact(self, event: Event) -> Impact {
+  stretch = event.leg.difficulty * 10 - @confidence(event.leg.situation)
+  surprise = if event.outcome.went_well { stretch } else { -stretch }
+  (100 + surprise).clamp(100, 200)
+}
+
 pub fn Mind.remember(edit self, id: MomentId, event: Event, had_practised: Bool) {
   is_pattern = @is_pattern(event.leg.situation, event.outcome.went_well)
   evidence = Evidence.of(event, had_practised, is_pattern)
-  @memories.push(Memory.new(id, event.leg, evidence, @first_thought(evidence)))
+  @memories.push(Memory.new(id, event.leg, evidence, @impact(event), @first_thought(evidence)))
 }
 
 pub fn Mind.find(self, id: MomentId) -> Size? { @memories.find_where(memory => memory.id == id) }

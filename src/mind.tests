@@ -12,7 +12,7 @@ test "praise in fog spreads by half to navigation, and no further" {
   var mind = Mind.new()
   live(edit mind, :fog, :clean, :foul)
   explain_latest(edit mind, :skill)
-  expect Situation.all.map(situation => mind.confidence(situation)) == [0, 0, 95, 47, 0, 0]
+  expect Situation.all.map(situation => mind.confidence(situation)) == [0, 0, 218, 109, 0, 0]
 }
 
 test "an explanation that she keeps hearing becomes her own first thought" {
@@ -37,7 +37,7 @@ test "after two successes at the same sort of thing, luck is hard to believe" {
 }
 
 test "her trust follows how well the bird's remarks fit her evidence" {
-  (cause, trust): (Cause, Int) = each((:skill, 72), (:luck, 70), (:weather, 66))
+  (cause, trust): (Cause, Int) = each((:skill, 82), (:luck, 80), (:weather, 76))
   var mind = Mind.new()
   live(edit mind, :fog, :clean, :foul)
   explain_latest(edit mind, cause)
@@ -52,7 +52,7 @@ test "she notices a contradiction long afterward, and takes back what she had be
 
   :contradicted(clash) = mind.hear(0, :luck, 11) else panic("she didn't notice")
   expect (clash.earlier.cause, clash.earlier.evening, clash.cause) == (:skill, 1, :luck)
-  expect (mind.confidence(:fog), mind.confidence(:navigation), mind.trust) == (5, 2, 57)
+  expect (mind.confidence(:fog), mind.confidence(:navigation), mind.trust) == (10, 5, 67)
   expect mind.memories[0].weight(:skill) == 0
 
   doubting = mind
@@ -75,4 +75,16 @@ test "two different moments may have opposite causes" {
   live(edit mind, :fog, :scraped)
   _ = mind.hear(0, :skill, 2)
   expect mind.hear(1, :luck, 2) is :weighed(_)
+}
+
+test "a surprise strikes her harder" {
+  var mind = Mind.new()
+  live(edit mind, :ice, :botched)  // She expected nothing else.
+  for _ in 0..2 {
+    live(edit mind, :fog, :clean, :foul)
+    explain_latest(edit mind, :skill)
+  }
+
+  live(edit mind, :fog, :botched)
+  expect mind.memories.map(memory => memory.impact) == [100, 200, 100, 200]
 }

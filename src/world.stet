@@ -44,49 +44,49 @@ fn leg(situation: Situation, difficulty: Level, place: Str) -> Leg {
 pub fn Route.legs(self) -> [Leg; 3] {
   match self {
     :harbour_round => [
-      leg(:engine, 12, "over the gasworks"),
-      leg(:fog, 16, "at the harbour mouth"),
-      leg(:crosswind, 20, "at the town slip"),
+      leg(:engine, 8, "over the gasworks"),
+      leg(:fog, 9, "at the harbour mouth"),
+      leg(:crosswind, 10, "at the town slip"),
     ]
     :sheep_island => [
-      leg(:navigation, 16, "across the Inner Firth"),
-      leg(:ice, 12, "over Ram Hill"),
-      leg(:swell, 20, "off the shearing shed"),
+      leg(:navigation, 9, "across the Inner Firth"),
+      leg(:ice, 8, "over Ram Hill"),
+      leg(:swell, 10, "off the shearing shed"),
     ]
     :chapel_sound => [
-      leg(:ice, 22, "above the Saddle"),
-      leg(:fog, 26, "in the Narrows"),
-      leg(:swell, 24, "below the chapel"),
+      leg(:ice, 11, "above the Saddle"),
+      leg(:fog, 13, "in the Narrows"),
+      leg(:swell, 12, "below the chapel"),
     ]
     :cannery => [
-      leg(:engine, 24, "over the kelp beds"),
-      leg(:navigation, 22, "past Gull Rock"),
-      leg(:crosswind, 26, "at the cannery wharf"),
+      leg(:engine, 12, "over the kelp beds"),
+      leg(:navigation, 11, "past Gull Rock"),
+      leg(:crosswind, 13, "at the cannery wharf"),
     ]
     :three_widows => [
-      leg(:fog, 36, "among the stacks"),
-      leg(:ice, 34, "over the Eldest Widow"),
-      leg(:crosswind, 38, "in Mourning Gap"),
+      leg(:fog, 21, "among the stacks"),
+      leg(:ice, 20, "over the Eldest Widow"),
+      leg(:crosswind, 23, "in Mourning Gap"),
     ]
     :whalers_deep => [
-      leg(:navigation, 38, "across the Deep"),
-      leg(:engine, 34, "beyond the last skerry"),
-      leg(:swell, 36, "beside the whaling station"),
+      leg(:navigation, 23, "across the Deep"),
+      leg(:engine, 20, "beyond the last skerry"),
+      leg(:swell, 21, "beside the whaling station"),
     ]
     :cape_sorrow => [
-      leg(:engine, 46, "along the Iron Coast"),
-      leg(:fog, 50, "under the Cape"),
-      leg(:swell, 48, "in Sorrow Roads"),
+      leg(:engine, 30, "along the Iron Coast"),
+      leg(:fog, 33, "under the Cape"),
+      leg(:swell, 31, "in Sorrow Roads"),
     ]
     :glacier_bay => [
-      leg(:navigation, 46, "through the pack ice"),
-      leg(:ice, 50, "over the icefall"),
-      leg(:crosswind, 48, "at the glacier's foot"),
+      leg(:navigation, 30, "through the pack ice"),
+      leg(:ice, 33, "over the icefall"),
+      leg(:crosswind, 31, "at the glacier's foot"),
     ]
     :last_light => [
-      leg(:navigation, 62, "on the long southern crossing"),
-      leg(:ice, 58, "at the edge of the chart"),
-      leg(:swell, 60, "under the lighthouse"),
+      leg(:navigation, 43, "on the long southern crossing"),
+      leg(:ice, 39, "at the edge of the chart"),
+      leg(:swell, 41, "under the lighthouse"),
     ]
   }
 }

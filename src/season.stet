@@ -1,0 +1,94 @@
+// A season of flights. This is the one place where her beliefs and her real skill meet.
+import ./evidence { Cause }
+import ./flying { Event, Skills }
+import ./memory { MomentId, Response }
+import ./mind { Mind }
+import ./plans
+import ./sky { Forecast }
+import ./world { Leg, Route, Situation }
+
+pub const flights_per_season = 12
+
+// The next route up from the one that she took, and the leg that put her off it.
+pub data Balk { route: Route, leg: Leg, is_for_storm: Bool }
+
+pub data Flight {
+  number: Int,
+  forecast: Forecast,
+  route: Route,
+  balk: Balk?,
+  practised: Situation?,
+  events: List<Event>,
+}
+
+pub fn Flight.is_delivered(self) -> Bool { @events.all(event => event.outcome != :mishap) }
+
+pub type Season {
+  pub readonly seed: Int,
+  pub readonly skills: Skills,
+  pub readonly mind: Mind,
+  pub readonly flights: List<Flight> = [],
+}
+
+pub fn Season.new(seed: Int) -> Season {
+  Season { seed, skills: Skills.of_novice(seed), mind: Mind.new() }
+}
+
+pub fn Season.is_over(self) -> Bool { @flights.size >= flights_per_season }
+
+fn balk(mind: Mind, day: sky.Day, chosen: Route) -> Balk? {
+  route = try day.board.offers.first_where(offer => offer.rank > chosen.rank)
+  leg = plans.worst_fear(mind, route, day.forecast)
+  Balk { route, leg, is_for_storm: plans.dares(mind, route, :fair) }
+}
+
+pub fn Season.fly(edit self) -> Flight {
+  require not @is_over()
+
+  // The route comes from her mind alone. What happens on it comes from her skill, with any practice
+  // that morning, and the day's conditions.
+  spec today = sky.day(old @seed, (old @flights).size + 1)
+  claim result.route == plans.choose_route(old @mind, today.board, today.forecast)
+  claim result.events
+    == flying.fly((old @skills).after_practice(result.practised), result.route, today.conditions)
+
+  number = @flights.size + 1
+  day = sky.day(@seed, number)
+  route = plans.choose_route(@mind, day.board, day.forecast)
+  practised = plans.choose_practice(@mind, route)
+  @skills = @skills.after_practice(practised)
+  events = flying.fly(@skills, route, day.conditions)
+  flight = Flight {
+    number,
+    forecast: day.forecast,
+    route,
+    balk: balk(@mind, day, route),
+    practised,
+    events,
+  }
+
+  for at, event in flight.events {
+    @skills.learn_from(event)
+    id = MomentId { flight: number, number: at + 1 }
+    @mind.remember(id, event, practised == event.leg.situation)
+  }
+
+  @flights.push(flight)
+  flight
+}
+
+// The bird puts the memory at this position down to a cause.
+pub fn Season.explain(edit self, at: Size, cause: Cause) -> Response {
+  require at < @mind.memories.size
+
+  // Talk changes neither her real skill nor what happened.
+  claim @skills == old @skills and @flights == old @flights
+
+  @mind.hear(at, cause, @flights.size)
+}
+
+// The mean of her confidence less her real skill, in Levels.
+pub fn Season.overconfidence(self) -> Int {
+  gaps = Situation.all.sum(situation => @mind.confidence(situation) - @skills.at(situation) * 10)
+  gaps / (Situation.all.size * 10)
+}
