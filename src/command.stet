@@ -1,18 +1,59 @@
 // Reads what the player types.
-pub type Command = fly | help | quit
+import ./evidence { Cause }
+import ./memory { MomentId }
+import ./world { Situation }
+
+// The ways to point at a moment. The first two are about the latest flight.
+pub type Target = number(Int) | situation(Situation) | id(MomentId)
+
+pub type Command = fly | explain(Target, Cause) | help | quit
+
+// These may pad out an explanation. Any other word spoils it, so that "2 wasn't luck" is never
+// taken for "2 luck".
+const filler: List<Text> = ["the", "was", "is", "down", "due", "to", "your", "just", "good", "bad"]
+
+fn parse_number(word: Str) -> Int? { Int.of(try word.to_u64()) }
+
+fn parse_target(word: Str) -> Target? {
+  if Situation.from_name(word) is some(situation) { return :situation(situation) }
+  (before, some(after)) = word.cut('.') else return :number(try parse_number(word))
+  :id(MomentId { flight: try parse_number(before), number: try parse_number(after) })
+}
+
+fn parse_explanation(words: [Str]) -> Command? {
+  [first, second] =
+    words.filter(word => not filler.any(padding => padding == word)) else return none
+  if Cause.from_name(second) is some(cause) { return :explain(try parse_target(first), cause) }
+  :explain(try parse_target(second), try Cause.from_name(first))
+}
 
 // Returns none if the line isn't a command.
 pub fn parse(line: Str) -> Command? {
   lowered = line.lower_ascii()
-  match lowered.words().list() {
+  words = lowered.words().map(word => word.trim_chars(punctuation))
+  match words {
     ["fly" | "next" | "f"] => :fly
     ["help" | "?"] => :help
     ["quit" | "exit" | "q"] => :quit
-    else => none
+    else => parse_explanation(words)
   }
 }
+
+const punctuation = ascii_set(".,:!'\"")
 
 test "case and spacing don't matter" {
   expect parse("  FLY ") == :fly
   expect parse("fly away") is none
+}
+
+test "an explanation is a moment and a cause" {
+  expect parse(each("2 luck", "luck 2", "2: bad luck!")) == :explain(:number(2), :luck)
+  expect parse("The fog was down to your skill.") == :explain(:situation(:fog), :skill)
+  expect parse("11.3 effort") == :explain(:id(MomentId { flight: 11, number: 3 }), :effort)
+}
+
+test "anything doubtful isn't an explanation" {
+  expect parse(each("2 wasn't luck", "2 not luck", "2 skill luck", "1 2 luck", "skill luck"))
+    is none
+  expect parse(each("2", "luck", "-1 luck", "1.2.3 luck", "99999999999999999999 luck")) is none
 }

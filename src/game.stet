@@ -1,8 +1,13 @@
 // The conversation with the player: a line comes in, and a page goes out. It uses no ports.
-import ./command
+import ./command { Target }
 import ./debrief
-import ./page { Page }
+import ./dialogue
+import ./evidence { Cause }
+import ./memory { MomentId }
+import ./mind { Mind }
+import ./page { Page, capitalized, signed_tenths }
 import ./season { Season }
+import ./world { Situation }
 
 pub type Game { season: Season, pub readonly has_quit: Bool = false }
 
@@ -25,6 +30,9 @@ pub fn Game.opening(self) -> Page {
 fn help(edit page: Page) {
   page.gap()
   page.line("  fly           follow her next flight")
+  page.line("  2 skill       put moment 2 of this flight down to skill, effort, weather")
+  page.line("                or luck ('the fog was luck' works too)")
+  page.line("  3.1 luck      go back to moment 1 of flight 3")
   page.line("  quit          leave her")
 }
 
@@ -35,6 +43,53 @@ fn Game.fly(edit self, edit page: Page) {
 
   flight = @season.fly()
   debrief.report(edit page, @season, flight)
+  if flight.number == 1 {
+    page.paragraph(
+      "Pick a moment, and put it down to skill, effort, weather or luck, as in '1 skill'. Explain as many as you like, and then 'fly' again. Where you say nothing, her own explanation stands."
+    )
+  }
+}
+
+// Returns the position of a moment in her memory.
+fn Game.find(self, target: Target) -> Size? {
+  latest = @season.flights.size
+  match target {
+    :id(id) => @season.mind.find(id)
+    :number(number) => @season.mind.find(MomentId { flight: latest, number })
+    :situation(situation) => @season.mind.memories.find_where(memory => {
+      memory.id.flight == latest and memory.leg.situation == situation
+    })
+  }
+}
+
+fn show_changes(edit page: Page, before: Mind, after: Mind) {
+  var changes = List<Text>()
+  for situation in Situation.all {
+    change = after.confidence(situation) - before.confidence(situation)
+    if change != 0 { changes.push("{situation.word} {signed_tenths(change)}") }
+  }
+
+  var notes = List<Text>()
+  if not changes.is_empty() { notes.push("Confidence: {changes.join(", ")}.") }
+  if after.trust > before.trust { notes.push("She trusts you a little more.") }
+  if after.trust < before.trust { notes.push("She trusts you less.") }
+  if not notes.is_empty() { page.hang("      ", "[{notes.join(" ")}]") }
+}
+
+fn Game.explain(edit self, edit page: Page, target: Target, cause: Cause) {
+  if @season.flights.is_empty() { return page.paragraph("She hasn't flown yet. Type 'fly'.") }
+  at = @find(target) else return page.paragraph(
+    "Nell remembers no such moment. Give its number in this flight, or in an earlier one, as in '1.1 luck'."
+  )
+
+  before = @season.mind
+  response = @season.explain(at, cause)
+  memory = @season.mind.memories[at]
+  moment = "{capitalized(memory.leg.situation.word)} {memory.leg.place}?"
+  page.gap()
+  page.hang("You:  ", "\"{moment} {dialogue.birds_words(memory.went_well(), cause)}\"")
+  page.hang("Nell: ", "\"{dialogue.reply(memory, response)}\"")
+  show_changes(edit page, before, @season.mind)
 }
 
 pub fn Game.respond(edit self, line: Str) -> Page {
@@ -43,6 +98,7 @@ pub fn Game.respond(edit self, line: Str) -> Page {
   match command.parse(line) {
     none => page.paragraph("Nell doesn't follow. Type 'help' for what you can say.")
     some(:fly) => @fly(edit page)
+    some(:explain(target, cause)) => @explain(edit page, target, cause)
     some(:help) => help(edit page)
     some(:quit) => {
       @has_quit = true

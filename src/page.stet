@@ -37,6 +37,17 @@ pub fn capitalized(text: Str) -> Text {
   first.upper_ascii() + text[first.size..]
 }
 
+// Writes a count of tenths as a decimal.
+pub fn tenths(count: Int) -> Text {
+  "{if count < 0 { "-" } else { "" }}{count.abs() / 10}.{count.abs() % 10}"
+}
+
+pub fn signed_tenths(count: Int) -> Text {
+  if count > 0 { "+{tenths(count)}" } else { tenths(count) }
+}
+
+expect [-123, -5, 0, 5].map(count => signed_tenths(count)) == ["-12.3", "-0.5", "0.0", "+0.5"]
+
 test "wrapped text hangs under its lead" {
   var page = Page.new()
   page.hang("1. ", "word ".repeat(16))

@@ -1,0 +1,104 @@
+// What the bird says about a moment, and what she says back.
+import ./evidence { Cause, Ground, convincing }
+import ./memory { Memory, Remark, Response }
+
+pub table birds_words(went_well: Bool, cause: Cause) -> Str {
+  true  | :skill   => "That was skill. You're good at this."
+  true  | :effort  => "That was effort. You worked for it."
+  true  | :weather => "That was the weather. The day was kind."
+  true  | :luck    => "That was luck, and nothing else."
+  false | :skill   => "That was you. You haven't the skill for it."
+  false | :effort  => "That was want of effort. You weren't prepared."
+  false | :weather => "That was the weather. It would beat anyone."
+  false | :luck    => "That was bad luck, and nothing else."
+}
+
+table recollection(ground: Ground, went_well: Bool) -> Str {
+  :weather_agrees  | true  => "It was very gentle weather."
+  :weather_agrees  | false => "The weather was filthy."
+  :weather_opposes | true  => "The weather was doing its best to stop me."
+  :weather_opposes | false => "It was such a gentle day, too."
+  :fluke_agrees    | true  => "I saw for myself what a break I got."
+  :fluke_agrees    | false => "I saw for myself what a mean trick I was played."
+  :fluke_opposes   | true  => "The only luck that I saw was bad."
+  :fluke_opposes   | false => "I even had a stroke of luck, and wasted it."
+  :pattern         | true  => "That makes three running of that sort that have gone right."
+  :pattern         | false => "That makes three running of that sort that have gone wrong."
+  :practised       | _     => "I'd been drilling exactly that since five."
+  :unpractised     | _     => "I hadn't drilled for it that morning."
+  :struggle        | _     => "I did have to fight for it."
+  :nothing         | _     => "I saw nothing to say either way."
+}
+
+// What she concludes when she's convinced, and how she carries it over to the cousin situation.
+fn conclusion(memory: Memory, cause: Cause) -> Text {
+  (this, that) = (memory.leg.situation.noun, memory.leg.situation.cousin.noun)
+  match (memory.went_well(), cause) {
+    (true, :skill) => "So it was me. And if I can manage {this}, why not {that}?"
+    (true, :effort) => "So it comes if I work at it. I expect that goes for {that} too."
+    (true, :weather) => "Yes. I oughtn't to think I've mastered {this}, or {that} either."
+    (true, :luck) => "Yes. It proves nothing about me and {this}, then. Or {that}."
+    (false, :skill) => "Then I can't do {this}. I suppose I'm no better with {that}."
+    (false, :effort) =>
+      "Then it can be mended. I'll work at {this}, and at {that} while I'm about it."
+    (false, :weather) => "Then it wasn't me. I'll keep an eye on the sky, for {that} as well."
+    (false, :luck) => "Then it says nothing about me and {this}. Or {that}, thank goodness."
+  }
+}
+
+table objection(went_well: Bool, cause: Cause) -> Str {
+  true  | :skill   => "You're being kind. I can't take the credit."
+  true  | :effort  => "I can't honestly say that I worked for it."
+  true  | :weather => "You can hardly thank the weather."
+  true  | :luck    => "I don't believe that was luck, you know."
+  false | :skill   => "That's not fair, and I think you know it."
+  false | :effort  => "Don't tell me that I didn't try."
+  false | :weather => "I can't blame the weather."
+  false | :luck    => "I can't call that bad luck."
+}
+
+fn verdict(memory: Memory, remark: Remark) -> Text {
+  is_her_own_view = remark.cause == memory.first_thought
+  if remark.judgment.fit == :against {
+    if is_her_own_view {
+      return "I said so myself, I know, but it sounds thin coming from you."
+    }
+
+    return objection(memory.went_well(), remark.cause)
+  }
+
+  if remark.credence >= convincing { return conclusion(memory, remark.cause) }
+  if remark.credence < 45 { return "It may be so. But you say all sorts of things." }
+  if is_her_own_view { return "I thought as much, for what your word is worth." }
+  "I'd put it down to {memory.first_thought.name}. But perhaps. I'll think about it."
+}
+
+// `memory` is as it stands after the remark.
+pub fn reply(memory: Memory, response: Response) -> Text {
+  match response {
+    :weighed(remark) => {
+      also = if memory.remarks.size > 1 {
+        "As well as {memory.remarks[0].cause.name}? It could be both. "
+      } else {
+        ""
+      }
+
+      "{also}{recollection(remark.judgment.ground, memory.went_well())} {verdict(memory, remark)}"
+    }
+    :heard_before(earlier) => {
+      "You said so after flight {earlier.evening}. Saying it twice doesn't make it truer."
+    }
+    :contradicted(clash) => {
+      when = if clash.earlier.evening == clash.evening {
+        "Only just now"
+      } else {
+        "After flight {clash.earlier.evening}"
+      }
+
+      "Wait. {when} you told me, '{birds_words(memory.went_well(), clash.earlier.cause)}' Now it's {clash.cause.name}? Either it was me or it wasn't. I'll make up my own mind about that one."
+    }
+    :still_in_doubt(clash) => {
+      "You've called that {clash.earlier.cause.name}, and you've called it {clash.cause.name}. I've stopped listening to you about it."
+    }
+  }
+}

@@ -1,0 +1,44 @@
+// Types the lines, and returns the answer to the last of them with its wrapping undone.
+fn Game.say(edit self, lines: [Str]) -> Text {
+  var answer = ""
+  for line in lines { answer = @respond(line).lines.join(" ") }
+  answer.words().list().join(" ")
+}
+
+// Season 7 opens with three legs that she scrapes through in foul weather.
+fn answer(lines: [Str]) -> Text {
+  var game = Game.new(7)
+  game.say(lines)
+}
+
+test "she accepts what her evidence backs, and carries it over" {
+  expect answer(["fly", each("2 skill", "the fog was skill", "1.2 skill")])
+    == [
+      `You: "Fog at the harbour mouth? That was skill. You're good at this."`,
+      `Nell: "The weather was doing its best to stop me. So it was me.`,
+      `And if I can manage fog, why not navigation?"`,
+      `[Confidence: fog +19.8, navigation +9.9. She trusts you a little more.]`,
+    ].join(" ")
+}
+
+test "she objects to what her evidence is against" {
+  reply = answer(["fly", "2 weather"])
+  expect reply.contains("You can hardly thank the weather.")
+  expect reply.contains("She trusts you less.")
+}
+
+test "she quotes the earlier remark when it's contradicted" {
+  expect answer(["fly", "2 skill", "2 luck"])
+    .contains("Only just now you told me, 'That was skill.")
+  late = answer(["fly", "2 skill", "fly", "fly", "1.2 luck"])
+  expect late.contains("After flight 1 you told me, 'That was skill.")
+  expect late.contains("fog -19.8, navigation -9.9. She trusts you less.")
+  expect answer(["fly", "2 skill", "2 luck", "2 skill"]).contains("I've stopped listening")
+  expect answer(["fly", "2 skill", "2 effort"]).contains("As well as skill? It could be both.")
+}
+
+test "a moment that didn't happen can't be explained" {
+  expect answer(["1 skill"]).contains("hasn't flown yet")
+  expect answer(["fly", each("4 luck", "0 luck", "2.1 luck", "ice luck")])
+    .contains("no such moment")
+}
