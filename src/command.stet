@@ -6,7 +6,10 @@ import ./world { Situation }
 // The ways to point at a moment. The first two are about the latest flight.
 pub type Target = number(Int) | situation(Situation) | id(MomentId)
 
-pub type Command = fly | explain(Target, Cause) | help | quit
+// A belief that can be traced.
+pub type Topic = situation(Situation) | cause(Cause) | trust
+
+pub type Command = fly | explain(Target, Cause) | beliefs | why(Topic?) | routes | log | help | quit
 
 // These may pad out an explanation. Any other word spoils it, so that "2 wasn't luck" is never
 // taken for "2 luck".
@@ -27,12 +30,22 @@ fn parse_explanation(words: [Str]) -> Command? {
   :explain(try parse_target(second), try Cause.from_name(first))
 }
 
+fn parse_topic(word: Str) -> Topic? {
+  if Situation.from_name(word) is some(situation) { return :situation(situation) }
+  if word == "trust" { :trust } else { :cause(try Cause.from_name(word)) }
+}
+
 // Returns none if the line isn't a command.
 pub fn parse(line: Str) -> Command? {
   lowered = line.lower_ascii()
   words = lowered.words().map(word => word.trim_chars(punctuation))
   match words {
     ["fly" | "next" | "f"] => :fly
+    ["beliefs"] => :beliefs
+    ["why", word] => :why(parse_topic(word.trim_suffix("?")))
+    ["why" | "why?", ..] => :why(none)
+    ["routes"] => :routes
+    ["log" | "logbook"] => :log
     ["help" | "?"] => :help
     ["quit" | "exit" | "q"] => :quit
     else => parse_explanation(words)

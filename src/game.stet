@@ -1,5 +1,6 @@
 // The conversation with the player: a line comes in, and a page goes out. It uses no ports.
-import ./command { Target }
+import ./beliefs
+import ./command { Target, Topic }
 import ./debrief
 import ./dialogue
 import ./evidence { Cause }
@@ -33,6 +34,11 @@ fn help(edit page: Page) {
   page.line("  2 skill       put moment 2 of this flight down to skill, effort, weather")
   page.line("                or luck ('the fog was luck' works too)")
   page.line("  3.1 luck      go back to moment 1 of flight 3")
+  page.line("  beliefs       what she believes about herself")
+  page.line("  why fog       trace a belief to its flights and remarks: name a situation,")
+  page.line("                a cause, or trust")
+  page.line("  routes        which routes she dares, and what the others would take")
+  page.line("  log           every moment so far, and what was said about it")
   page.line("  quit          leave her")
 }
 
@@ -79,7 +85,7 @@ fn show_changes(edit page: Page, before: Mind, after: Mind) {
 fn Game.explain(edit self, edit page: Page, target: Target, cause: Cause) {
   if @season.flights.is_empty() { return page.paragraph("She hasn't flown yet. Type 'fly'.") }
   at = @find(target) else return page.paragraph(
-    "Nell remembers no such moment. Give its number in this flight, or in an earlier one, as in '1.1 luck'."
+    "Nell remembers no such moment. Give its number in this flight, or in an earlier one, as in '1.1 luck'. 'log' lists them all."
   )
 
   before = @season.mind
@@ -92,6 +98,18 @@ fn Game.explain(edit self, edit page: Page, target: Target, cause: Cause) {
   show_changes(edit page, before, @season.mind)
 }
 
+fn why(edit page: Page, mind: Mind, topic: Topic?) {
+  match topic {
+    some(:situation(situation)) => beliefs.why_confident(edit page, mind, situation)
+    some(:cause(cause)) => beliefs.why_cause(edit page, mind, cause)
+    some(:trust) => beliefs.why_trust(edit page, mind)
+    none => {
+      topics = Situation.all.map(situation => situation.word) + Cause.all.map(cause => cause.name)
+      page.paragraph("After 'why', name one of these: {topics.join(", ")}, or trust.")
+    }
+  }
+}
+
 pub fn Game.respond(edit self, line: Str) -> Page {
   var page = Page.new()
   if line.is_blank() { return page }
@@ -99,6 +117,10 @@ pub fn Game.respond(edit self, line: Str) -> Page {
     none => page.paragraph("Nell doesn't follow. Type 'help' for what you can say.")
     some(:fly) => @fly(edit page)
     some(:explain(target, cause)) => @explain(edit page, target, cause)
+    some(:beliefs) => beliefs.summary(edit page, @season.mind)
+    some(:why(topic)) => why(edit page, @season.mind, topic)
+    some(:routes) => beliefs.routes(edit page, @season.mind)
+    some(:log) => beliefs.logbook(edit page, @season.mind)
     some(:help) => help(edit page)
     some(:quit) => {
       @has_quit = true

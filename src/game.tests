@@ -42,3 +42,29 @@ test "a moment that didn't happen can't be explained" {
   expect answer(["fly", each("4 luck", "0 luck", "2.1 luck", "ice luck")])
     .contains("no such moment")
 }
+
+test "a belief is traced to its flights and remarks" {
+  traced = answer(["fly", "2 skill", "fly", "why navigation"])
+  expect traced.contains(
+    "1.2 Fog at the harbour mouth: scraped through. +0.4 she put it down to luck"
+  )
+  expect traced.contains("+9.9 after flight 1 you said skill, and she believed it 72%")
+  expect traced.contains("2.1 Navigation across the Inner Firth")
+  expect not traced.contains("Engine")
+}
+
+test "her story and her trust are traced too" {
+  expect answer(["fly", "1 skill", "2 skill", "3 skill", "beliefs"]).contains("because I'm good.")
+  expect answer(["fly", "2 skill", "why skill"]).contains("so it's 72% skill to her")
+  trust = answer(["fly", "2 skill", "fly", "1.2 luck", "why trust"])
+  expect trust.contains("began at 80, and is now 67")
+  expect trust.contains("+2 Of 1.2, after flight 1, you said skill")
+  expect trust.contains("-15 Of 1.2, after flight 2, you said luck, having said skill.")
+}
+
+test "there's an answer before the first flight" {
+  expect answer(["why fog"]).contains("never met anything like it")
+  expect answer(["log"]).contains("blank")
+  expect answer(["routes"]).contains("fears The Last Light")
+  expect answer([each("why", "why me", "why not fog")]).contains("name one of these")
+}

@@ -32,7 +32,7 @@ pub fn Mind.weight(self, cause: Cause, went_well: Bool) -> Int {
 }
 
 // How she explains things before anyone has taught her otherwise.
-table nervous_cause(went_well: Bool) -> Cause {
+pub table nervous_cause(went_well: Bool) -> Cause {
   true  => :luck
   false => :skill
 }
@@ -87,13 +87,13 @@ pub fn Mind.remember(edit self, id: MomentId, event: Event, had_practised: Bool)
 
 pub fn Mind.find(self, id: MomentId) -> Size? { @memories.find_where(memory => memory.id == id) }
 
-table trust_earned(fit: Fit) -> Int {
+pub table trust_earned(fit: Fit) -> Int {
   :against => -4
   :open    => 0
   :backed  => 2
 }
 
-const contradiction_cost = 15
+pub const contradiction_cost = 15
 
 // The bird puts the memory at this position down to a cause.
 pub fn Mind.hear(edit self, at: Size, cause: Cause, evening: Int) -> Response {

@@ -1,0 +1,183 @@
+// Shows what she believes, and where each belief came from.
+import ./evidence { Cause, Fit }
+import ./memory { Memory }
+import ./mind { Mind, contradiction_cost, first_trust, nervous_cause, trust_earned }
+import ./page { Page, capitalized, signed_tenths, tenths }
+import ./plans
+import ./tracing { Source }
+import ./world { Route, Situation }
+
+pub table self_image(confidence: Int) -> Str {
+  ..=-1     => "I'm a danger to the public."
+  0..=99    => "I can't really do it."
+  100..=199 => "I might manage, close to home."
+  200..=299 => "I can do it."
+  300..=449 => "I'm good at it."
+  else      => "There's nobody better."
+}
+
+pub table creed(went_well: Bool, cause: Cause) -> Str {
+  true  | :skill   => "When it goes right, it's because I'm good."
+  true  | :effort  => "When it goes right, it's because I worked."
+  true  | :weather => "When it goes right, the weather let me."
+  true  | :luck    => "When it goes right, it's a fluke."
+  false | :skill   => "When it goes wrong, it's because I'm no good."
+  false | :effort  => "When it goes wrong, I haven't practised enough."
+  false | :weather => "When it goes wrong, it's the weather."
+  false | :luck    => "When it goes wrong, it's bad luck."
+}
+
+table opinion_of_bird(trust: Int) -> Str {
+  90..    => "I'd take the bird's word over the barometer's."
+  65..=89 => "The bird is worth listening to."
+  40..=64 => "I take the bird with a pinch of salt."
+  else    => "The bird will say anything."
+}
+
+pub fn summary(edit page: Page, mind: Mind) {
+  page.heading("What Nell believes")
+  page.gap()
+  for situation in Situation.all {
+    confidence = mind.confidence(situation)
+    page.line(
+      "  {situation.word.pad_end(11)}{tenths(confidence).pad_start(6)}  {self_image(confidence)}"
+    )
+  }
+
+  page.gap()
+  for went_well in [true, false] { page.line("  {creed(went_well, mind.story(went_well))}") }
+  if plans.heeds_forecast(mind) { page.line("  A storm cone means what it says.") }
+  worthwhile = Situation.all.filter(situation => plans.thinks_worth_practising(mind, situation))
+  if not worthwhile.is_empty() {
+    page.hang(
+      "  ",
+      "It's worth drilling: {worthwhile.map(situation => situation.word).join(", ")}.",
+    )
+  }
+
+  page.line("  {opinion_of_bird(mind.trust)}")
+  page.paragraph("To trace a belief, ask 'why fog', 'why luck' or 'why trust'.")
+}
+
+// The confidence that each route takes, beside what she has.
+pub fn routes(edit page: Page, mind: Mind) {
+  page.heading("The routes")
+  page.paragraph("She dares a route when her confidence reaches the number for each of its legs.")
+  page.gap()
+  for route in Route.all {
+    legs = route.legs().map(leg => "{leg.situation.word} {leg.difficulty}").join(", ")
+    stance = if route.rank == 0 {
+      "duty"
+    } else if plans.dares(mind, route, :fair) {
+      "dares"
+    } else {
+      "fears"
+    }
+
+    page.line("  {stance.pad_end(7)}{capitalized(route.title).pad_end(19)}{legs}")
+  }
+}
+
+fn moment_line(edit page: Page, memory: Memory) {
+  what = "{capitalized(memory.leg.situation.word)} {memory.leg.place}"
+  page.hang("{memory.id}".pad_start(5) + " ", "{what}: {memory.evidence.outcome.label}.")
+}
+
+fn describe(memory: Memory, source: Source) -> Text {
+  match source {
+    :own_thought => "she put it down to {memory.first_thought.name}"
+    :remark(remark) => {
+      "after flight {remark.evening} you said {remark.cause.name}, and she believed it {remark.credence}%"
+    }
+    :contradiction(clash) => {
+      "after flight {clash.evening} you said {clash.cause.name}, and she threw it all out"
+    }
+  }
+}
+
+pub fn why_confident(edit page: Page, mind: Mind, situation: Situation) {
+  confidence = mind.confidence(situation)
+  page.heading("{capitalized(situation.noun)}: \"{self_image(confidence)}\"")
+  roots = tracing.roots(mind, situation)
+  if roots.is_empty() { return page.paragraph("She has never met anything like it.") }
+  page.gap()
+  for root in roots {
+    moment_line(edit page, root.memory)
+    for influence in root.influences {
+      page.hang(
+        "{signed_tenths(influence.amount).pad_start(12)}  ",
+        describe(root.memory, influence.source),
+      )
+    }
+  }
+
+  page.line(
+    "{"= {tenths(confidence)}".pad_start(12)}  in all. Lessons from {situation.cousin.noun} count by half."
+  )
+}
+
+// A memory with all that was thought and said about it.
+fn history(edit page: Page, memory: Memory) {
+  moment_line(edit page, memory)
+  for influence in tracing.influences(memory, memory.leg.situation) {
+    page.hang("        ", describe(memory, influence.source))
+  }
+}
+
+pub fn why_cause(edit page: Page, mind: Mind, cause: Cause) {
+  page.heading("What she puts down to {cause.name}")
+  for went_well in [true, false] {
+    kind = if went_well { "successes" } else { "failures" }
+    memories =
+      mind.memories.filter(memory => memory.went_well() == went_well and memory.weight(cause) > 0)
+    page.paragraph(if memories.is_empty() { "None of her {kind}." } else { "Of her {kind}:" })
+    for memory in memories {
+      history(edit page, memory)
+      page.line("        so it's {memory.weight(cause)}% {cause.name} to her")
+    }
+
+    if mind.story(went_well) == cause {
+      origin = if cause == nervous_cause(went_well) { ", as she has always suspected" } else { "" }
+      page.paragraph("So she says{origin}: \"{creed(went_well, cause)}\"")
+    }
+  }
+}
+
+table fit_words(fit: Fit) -> Str {
+  :against => "against her evidence"
+  :open    => "which she couldn't check"
+  :backed  => "as her evidence did"
+}
+
+pub fn why_trust(edit page: Page, mind: Mind) {
+  page.heading("\"{opinion_of_bird(mind.trust)}\"")
+  page.paragraph(
+    "Her trust began at {first_trust}, and is now {mind.trust}. It stays between 0 and 100."
+  )
+  page.gap()
+  for memory in mind.memories {
+    for remark in memory.remarks {
+      said = "you said {remark.cause.name}, {fit_words(remark.judgment.fit)}"
+      trust_line(edit page, trust_earned(remark.judgment.fit), memory, remark.evening, said)
+    }
+
+    if memory.contradiction is some(clash) {
+      said = "you said {clash.cause.name}, having said {clash.earlier.cause.name}"
+      trust_line(edit page, -contradiction_cost, memory, clash.evening, said)
+    }
+  }
+}
+
+fn trust_line(edit page: Page, change: Int, memory: Memory, evening: Int, said: Str) {
+  signed = if change > 0 { "+{change}" } else { "{change}" }
+  page.hang("{signed.pad_start(5)}  ", "Of {memory.id}, after flight {evening}, {said}.")
+}
+
+pub fn logbook(edit page: Page, mind: Mind) {
+  page.heading("The logbook")
+  if mind.memories.is_empty() { return page.paragraph("Its pages are blank.") }
+  for memory in mind.memories {
+    if memory.id.number == 1 { page.gap() }
+    history(edit page, memory)
+  }
+}
