@@ -1,7 +1,7 @@
 // Shows what she believes, and where each belief came from.
 import ./evidence { Cause, Fit }
 import ./memory { Memory }
-import ./mind { Mind, contradiction_cost, first_trust, nervous_cause, trust_earned }
+import ./mind { Mind, first_trust, nervous_cause }
 import ./page { Page, capitalized, signed_tenths, tenths }
 import ./plans
 import ./tracing { Source }
@@ -146,24 +146,24 @@ pub fn why_cause(edit page: Page, mind: Mind, cause: Cause) {
 table fit_words(fit: Fit) -> Str {
   :against => "against her evidence"
   :open    => "which she couldn't check"
-  :backed  => "as her evidence did"
+  :backed  => "which her evidence backed"
 }
 
 pub fn why_trust(edit page: Page, mind: Mind) {
   page.heading("\"{opinion_of_bird(mind.trust)}\"")
   page.paragraph(
-    "Her trust began at {first_trust}, and is now {mind.trust}. It stays between 0 and 100."
+    "Her trust began at {first_trust}, and is now {mind.trust}. It can't go above 100 or below 0."
   )
   page.gap()
   for memory in mind.memories {
     for remark in memory.remarks {
       said = "you said {remark.cause.name}, {fit_words(remark.judgment.fit)}"
-      trust_line(edit page, trust_earned(remark.judgment.fit), memory, remark.evening, said)
+      trust_line(edit page, remark.trust_change, memory, remark.evening, said)
     }
 
     if memory.contradiction is some(clash) {
       said = "you said {clash.cause.name}, having said {clash.earlier.cause.name}"
-      trust_line(edit page, -contradiction_cost, memory, clash.evening, said)
+      trust_line(edit page, clash.trust_change, memory, clash.evening, said)
     }
   }
 }

@@ -57,6 +57,15 @@ table objection(went_well: Bool, cause: Cause) -> Str {
   false | :luck    => "I can't call that bad luck."
 }
 
+fn own_view(memory: Memory) -> Str {
+  match memory.first_thought {
+    :skill => if memory.went_well() { "my own good flying" } else { "my own bad flying" }
+    :effort => if memory.went_well() { "hard work" } else { "want of practice" }
+    :weather => "the weather"
+    :luck => "luck"
+  }
+}
+
 fn verdict(memory: Memory, remark: Remark) -> Text {
   is_her_own_view = remark.cause == memory.first_thought
   if remark.judgment.fit == :against {
@@ -70,7 +79,7 @@ fn verdict(memory: Memory, remark: Remark) -> Text {
   if remark.credence >= convincing { return conclusion(memory, remark.cause) }
   if remark.credence < 45 { return "It may be so. But you say all sorts of things." }
   if is_her_own_view { return "I thought as much, for what your word is worth." }
-  "I'd put it down to {memory.first_thought.name}. But perhaps. I'll think about it."
+  "I had thought it was {own_view(memory)}. But perhaps you're right."
 }
 
 // `memory` is as it stands after the remark.

@@ -1,5 +1,5 @@
 // One remembered moment: what she made of it, what the bird said of it, and what it teaches her.
-import ./evidence { Cause, Evidence, Judgment, Percent, are_incompatible, credence }
+import ./evidence { Cause, Evidence, Fit, Judgment, Percent, are_incompatible, credence }
 import ./flying { Outcome }
 import ./world { Leg }
 
@@ -23,21 +23,25 @@ table everyday_lesson(outcome: Outcome, cause: Cause) -> Lesson {
   :clean or :scraped  | :weather          => 20
   :clean or :scraped  | :luck             => 10
   :botched            | :skill            => -140
-  :botched            | :effort           => -70
+  :botched            | :effort           => -50
   :mishap             | :skill            => -200
   :mishap             | :effort           => -120
   :botched or :mishap | :weather or :luck => -10
 }
+
+// What a remark did to her trust in the bird.
+pub type TrustChange = Int where -100 <= it <= 100
 
 pub data Remark {
   evening: Int,  // The number of the flight after which it was made.
   cause: Cause,
   judgment: Judgment,
   credence: Percent,
+  trust_change: TrustChange,
 }
 
 // A remark that couldn't be true along with an earlier one.
-pub data Contradiction { evening: Int, cause: Cause, earlier: Remark }
+pub data Contradiction { evening: Int, cause: Cause, earlier: Remark, trust_change: TrustChange }
 
 // How sure she is of an explanation that nobody has given her.
 const own_credence = 50
@@ -130,6 +134,24 @@ pub fn Memory.account(self) -> Cause {
   best
 }
 
+table trust_earned(fit: Fit) -> TrustChange {
+  :against => -4
+  :open    => 0
+  :backed  => 2
+}
+
+const contradiction_cost = 15
+
+// Trust can't rise above the whole of it, or fall below none.
+fn possible_change(trust: Percent, earned: TrustChange) -> TrustChange {
+  earned.clamp(-trust, 100 - trust)
+}
+
+// What all the talk of this moment has done to her trust.
+pub spec fn Memory.trust_change(self) -> Int {
+  @remarks.sum(remark => remark.trust_change) + (@contradiction?.trust_change else 0)
+}
+
 pub type Response =
   | weighed(Remark)
   | heard_before(Remark)  // This holds the earlier remark.
@@ -166,7 +188,8 @@ pub fn Memory.hear(edit self, cause: Cause, evening: Int, trust: Percent) -> Res
 
   if @contradiction is some(clash) { return :still_in_doubt(clash) }
   if @remarks.first_where(remark => are_incompatible(remark.cause, cause)) is some(earlier) {
-    clash = Contradiction { evening, cause, earlier }
+    trust_change = possible_change(trust, -contradiction_cost)
+    clash = Contradiction { evening, cause, earlier, trust_change }
     @contradiction = clash
     return :contradicted(clash)
   }
@@ -177,7 +200,8 @@ pub fn Memory.hear(edit self, cause: Cause, evening: Int, trust: Percent) -> Res
 
   judgment = @evidence.judge(cause)
   believed = credence(judgment.fit, cause == @first_thought, trust)
-  remark = Remark { evening, cause, judgment, credence: believed }
+  trust_change = possible_change(trust, trust_earned(judgment.fit))
+  remark = Remark { evening, cause, judgment, credence: believed, trust_change }
   @remarks.push(remark)
   :weighed(remark)
 }

@@ -1,5 +1,5 @@
-// What she believes about herself. A belief is never stored: it's worked out from her memories each
-// time, so it can't come from anywhere else.
+// What she believes about herself. Her confidence and her story are never stored: they're worked
+// out from her memories each time, so they can't come from anywhere else.
 import ./evidence { Cause, Evidence, Fit, Percent }
 import ./flying { Event }
 import ./memory { Impact, Lesson, Memory, MomentId, Response }
@@ -11,6 +11,7 @@ pub type Mind {
   pub readonly memories: List<Memory> = [],
   pub readonly trust: Percent = first_trust,  // Her trust in the bird.
 }
+  claim @trust == first_trust + @memories.sum(memory => memory.trust_change())
 
 pub fn Mind.new() -> Mind { Mind {} }
 
@@ -87,14 +88,6 @@ pub fn Mind.remember(edit self, id: MomentId, event: Event, had_practised: Bool)
 
 pub fn Mind.find(self, id: MomentId) -> Size? { @memories.find_where(memory => memory.id == id) }
 
-pub table trust_earned(fit: Fit) -> Int {
-  :against => -4
-  :open    => 0
-  :backed  => 2
-}
-
-pub const contradiction_cost = 15
-
 // The bird puts the memory at this position down to a cause.
 pub fn Mind.hear(edit self, at: Size, cause: Cause, evening: Int) -> Response {
   require at < @memories.size
@@ -113,12 +106,11 @@ pub fn Mind.hear(edit self, at: Size, cause: Cause, evening: Int) -> Response {
   claim if (old @memories)[at].was_told(cause) { self == old self }
 
   response = @memories[at].hear(cause, evening, @trust)
-  change = match response {
-    :weighed(remark) => trust_earned(remark.judgment.fit)
-    :contradicted(_) => -contradiction_cost
+  @trust += match response {
+    :weighed(remark) => remark.trust_change
+    :contradicted(clash) => clash.trust_change
     :heard_before(_) | :still_in_doubt(_) => 0
   }
 
-  @trust = (@trust + change).clamp(0, 100)
   response
 }

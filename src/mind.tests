@@ -88,3 +88,14 @@ test "a surprise strikes her harder" {
   live(edit mind, :fog, :botched)
   expect mind.memories.map(memory => memory.impact) == [100, 200, 100, 200]
 }
+
+test "a remark that can't raise her trust any further is recorded as adding nothing" {
+  var mind = Mind.new()
+  for _ in 0..11 {
+    live(edit mind, :fog, :clean, :foul)
+    explain_latest(edit mind, :skill)
+  }
+
+  expect mind.trust == 100
+  expect mind.memories.last_items(2).map(memory => memory.remarks[0].trust_change) == [2, 0]
+}
