@@ -1,0 +1,43 @@
+// Who she has become. This sets the voice of her letters, and it's the author's view of her: she
+// can't know how her confidence compares with her real skill.
+import ./evidence { Cause }
+import ./mind { Mind }
+import ./season { Season }
+
+pub type Portrait = timid | superstitious | weather_bound | driven | steady | cocky
+
+// How many Levels her confidence can be from her real skill before it shows.
+const blind_spot = 12
+
+// How much she has taken from the bird's remarks of one kind, in percentages of a moment.
+fn taught(mind: Mind, cause: Cause, went_well: Bool) -> Int {
+  mind.memories
+    .filter(memory => memory.went_well() == went_well and memory.contradiction is none)
+    .sum(memory => memory.remarks.sum(remark => if remark.cause == cause {
+      remark.credence
+    } else {
+      0
+    }))
+}
+
+// She thanks luck by nature. It only becomes a creed if the bird keeps saying so, and doesn't blame
+// her for the failures.
+fn is_taught_luck(mind: Mind) -> Bool {
+  taught(mind, :luck, true) >= 200 and taught(mind, :skill, false) <= taught(mind, :luck, false)
+}
+
+pub fn of(season: Season) -> Portrait {
+  // She boasts when she overrates herself, and only then.
+  claim (result == :cocky) == (season.overconfidence() >= 12)
+  claim if result == :steady { -12 < season.overconfidence() < 12 }
+
+  mind = season.mind
+  if season.overconfidence() >= blind_spot { return :cocky }
+  credits_only_work = mind.weight(:skill, true) * 4 < mind.weight(:effort, true)
+  match mind.story(true) {
+    :luck if is_taught_luck(mind) => :superstitious
+    :weather => :weather_bound
+    :effort if credits_only_work => :driven
+    else => if season.overconfidence() <= -blind_spot { :timid } else { :steady }
+  }
+}
