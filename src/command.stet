@@ -9,7 +9,16 @@ pub type Target = number(Int) | situation(Situation) | id(MomentId)
 // A belief that can be traced.
 pub type Topic = situation(Situation) | cause(Cause) | trust
 
-pub type Command = fly | explain(Target, Cause) | beliefs | why(Topic?) | routes | log | help | quit
+pub type Command =
+  | fly
+  | explain(Target, Cause)
+  | beliefs
+  | why(Topic?)
+  | routes
+  | log
+  | letters
+  | help
+  | quit
 
 // These may pad out an explanation. Any other word spoils it, so that "2 wasn't luck" is never
 // taken for "2 luck".
@@ -46,6 +55,7 @@ pub fn parse(line: Str) -> Command? {
     ["why" | "why?", ..] => :why(none)
     ["routes"] => :routes
     ["log" | "logbook"] => :log
+    ["letters"] => :letters
     ["help" | "?"] => :help
     ["quit" | "exit" | "q"] => :quit
     else => parse_explanation(words)

@@ -3,14 +3,16 @@ import ./beliefs
 import ./command { Target, Topic }
 import ./debrief
 import ./dialogue
+import ./ending
 import ./evidence { Cause }
+import ./letters { Letter }
 import ./memory { MomentId }
 import ./mind { Mind }
 import ./page { Page, capitalized, signed_tenths }
 import ./season { Season }
 import ./world { Situation }
 
-pub type Game { season: Season, pub readonly has_quit: Bool = false }
+pub type Game { season: Season, sent: List<Letter> = [], pub readonly has_quit: Bool = false }
 
 pub fn Game.new(seed: Int) -> Game { Game { season: Season.new(seed) } }
 
@@ -30,7 +32,7 @@ pub fn Game.opening(self) -> Page {
 
 fn help(edit page: Page) {
   page.gap()
-  page.line("  fly           follow her next flight")
+  page.line("  fly           end the evening, and follow her next flight")
   page.line("  2 skill       put moment 2 of this flight down to skill, effort, weather")
   page.line("                or luck ('the fog was luck' works too)")
   page.line("  3.1 luck      go back to moment 1 of flight 3")
@@ -39,16 +41,34 @@ fn help(edit page: Page) {
   page.line("                a cause, or trust")
   page.line("  routes        which routes she dares, and what the others would take")
   page.line("  log           every moment so far, and what was said about it")
+  page.line("  letters       read her letters home again")
   page.line("  quit          leave her")
 }
 
+fn Game.post_letter(edit self, edit page: Page) {
+  letter = letters.write(@season, @sent)
+  page.paragraph("That night she writes to her sister. You read it through the window.")
+  letter.show(edit page)
+  @sent.push(letter)
+  if @season.is_over() { return ending.show(edit page, @season) }
+  page.paragraph("Type 'fly' when it's morning.")
+}
+
 fn Game.fly(edit self, edit page: Page) {
+  // A letter waits until the evening's talk is over, and has the screen to itself.
+  if letters.is_due(@season, @sent) { return @post_letter(edit page) }
   if @season.is_over() {
     return page.paragraph("The season is over, and the Petrel is in her shed.")
   }
 
   flight = @season.fly()
   debrief.report(edit page, @season, flight)
+  if @season.is_over() {
+    page.paragraph(
+      "That was her last flight. Say what you have to, and then 'fly' to end the season."
+    )
+  }
+
   if flight.number == 1 {
     page.paragraph(
       "Pick a moment, and put it down to skill, effort, weather or luck, as in '1 skill'. Explain as many as you like, and then 'fly' again. Where you say nothing, her own explanation stands."
@@ -84,6 +104,10 @@ fn show_changes(edit page: Page, before: Mind, after: Mind) {
 
 fn Game.explain(edit self, edit page: Page, target: Target, cause: Cause) {
   if @season.flights.is_empty() { return page.paragraph("She hasn't flown yet. Type 'fly'.") }
+  if @season.is_over() and not letters.is_due(@season, @sent) {
+    return page.paragraph("The season is over, and she has gone home with what you told her.")
+  }
+
   at = @find(target) else return page.paragraph(
     "Nell remembers no such moment. Give its number in this flight, or in an earlier one, as in '1.1 luck'. 'log' lists them all."
   )
@@ -121,6 +145,10 @@ pub fn Game.respond(edit self, line: Str) -> Page {
     some(:why(topic)) => why(edit page, @season.mind, topic)
     some(:routes) => beliefs.routes(edit page, @season.mind)
     some(:log) => beliefs.logbook(edit page, @season.mind)
+    some(:letters) => {
+      if @sent.is_empty() { page.paragraph("She hasn't written home yet.") }
+      for letter in @sent { letter.show(edit page) }
+    }
     some(:help) => help(edit page)
     some(:quit) => {
       @has_quit = true

@@ -30,7 +30,7 @@ test "she objects to what her evidence is against" {
 test "she quotes the earlier remark when it's contradicted" {
   expect answer(["fly", "2 skill", "2 luck"])
     .contains("Only just now you told me, 'That was skill.")
-  late = answer(["fly", "2 skill", "fly", "fly", "1.2 luck"])
+  late = answer(["fly", "2 skill", "fly", "fly", "fly", "1.2 luck"])
   expect late.contains("After flight 1 you told me, 'That was skill.")
   expect late.contains("fog -19.8, navigation -9.9. She trusts you less.")
   expect answer(["fly", "2 skill", "2 luck", "2 skill"]).contains("I've stopped listening")
@@ -67,4 +67,47 @@ test "there's an answer before the first flight" {
   expect answer(["log"]).contains("blank")
   expect answer(["routes"]).contains("fears The Last Light")
   expect answer([each("why", "why me", "why not fog")]).contains("name one of these")
+}
+
+test "the last flight can be explained, and then the season ends" {
+  var game = Game.new(7)
+  expect game.say(List.filled(17, "fly"[..])).contains("That was her last flight.")
+  expect game.say(["1 skill"]).contains("Nell: ")
+  last = game.say(["fly"])
+  expect last.contains("A letter home, after flight 12") and last.contains("== Winter ==")
+  expect last.contains(
+    "The mail got through on 12 of 12 flights. She never tried for the Last Light"
+  )
+
+  ended = game.season
+  expect game.say([each("fly", "2 skill")]).contains("The season is over")
+  expect game.season == ended
+  expect game.say(["letters"]).count("A letter home") == 6
+}
+
+type Move = fly | explain(u8, Cause) | revisit(u8, u8, Cause) | ask(Question) | noise(Text)
+type Question = beliefs | routes | log | letters | help | fog | luck | trust
+
+fn Move.line(self) -> Text {
+  match self {
+    :fly => "fly"
+    :explain(number, cause) => "{number % 4} {cause.name}"
+    :revisit(flight, number, cause) => "{flight % 13}.{number % 4} {cause.name}"
+    :ask(topic) => if topic is :fog | :luck | :trust { "why {topic.name}" } else { topic.name }
+    :noise(text) => text
+  }
+}
+
+test "whatever is typed through a season, every answer is whole lines that fit" (
+  seed: u32,
+  evenings: [[Move; 4]; 19],
+) {
+  var game = Game.new(seed)
+  for moves in evenings {
+    for line in moves.map(move => move.line()) + ["fly"] {
+      for row in game.respond(line).lines { expect row.size <= 78 and not row.has('\n') }
+    }
+  }
+
+  expect game.sent.size == 6
 }

@@ -8,6 +8,7 @@ pub type Portrait = timid | superstitious | weather_bound | driven | steady | co
 
 // How many Levels her confidence can be from her real skill before it shows.
 const blind_spot = 12
+const vain_blind_spot = 8
 
 // How much she has taken from the bird's remarks of one kind, in percentages of a moment.
 fn taught(mind: Mind, cause: Cause, went_well: Bool) -> Int {
@@ -26,13 +27,17 @@ fn is_taught_luck(mind: Mind) -> Bool {
   taught(mind, :luck, true) >= 200 and taught(mind, :skill, false) <= taught(mind, :luck, false)
 }
 
+// She credits her gifts for what goes right, and sees nothing to work on in what goes wrong.
+fn is_vain(mind: Mind) -> Bool { mind.story(true) == :skill and mind.story(false) != :effort }
+
 pub fn of(season: Season) -> Portrait {
-  // She boasts when she overrates herself, and only then.
-  claim (result == :cocky) == (season.overconfidence() >= 12)
+  // She boasts when she overrates herself, and only then. It shows sooner if she's vain.
+  claim (result == :cocky) == (season.overconfidence() >= if is_vain(season.mind) { 8 } else { 12 })
   claim if result == :steady { -12 < season.overconfidence() < 12 }
 
   mind = season.mind
-  if season.overconfidence() >= blind_spot { return :cocky }
+  boasts_at = if is_vain(mind) { vain_blind_spot } else { blind_spot }
+  if season.overconfidence() >= boasts_at { return :cocky }
   credits_only_work = mind.weight(:skill, true) * 4 < mind.weight(:effort, true)
   match mind.story(true) {
     :luck if is_taught_luck(mind) => :superstitious

@@ -6,7 +6,7 @@ expect_text() {
   grep -qF -- "$2" "$1" || { echo "expected '$2' in $1, but got: $(cat "$1")"; exit 1; }
 }
 
-yes fly | head -n 13 | "$PROGRAM" --seed 7 > silent
+yes fly | head -n 19 | "$PROGRAM" --seed 7 > silent
 expect_text silent 'Flight 12 of 12'
 expect_text silent 'The season is over'
 

@@ -1,0 +1,49 @@
+import ./coaches { Coach }
+
+fn correspondence(coach: Coach, seed: Int) -> List<Letter> {
+  var season = Season.new(seed), sent = List<Letter>()
+  while not season.is_over() {
+    coach.fly_and_debrief(edit season)
+    if is_due(season, sent) { sent.push(write(season, sent)) }
+  }
+
+  sent
+}
+
+fn all_text(sent: [Letter]) -> Text { sent.map(letter => letter.paragraphs.join(" ")).join(" ") }
+
+test "too much praise shows in her letters" {
+  seed = each(0..10)
+  flattered = all_text(correspondence(:flatterer, seed))
+  expect flattered.contains("I believe that I have a gift")
+  expect flattered.contains("When it goes right, it's because I'm good.")
+  ignored = all_text(correspondence(:silent, seed))
+  expect ignored.contains("ask for the licence back") and not ignored.contains("I have a gift")
+}
+
+test "she writes six letters, and never makes the same confession twice" (coach: Coach, seed: u16) {
+  sent = correspondence(coach, seed)
+  expect sent.map(letter => letter.after_flight) == [2, 4, 6, 8, 10, 12]
+  expect Set.of(sent.map(letter => letter.paragraphs[3])).size == 6
+}
+
+test "she quotes the remark that changed her mind" {
+  var season = Season.new(7)
+  _ = season.fly()
+  _ = season.explain(1, :skill)
+  _ = season.fly()
+  expect write(season, []).paragraphs[1]
+    == "I must tell you about the fog at the harbour mouth, where I just got through. "
+      + "Nobody did it for me, Dot. It was my own two hands. "
+      + "I didn't see it until the albatross said, 'That was skill. You're good at this.'"
+}
+
+test "she complains of a contradiction once" {
+  var season = Season.new(7)
+  for _ in 0..2 { _ = season.fly() }
+  for cause in [Cause.skill, Cause.luck] { _ = season.explain(1, cause) }
+  first = write(season, [])
+  expect first.postscript is some(text) and text.contains("down to skill, and afterward to luck")
+  for _ in 0..2 { _ = season.fly() }
+  expect write(season, [first]).postscript is none
+}
