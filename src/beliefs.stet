@@ -76,6 +76,11 @@ pub fn routes(edit page: Page, mind: Mind) {
 
     page.line("  {stance.pad_end(7)}{capitalized(route.title).pad_end(19)}{legs}")
   }
+
+  page.paragraph("Apart from the Last Light, each route has mail only every other day.")
+  if plans.heeds_forecast(mind) {
+    page.paragraph("When the storm cone is up, she needs {plans.storm_margin} more for each leg.")
+  }
 }
 
 fn moment_line(edit page: Page, memory: Memory) {

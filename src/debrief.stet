@@ -3,7 +3,7 @@ import ./evidence { Cause }
 import ./memory { MomentId }
 import ./page { Page, capitalized }
 import ./scenes
-import ./season { Flight, Season, flights_per_season }
+import ./season { Balk, Flight, Season, flights_per_season }
 import ./sky { Forecast }
 
 table morning(forecast: Forecast) -> Str {
@@ -23,15 +23,24 @@ table first_thought_lines(went_well: Bool, cause: Cause) -> [Str; 3] {
   false | :luck    => ["Rotten luck.", "That could happen to anyone.", "It wasn't my day."]
 }
 
+fn excuse(balk: Balk, flight_number: Int) -> Text {
+  if balk.is_for_storm { return "Any other day. I know what weather can do." }
+  if balk.route.rank >= 3 {
+    return "Soon. I'd like to be surer about {balk.leg.phrase()} first."
+  }
+
+  match flight_number % 3 {
+    0 => "But there's {balk.leg.phrase()}. No. Somebody proper had better go."
+    1 => "Not with {balk.leg.phrase()}. I'm not up to it."
+    else => "I keep picturing {balk.leg.phrase()}. I couldn't."
+  }
+}
+
 fn departure(flight: Flight) -> Text {
   var text = "{morning(flight.forecast)} "
   if flight.balk is some(balk) {
     text += "Nell lingers over the bag for {balk.route.title}. "
-    text += if balk.is_for_storm {
-      "\"Any other day,\" she says. \"I know what weather can do.\" "
-    } else {
-      "\"Not with the {balk.leg.situation.noun} {balk.leg.place}. I'm not up to it.\" "
-    }
+    text += "\"{excuse(balk, flight.number)}\" "
   } else {
     text += "Nell walks past every bag but the last. "
   }

@@ -13,7 +13,7 @@ pub table birds_words(went_well: Bool, cause: Cause) -> Str {
   false | :luck    => "That was bad luck, and nothing else."
 }
 
-table recollection(ground: Ground, went_well: Bool) -> Str {
+table evidence_words(ground: Ground, went_well: Bool) -> Str {
   :weather_agrees  | true  => "It was very gentle weather."
   :weather_agrees  | false => "The weather was filthy."
   :weather_opposes | true  => "The weather was doing its best to stop me."
@@ -22,28 +22,68 @@ table recollection(ground: Ground, went_well: Bool) -> Str {
   :fluke_agrees    | false => "I saw for myself what a mean trick I was played."
   :fluke_opposes   | true  => "The only luck that I saw was bad."
   :fluke_opposes   | false => "I even had a stroke of luck, and wasted it."
-  :pattern         | true  => "That makes three running of that sort that have gone right."
-  :pattern         | false => "That makes three running of that sort that have gone wrong."
+  :pattern         | true  => "It does keep going right."
+  :pattern         | false => "It does keep going wrong."
   :practised       | _     => "I'd been drilling exactly that since five."
   :unpractised     | _     => "I hadn't drilled for it that morning."
   :struggle        | _     => "I did have to fight for it."
   :nothing         | _     => "I saw nothing to say either way."
 }
 
-// What she concludes when she's convinced, and how she carries it over to the cousin situation.
+fn recollection(memory: Memory, ground: Ground) -> Text {
+  words = evidence_words(ground, memory.went_well())
+  if ground != :pattern { return words }
+  "That's three running, with {memory.leg.situation.noun} or the like. {words}"
+}
+
+// What she concludes when she's convinced, and how she carries it over to the cousin situation. The
+// three moments of a flight each get a different wording.
 fn conclusion(memory: Memory, cause: Cause) -> Text {
   (this, that) = (memory.leg.situation.noun, memory.leg.situation.cousin.noun)
-  match (memory.went_well(), cause) {
-    (true, :skill) => "So it was me. And if I can manage {this}, why not {that}?"
-    (true, :effort) => "So it comes if I work at it. I expect that goes for {that} too."
-    (true, :weather) => "Yes. I oughtn't to think I've mastered {this}, or {that} either."
-    (true, :luck) => "Yes. It proves nothing about me and {this}, then. Or {that}."
-    (false, :skill) => "Then I can't do {this}. I suppose I'm no better with {that}."
-    (false, :effort) =>
-      "Then it can be mended. I'll work at {this}, and at {that} while I'm about it."
-    (false, :weather) => "Then it wasn't me. I'll keep an eye on the sky, for {that} as well."
-    (false, :luck) => "Then it says nothing about me and {this}. Or {that}, thank goodness."
+  wordings: [Text; 3] = match (memory.went_well(), cause) {
+    (true, :skill) => [
+      "So it was me. And if I can manage {this}, why not {that}?",
+      "Good at {this}. Me! It makes {that} look a size smaller.",
+      "All right, I'll have that one. I dare say it would serve for {that}, too.",
+    ]
+    (true, :effort) => [
+      "So it comes if I work at it. I expect that goes for {that} too.",
+      "I did earn it, didn't I? Then I could learn {that} the same way.",
+      "No gift required, only elbow grease. Next, {that}.",
+    ]
+    (true, :weather) => [
+      "Yes. I oughtn't to think I've mastered {this}, or {that} either.",
+      "So I was let off. I'll remember that when it comes to {that}.",
+      "Then I've still to meet {this} in earnest. And {that}.",
+    ]
+    (true, :luck) => [
+      "Yes. It proves nothing about me and {this}, then. Or {that}.",
+      "A present, then. I shan't count on another with {that}.",
+      "I knew it felt too easy. I expect it's all like that, {that} and everything.",
+    ]
+    (false, :skill) => [
+      "Then I can't do {this}. I suppose I'm no better with {that}.",
+      "Thank you for being frank. I'd better steer clear of {that} as well.",
+      "Oh. Yes. And I had been feeling hopeful about {that}.",
+    ]
+    (false, :effort) => [
+      "Then it can be mended. I'll work at {this}, and at {that} while I'm about it.",
+      "That stings, but I'd rather be lazy than hopeless. Where's the chapter on {that}?",
+      "Early mornings, then, for {this} and {that} both.",
+    ]
+    (false, :weather) => [
+      "Then it wasn't me. I'll keep an eye on the sky, for {that} as well.",
+      "That's a weight off. On a decent day I might manage {this}, and {that} too.",
+      "So the fault was in going at all. I must respect the forecast, with {that} most of all.",
+    ]
+    (false, :luck) => [
+      "Then it says nothing about me and {this}. Or {that}, thank goodness.",
+      "One of those things. No need to lie awake over {that}, then.",
+      "Well, I can't practise for that. Nor for {that}, if it's all a lottery.",
+    ]
   }
+
+  wordings[(memory.id.flight + memory.id.number) % 3]
 }
 
 table objection(went_well: Bool, cause: Cause) -> Str {
@@ -92,7 +132,7 @@ pub fn reply(memory: Memory, response: Response) -> Text {
         ""
       }
 
-      "{also}{recollection(remark.judgment.ground, memory.went_well())} {verdict(memory, remark)}"
+      "{also}{recollection(memory, remark.judgment.ground)} {verdict(memory, remark)}"
     }
     :heard_before(earlier) => {
       "You said so after flight {earlier.evening}. Saying it twice doesn't make it truer."

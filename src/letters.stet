@@ -15,6 +15,7 @@ const flights_per_letter = 2
 pub data Letter {
   after_flight: Int,
   portrait: Portrait,
+  creeds: List<Text>,  // How she explained success and failure when she wrote it.
   paragraphs: List<Text>,
   postscript: Text?,
   complaint: MomentId?,  // The contradiction that the postscript is about.
@@ -88,30 +89,35 @@ fn anecdote(mind: Mind, after_flight: Int) -> Text {
   }
 
   [
-    "I must tell you about the {memory.leg.situation.noun} {memory.leg.place}, where {how}.",
+    "I must tell you about {memory.leg.phrase()}, where {how}.",
     retelling(memory.went_well(), memory.account()),
     provenance(mind, memory),
   ].join(" ")
 }
 
-// Her strongest and weakest situations, and her story about herself.
+// Her strongest and weakest situations.
 fn stocktaking(mind: Mind) -> Text {
   ranked = Situation.all.sorted_by(situation => mind.confidence(situation))
   (worst, best) = (ranked[0], ranked[ranked.size - 1])
   (low, high) =
     (beliefs.self_image(mind.confidence(worst)), beliefs.self_image(mind.confidence(best)))
-  standing = if low == high {
+  if low == high {
     "Ask me about anything from {best.noun} to {worst.noun}, and it's the same: {high}"
   } else {
     "You ask how I'm getting on. {page.capitalized(best.noun)}? {high} {page.capitalized(worst.noun)}? {low}"
   }
+}
 
-  "{standing} {beliefs.creed(true, mind.story(true))} {beliefs.creed(false, mind.story(false))}"
+// She sets out her story in the first letter, and after that only when it changes.
+fn reflection(creeds: [Text], sent: [Letter]) -> Text {
+  previous = sent.last() else return " I have it all worked out. {creeds.join(" ")}"
+  changed = creeds.filter(creed => not previous.creeds.has(creed))
+  if changed.is_empty() { "" } else { " I see it differently now. {changed.join(" ")}" }
 }
 
 fn complaint_about(memory: Memory) -> Text {
   clash = memory.contradiction else panic("she only complains of a contradiction")
-  "The albatross put the {memory.leg.situation.noun} {memory.leg.place} down to {clash.earlier.cause.name}, and afterward to {clash.cause.name}. It can't be both. Do you suppose that it just says things?"
+  "The albatross put {memory.leg.phrase()} down to {clash.earlier.cause.name}, and afterward to {clash.cause.name}. It can't be both. Do you suppose that it just says things?"
 }
 
 pub fn write(season: Season, sent: [Letter]) -> Letter {
@@ -129,10 +135,11 @@ pub fn write(season: Season, sent: [Letter]) -> Letter {
     voices.confession(voice, sent.count(letter => letter.portrait == voice))
   }
 
+  creeds = [true, false].map(went_well => "{beliefs.creed(went_well, mind.story(went_well))}")
   paragraphs: List<Text> = [
     "{voices.home_news[sent.size]} My last two trips were {travels(season.flights[since..])}.",
     anecdote(mind, since),
-    stocktaking(mind),
+    stocktaking(mind) + reflection(creeds, sent),
     heart,
   ]
 
@@ -143,6 +150,7 @@ pub fn write(season: Season, sent: [Letter]) -> Letter {
   Letter {
     after_flight: season.flights.size,
     portrait: voice,
+    creeds,
     paragraphs,
     postscript: grievance.map(memory => complaint_about(memory)),
     complaint: grievance?.id,

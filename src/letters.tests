@@ -47,3 +47,8 @@ test "she complains of a contradiction once" {
   for _ in 0..2 { _ = season.fly() }
   expect write(season, [first]).postscript is none
 }
+
+test "she tells her story again only when it changes" {
+  expect all_text(correspondence(:silent, 7)).count("When it goes right") == 1
+  expect all_text(correspondence(:taskmaster, 7)).contains("I see it differently now.")
+}

@@ -7,10 +7,12 @@ import ./world { Leg, Route, Situation, likeness }
 // She heeds the forecast once she blames the weather for about one whole failure.
 pub fn heeds_forecast(mind: Mind) -> Bool { mind.weight(:weather, false) >= 100 }
 
+pub const storm_margin = 10
+
 // The confidence that she needs for a leg, in tenths of a Level.
 pub fn nerve_needed(mind: Mind, leg: Leg, forecast: Forecast) -> Int {
   is_wary = forecast == :stormy and heeds_forecast(mind)
-  (leg.difficulty + if is_wary { 10 } else { 0 }) * 10
+  (leg.difficulty + if is_wary { storm_margin } else { 0 }) * 10
 }
 
 fn shortfall(mind: Mind, leg: Leg, forecast: Forecast) -> Int {

@@ -24,6 +24,11 @@ pub type Level = Int where 0 <= it <= 100
 
 pub data Leg { situation: Situation, difficulty: Level, place: Text }
 
+// Names the leg in a sentence, as in "the fog in the Narrows".
+pub fn Leg.phrase(self) -> Text {
+  "the {@situation.word}{if @situation == :engine { " trouble" } else { "" }} {@place}"
+}
+
 // A route's rank says how much she'd like to be the pilot who flies it.
 pub table Route | rank: Int | title: Str          | cargo: Str {
   harbour_round | 0         | "the Harbour Round" | "gas bills and a seed catalogue"
