@@ -176,6 +176,11 @@ pub fn Memory.hear(edit self, cause: Cause, evening: Int, trust: Percent) -> Res
   claim (result is :contradicted(_) | :still_in_doubt(_)) == (old self).was_told_otherwise(cause)
   claim if (old self).was_told_otherwise(cause) { @lesson() == (old self).own_lesson() }
 
+  // She never comes even halfway to believing what her evidence is against.
+  claim if result is :weighed(remark) and @evidence.judge(cause).fit == :against {
+    remark.credence < 50
+  }
+
   // She forgets nothing that she's told, up to the contradiction.
   claim every said: Cause {
     if (old self).was_told(said) { @was_told(said) }

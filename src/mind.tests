@@ -1,4 +1,5 @@
-import ./helpers { explain_latest, live }
+import ./helpers { Step, explain_latest, live, mind_after }
+import ./world { Level }
 
 test "left alone, she thanks luck for a success and blames herself for a failure" {
   var mind = Mind.new()
@@ -98,4 +99,16 @@ test "a remark that can't raise her trust any further is recorded as adding noth
 
   expect mind.trust == 100
   expect mind.memories.last_items(2).map(memory => memory.remarks[0].trust_change) == [2, 0]
+}
+
+test "her real skill leaves no mark on her mind, except by how things turn out" (
+  steps: List<Step>,
+  event: Event,
+  other_skill: Level,
+) {
+  var mind = mind_after(steps), twin = mind_after(steps)
+  id = MomentId { flight: 99, number: 1 }
+  mind.remember(id, event, false)
+  twin.remember(id, Event { ..event, skill: other_skill }, false)
+  expect mind == twin
 }

@@ -13,3 +13,17 @@ expect_text silent 'The season is over'
 printf '\377\376\r\nfly' | "$PROGRAM" > damaged
 expect_text damaged "Nell doesn't follow"
 expect_text damaged 'Flight 1 of 12'
+
+# A whole season of praise, with a line of 10 MB and 100,000 more remarks in the middle of it.
+praise() { for _ in $(seq "$1"); do printf 'fly\n1 skill\n2 skill\n3 skill\n'; done; }
+{
+  praise 9
+  head -c 10000000 /dev/zero | tr '\0' x
+  echo
+  yes '1.1 skill' | head -n 100000
+  praise 9
+  echo 'why fog'
+} | "$PROGRAM" --seed 7 > praised
+expect_text praised "Saying it twice"
+expect_text praised '== Winter =='
+expect_text praised 'in all. Lessons from navigation count by half.'
