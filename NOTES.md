@@ -21,3 +21,20 @@
 6. If I give one moment incompatible explanations, she notices, however long ago the first was.
    She then throws out what I said of it and trusts me less. Repeating myself gains me nothing.
 7. Too much praise makes her overconfident, and it shows in her letters.
+
+## Other rules
+- The similar situations are crosswind and swell, fog and navigation, and ice and engine.
+- She starts with no confidence, and with a leaning to thank luck and blame herself. That leaning is
+  her temperament, and the one thing about her that comes from no flight.
+- Her evidence is the weather, any fluke that she saw, whether she practised that morning, and
+  whether her last two tries at that sort of thing went the same way. She misses a third of flukes.
+- A moment that surprises her counts for up to twice as much.
+- After a contradiction she ignores anything more about that moment, at no further cost in trust.
+- The less she trusts the bird, the less she believes it, down to a quarter as much.
+- She practises at most one leg before a flight. She also improves on a leg that goes well, unless
+  it's far too easy for her.
+- A mishap ends the flight and loses the mail, but never ends the season. A botched leg does neither.
+- She writes after every second flight, once the evening's talk is over. After the last letter,
+  nothing more can be explained, but everything can still be read.
+- An explanation with a word that the game doesn't know, such as "not", is refused and not guessed at.
+- The end of the input ends the program quietly, with exit code 0.
