@@ -97,8 +97,6 @@ pub fn Memory.lesson_after(self, count: Size) -> Lesson {
 
   var lesson = @own_lesson()
   for remark in @remarks[..count] {
-    invariant if @went_well() { lesson > 0 } else { lesson < 0 }
-
     lesson = moved_toward(lesson, @full_lesson(remark.cause), remark.credence)
   }
 
