@@ -51,7 +51,7 @@ she can become.
   moment's lesson then goes back to her own, and the first clash costs you trust, if any is left.
   Repeating a remark changes nothing.
 - A letter takes the boastful voice only when she really overrates herself, and always when she does
-  so by 12 points or more.
+  so by an average of 12 points or more. Working out that average is only tested.
 
 ## What's only tested
 - That her real skill reaches her beliefs only through how flights turn out.

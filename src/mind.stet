@@ -102,6 +102,7 @@ pub fn Mind.hear(edit self, at: Size, cause: Cause, evening: Int) -> Response {
   // A contradiction is noticed and costs trust, and a repetition gains nothing.
   claim (result is :contradicted(_) | :still_in_doubt(_))
     == (old @memories)[at].was_told_otherwise(cause)
+  claim (result is :still_in_doubt(_)) == ((old @memories)[at].contradiction is not none)
   claim if result is :contradicted(_) { @trust < old @trust or @trust == 0 }
   claim if (old @memories)[at].was_told(cause) { self == old self }
 
