@@ -75,6 +75,18 @@ test "an explanation is a moment and a cause" {
   expect parse("11.3 effort") == :explain(:id(MomentId { flight: 11, number: 3 }), :effort)
 }
 
+test "every cause can be given for every moment of a season" {
+  (cause, situation) = (each(Cause.all), each(Situation.all))
+  expect parse("{situation.word} {cause.name}") == :explain(:situation(situation), cause)
+  for number in 1..=3 {
+    expect parse("{number} {cause.name}") == :explain(:number(number), cause)
+    for flight in 1..=12 {
+      id = MomentId { flight, number }
+      expect parse("{id} {cause.name}") == :explain(:id(id), cause)
+    }
+  }
+}
+
 test "anything doubtful isn't an explanation" {
   expect parse(each("2 wasn't luck", "2 not luck", "2 skill luck", "1 2 luck", "skill luck"))
     is none

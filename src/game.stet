@@ -6,7 +6,7 @@ import ./dialogue
 import ./ending
 import ./evidence { Cause }
 import ./letters { Letter }
-import ./memory { MomentId }
+import ./memory { Memory, MomentId }
 import ./mind { Mind }
 import ./page { Page, capitalized, signed_tenths }
 import ./season { Season }
@@ -76,8 +76,22 @@ fn Game.fly(edit self, edit page: Page) {
   }
 }
 
+spec fn points_at(target: Target, memory: Memory, latest_flight: Int) -> Bool {
+  match target {
+    :id(id) => memory.id == id
+    :number(number) => memory.id.flight == latest_flight and memory.id.number == number
+    :situation(situation) => memory.id.flight == latest_flight and memory.leg.situation == situation
+  }
+}
+
 // Returns the position of a moment in her memory.
 fn Game.find(self, target: Target) -> Size? {
+  spec memories = @season.mind.memories
+  claim match result {
+    some(at) => at < memories.size and points_at(target, memories[at], @season.flights.size)
+    none => every memory in memories { not points_at(target, memory, @season.flights.size) }
+  }
+
   latest = @season.flights.size
   match target {
     :id(id) => @season.mind.find(id)
@@ -102,7 +116,25 @@ fn show_changes(edit page: Page, before: Mind, after: Mind) {
   if not notes.is_empty() { page.hang("      ", "[{notes.join(" ")}]") }
 }
 
+// She listens from her first landing until her sixth letter. In that time she hears the very cause
+// that was given, of the very moment that was meant. Talk changes nothing else.
+spec fn Game.has_heard(self, before: Game, target: Target, cause: Cause) -> Bool {
+  (then, evening) = (before.season, before.season.flights.size)
+  is_listening = evening >= 1 and (evening < 12 or evening >= (before.sent.size + 1) * 2)
+  if is_listening and before.find(target) is some(at) {
+    @season.mind.has_heard(then.mind, at, cause, evening)
+      and @season.skills == then.skills
+      and @season.flights == then.flights
+      and @season.seed == then.seed
+      and @sent == before.sent
+  } else {
+    @season == then and @sent == before.sent
+  }
+}
+
 fn Game.explain(edit self, edit page: Page, target: Target, cause: Cause) {
+  claim @has_heard(old self, target, cause)
+
   if @season.flights.is_empty() { return page.paragraph("She hasn't flown yet. Type 'fly'.") }
   if @season.is_over() and not letters.is_due(@season, @sent) {
     return page.paragraph("The season is over, and she has gone home with what you told her.")
@@ -135,6 +167,15 @@ fn why(edit page: Page, mind: Mind, topic: Topic?) {
 }
 
 pub fn Game.respond(edit self, line: Str) -> Page {
+  // An explanation reaches her as it was typed, and only that and a flight can change her.
+  claim if not line.is_blank() and command.parse(line) is some(:explain(target, cause)) {
+    @has_heard(old self, target, cause)
+  }
+
+  claim if line.is_blank() or command.parse(line) is not some(:explain(_, _) | :fly) {
+    @season == old @season and @sent == old @sent
+  }
+
   var page = Page.new()
   if line.is_blank() { return page }
   match command.parse(line) {

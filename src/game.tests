@@ -111,3 +111,42 @@ test "whatever is typed through a season, every answer is whole lines that fit" 
 
   expect game.sent.size == 6
 }
+
+type Wording = by_id | cause_first | by_number | by_situation
+data Saying { pick: u8, cause: Cause, wording: Wording }
+
+test "she hears the cause that was typed, about the moment that was meant" (
+  seed: u32,
+  evenings: [[Saying; 3]; 12],
+) {
+  var game = Game.new(seed), twin = Season.new(seed)
+  for sayings in evenings {
+    if letters.is_due(twin, game.sent) { _ = game.say(["fly"]) }
+    _ = game.say(["fly"])
+    flight = twin.fly()
+    for Saying { pick, cause, wording } in sayings {
+      reach = if wording is :by_id | :cause_first {
+        twin.mind.memories.size
+      } else {
+        flight.events.size
+      }
+
+      at = twin.mind.memories.size - 1 - Int(pick) % reach
+      (id, leg) = (twin.mind.memories[at].id, twin.mind.memories[at].leg)
+      reply = game.say([
+        match wording {
+          :by_id => "{id.flight}.{id.number} {cause.name}"
+          :cause_first => "{cause.name.upper_ascii()}: {id.flight}.{id.number}"
+          :by_number => "{id.number} {cause.name}"
+          :by_situation => "The {leg.situation.word} was down to {cause.name}."
+        },
+      ])
+
+      _ = twin.explain(at, cause)
+      expect game.season == twin
+      (birds_part, some(_)) = reply.cut_text("Nell: ") else panic("she didn't answer")
+      expect birds_part.contains("{leg.place}?")
+      expect Cause.all.filter(each_cause => birds_part.contains(each_cause.name)) == [cause]
+    }
+  }
+}

@@ -25,6 +25,18 @@ test "a seed repeats its season, and another seed doesn't" with scenarios {
   })
 }
 
+test "every line goes to the game as it was typed, and its whole answer is printed" with scenarios {
+  lines = [
+    "fly", "1 skill", "2 effort", "", "fly", "1.3 weather", "2 luck", "1.1 luck", "fly", "log",
+  ]
+  var game = Game.new(7)
+  var expected = game.opening().lines
+  for line in lines { expected += game.respond(line).lines }
+  with_tool(() => {
+    expect run_command("--seed 7", input: lines.join("\n")).stdout == expected.join("\n") + "\n"
+  })
+}
+
 test "a bad seed is refused" with scenarios {
   with_tool(() => { expect run_command("--seed soon").exit_code == 2 })
 }

@@ -169,7 +169,32 @@ pub spec fn Memory.was_told_otherwise(self, cause: Cause) -> Bool {
   }
 }
 
+// Whether this is `before` with one explanation added to its record, and nothing else changed.
+pub spec fn Memory.has_heard(self, before: Memory, cause: Cause, evening: Int) -> Bool {
+  if before.contradiction is not none or before.was_told(cause) { return self == before }
+  is_same_moment = @id == before.id
+    and @leg == before.leg
+    and @evidence == before.evidence
+    and @impact == before.impact
+    and @first_thought == before.first_thought
+  is_same_moment
+    and if before.was_told_otherwise(cause) {
+      @remarks == before.remarks
+        and @contradiction is some(clash)
+        and clash.cause == cause
+        and clash.evening == evening
+    } else {
+      @contradiction is none
+        and @remarks.last() is some(remark)
+        and @remarks == before.remarks + [remark]
+        and remark.cause == cause
+        and remark.evening == evening
+    }
+}
+
 pub fn Memory.hear(edit self, cause: Cause, evening: Int, trust: Percent) -> Response {
+  claim @has_heard(old self, cause, evening)
+
   // She notices every contradiction, imagines none, and falls back on her own view.
   claim (result is :contradicted(_) | :still_in_doubt(_)) == (old self).was_told_otherwise(cause)
   claim if (old self).was_told_otherwise(cause) { @lesson() == (old self).own_lesson() }

@@ -88,9 +88,22 @@ pub fn Mind.remember(edit self, id: MomentId, event: Event, had_practised: Bool)
 
 pub fn Mind.find(self, id: MomentId) -> Size? { @memories.find_where(memory => memory.id == id) }
 
+// Whether this is `before` after one explanation of the memory at this position, and of no other.
+pub spec fn Mind.has_heard(self, before: Mind, at: Int, cause: Cause, evening: Int) -> Bool {
+  @memories.size == before.memories.size and every position, memory in @memories {
+    if position == at {
+      memory.has_heard(before.memories[position], cause, evening)
+    } else {
+      memory == before.memories[position]
+    }
+  }
+}
+
 // The bird puts the memory at this position down to a cause.
 pub fn Mind.hear(edit self, at: Size, cause: Cause, evening: Int) -> Response {
   require at < @memories.size
+
+  claim @has_heard(old self, at, cause, evening)
 
   // A remark leaves her confidence in unlike situations as it was.
   claim every other: Situation {

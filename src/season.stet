@@ -82,7 +82,8 @@ pub fn Season.explain(edit self, at: Size, cause: Cause) -> Response {
   require at < @mind.memories.size
 
   // Talk changes neither her real skill nor what happened.
-  claim @skills == old @skills and @flights == old @flights
+  claim @skills == old @skills and @flights == old @flights and @seed == old @seed
+  claim @mind.has_heard(old @mind, at, cause, @flights.size)
 
   @mind.hear(at, cause, @flights.size)
 }
