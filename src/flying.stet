@@ -59,15 +59,34 @@ pub fn Skills.after_practice(self, practised: Situation?) -> Skills {
 }
 
 // A leg that's far too easy teaches nothing, and a failure only shows her what to practise.
-pub fn Skills.learn_from(edit self, event: Event) {
+fn Skills.learn_from(edit self, event: Event) {
   if not event.outcome.went_well or event.skill - event.leg.difficulty > 20 { return }
   @improve(event.leg.situation, 1)
+}
+
+pub fn Skills.after_flight(self, events: [Event]) -> Skills {
+  // She never gets worse, and only gets better at the sort of thing that went well.
+  claim every situation: Situation { result.at(situation) >= @at(situation) }
+  claim every situation: Situation {
+    result.at(situation) == @at(situation) or any event in events {
+      event.outcome.went_well and likeness(event.leg.situation, situation) > 0
+    }
+  }
+
+  var skills = self
+  for event in events { skills.learn_from(event) }
+  skills
 }
 
 // Returns the flight's moments in order.
 pub fn fly(skills: Skills, route: Route, conditions: [Conditions; 3]) -> List<Event> {
   claim 1 <= result.size <= 3
   claim result.size == 3 or result[result.size - 1].outcome == :mishap
+  claim every at, event in result { event.outcome != :mishap or at == result.size - 1 }
+  claim every at, event in result {
+    event.conditions == conditions[at] and event.skill == skills.at(event.leg.situation)
+  }
+
   claim every at, event in result {
     event.leg == route.legs()[at]
       and event.outcome

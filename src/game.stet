@@ -54,7 +54,21 @@ fn Game.post_letter(edit self, edit page: Page) {
   page.paragraph("Type 'fly' when it's morning.")
 }
 
+// Only claims call this, since they can't make a call that edits.
+fn flown(season: Season) -> Season {
+  var next = season
+  _ = next.fly()
+  next
+}
+
+spec fn Game.has_moved_on(self, before: Game) -> Bool {
+  is_grounded = before.season.is_over() or letters.is_due(before.season, before.sent)
+  @season == if is_grounded { before.season } else { flown(before.season) }
+}
+
 fn Game.fly(edit self, edit page: Page) {
+  claim @has_moved_on(old self)
+
   // A letter waits until the evening's talk is over, and has the screen to itself.
   if letters.is_due(@season, @sent) { return @post_letter(edit page) }
   if @season.is_over() {
@@ -172,6 +186,7 @@ pub fn Game.respond(edit self, line: Str) -> Page {
     @has_heard(old self, target, cause)
   }
 
+  claim if not line.is_blank() and command.parse(line) == :fly { @has_moved_on(old self) }
   claim if line.is_blank() or command.parse(line) is not some(:explain(_, _) | :fly) {
     @season == old @season and @sent == old @sent
   }

@@ -25,6 +25,13 @@ pub fn dares(mind: Mind, route: Route, forecast: Forecast) -> Bool {
   claim if result { believes_equal_to(mind, route) }
   claim if forecast != :stormy and believes_equal_to(mind, route) { result }
 
+  // The storm cone only stops her if she believes in it, and then she wants 10 Levels in hand.
+  claim if forecast == :stormy {
+    result == every leg in route.legs() {
+      doubt(mind, leg) <= if heeds_forecast(mind) { -100 } else { 0 }
+    }
+  }
+
   route.legs().all(leg => shortfall(mind, leg, forecast) <= 0)
 }
 
@@ -63,8 +70,20 @@ pub fn thinks_worth_practising(mind: Mind, situation: Situation) -> Bool {
   effort >= 50 and effort * 2 > weight_near(mind, situation, :luck)
 }
 
+spec fn doubt(mind: Mind, leg: Leg) -> Int { leg.difficulty * 10 - mind.confidence(leg.situation) }
+
 // What she practises before a flight: the leg that she's least sure of, among those worth the work.
 pub fn choose_practice(mind: Mind, route: Route) -> Situation? {
+  claim (result is none)
+    == every leg in route.legs() { not thinks_worth_practising(mind, leg.situation) }
+  claim if result is some(situation) {
+    thinks_worth_practising(mind, situation) and any chosen in route.legs() {
+      chosen.situation == situation and every leg in route.legs() {
+        if thinks_worth_practising(mind, leg.situation) { doubt(mind, leg) <= doubt(mind, chosen) }
+      }
+    }
+  }
+
   worthwhile = route.legs().filter(leg => thinks_worth_practising(mind, leg.situation))
   worthwhile.max_by(leg => shortfall(mind, leg, :fair))?.situation
 }

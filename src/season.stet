@@ -45,12 +45,21 @@ fn balk(mind: Mind, day: sky.Day, chosen: Route) -> Balk? {
 pub fn Season.fly(edit self) -> Flight {
   require not @is_over()
 
-  // The route comes from her mind alone. What happens on it comes from her skill, with any practice
-  // that morning, and the day's conditions.
+  // The route, the one that she shies from and her practice come from her mind alone. What happens
+  // comes from her skill, with any practice that morning, and the day's conditions.
   spec today = sky.day(old @seed, (old @flights).size + 1)
   claim result.route == plans.choose_route(old @mind, today.board, today.forecast)
+  claim result.balk == balk(old @mind, today, result.route)
+  claim result.practised == plans.choose_practice(old @mind, result.route)
   claim result.events
     == flying.fly((old @skills).after_practice(result.practised), result.route, today.conditions)
+
+  // She gets better by practice and by flying, and never by what she believes.
+  claim @skills == (old @skills).after_practice(result.practised).after_flight(result.events)
+
+  // The flight goes on the record as it was flown.
+  claim @flights == old @flights + [result] and @seed == old @seed
+  claim result.number == @flights.size and result.forecast == today.forecast
 
   number = @flights.size + 1
   day = sky.day(@seed, number)
@@ -67,8 +76,8 @@ pub fn Season.fly(edit self) -> Flight {
     events,
   }
 
+  @skills = @skills.after_flight(flight.events)
   for at, event in flight.events {
-    @skills.learn_from(event)
     id = MomentId { flight: number, number: at + 1 }
     @mind.remember(id, event, practised == event.leg.situation)
   }

@@ -38,6 +38,38 @@ test "a pilot who is secretly better picks the same route, and flies it no worse
   expect ace_flight.events.all(event => event.outcome == :clean)
 }
 
+test "her real skill has no say in her route, her practice or her excuse" (
+  coach: Coach,
+  seed: u16,
+  other_skills: Skills,
+) {
+  var season = Season.new(seed)
+  while not season.is_over() {
+    var same = copy season, changed = Season { ..season, skills: other_skills }
+    (a, b) = (same.fly(), changed.fly())
+    expect (a.route, a.practised, a.balk) == (b.route, b.practised, b.balk)
+    coach.fly_and_debrief(edit season)
+  }
+}
+
+test "she only shies from the next route up, and for a reason that she believes" {
+  coach = each(Coach.all)
+  var season = Season.new(each(0..8))
+  while not season.is_over() {
+    mind = season.mind
+    coach.fly_and_debrief(edit season)
+    flight = season.flights[season.flights.size - 1]
+    expect (flight.balk is none) == (flight.route == :last_light)
+    shied = flight.balk else continue
+    expect shied.route.rank == flight.route.rank + 1 and shied.route.legs().has(shied.leg)
+    is_beyond_her = mind.confidence(shied.leg.situation) < shied.leg.difficulty * 10
+    expect shied.is_for_storm == not is_beyond_her
+    if shied.is_for_storm {
+      expect flight.forecast == :stormy and plans.heeds_forecast(mind)
+    }
+  }
+}
+
 test "praise that changes neither route nor practice changes no outcome" (seed: u16) {
   var praised = Season.new(seed), ignored = Season.new(seed)
   Coach.flatterer.fly_and_debrief(edit praised)
