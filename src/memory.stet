@@ -1,6 +1,6 @@
 // One remembered moment: what she made of it, what the bird said of it, and what it teaches her.
 import ./evidence { Cause, Evidence, Fit, Judgment, Percent, are_incompatible, credence }
-import ./flying { Outcome }
+import ./flying { Event, Outcome }
 import ./world { Leg }
 
 // Names a moment. Both numbers start at 1, and it's written as 3.2.
@@ -73,6 +73,16 @@ pub fn Memory.new(
 }
 
 pub fn Memory.went_well(self) -> Bool { @evidence.outcome.went_well }
+
+// Whether she has this moment as it really was, apart from a fluke that she missed.
+pub spec fn Memory.recalls(self, event: Event, had_practised: Bool) -> Bool {
+  @leg == event.leg
+    and @evidence.outcome == event.outcome
+    and @evidence.weather == event.conditions.weather
+    and @evidence.luck
+      == (if event.conditions.is_fluke_hidden { :even } else { event.conditions.luck })
+    and @evidence.had_practised == had_practised
+}
 
 fn Memory.full_lesson(self, cause: Cause) -> Lesson {
   everyday_lesson(@evidence.outcome, cause) * @impact / 100

@@ -3,7 +3,7 @@
 import ./evidence { Cause, Evidence, Fit, Percent }
 import ./flying { Event }
 import ./memory { Impact, Lesson, Memory, MomentId, Response }
-import ./world { Situation, likeness }
+import ./world { Level, Situation, likeness }
 
 pub const first_trust = 80
 
@@ -81,9 +81,78 @@ fn Mind.impact(self, event: Event) -> Impact {
 }
 
 pub fn Mind.remember(edit self, id: MomentId, event: Event, had_practised: Bool) {
+  // She adds one true memory, of which nothing has been said yet, and keeps the rest as they were.
+  claim @memories.last() is some(memory)
+    and @memories == old @memories + [memory]
+    and memory.id == id
+    and memory.recalls(event, had_practised)
+    and memory.remarks.is_empty()
+    and memory.contradiction is none
+
   is_pattern = @is_pattern(event.leg.situation, event.outcome.went_well)
   evidence = Evidence.of(event, had_practised, is_pattern)
   @memories.push(Memory.new(id, event.leg, evidence, @impact(event), @first_thought(evidence)))
+}
+
+// Her real skill leaves no mark on her mind, except by how things turn out. This is never run: it's
+// a function because a claim can't call `remember` itself.
+pub fn is_blind_to_skill(
+  mind: Mind,
+  id: MomentId,
+  event: Event,
+  had_practised: Bool,
+  skill: Level,
+) -> Bool {
+  claim result
+
+  var one = copy mind, other = copy mind
+  one.remember(id, event, had_practised)
+  other.remember(id, Event { ..event, skill }, had_practised)
+  one == other
+}
+
+// She lives through a flight, having drilled for at most one situation that morning.
+pub fn Mind.after_flight(take self, flight: Int, events: [Event], practised: Situation?) -> Mind {
+  claim result.trust == @trust
+  claim result.memories.size == @memories.size + events.size
+  claim every at, memory in @memories { result.memories[at] == memory }
+  claim every at in @memories.size..result.memories.size {
+    is_fresh(
+      result.memories[at],
+      flight,
+      at - @memories.size,
+      events[at - @memories.size],
+      practised,
+    )
+  }
+
+  // A flight leaves her confidence in unlike situations as it was.
+  claim every other: Situation {
+    if every event in events { likeness(event.leg.situation, other) == 0 } {
+      result.confidence(other) == @confidence(other)
+    }
+  }
+
+  var mind = self
+  for at, event in events {
+    mind.remember(MomentId { flight, number: at + 1 }, event, practised == event.leg.situation)
+  }
+
+  mind
+}
+
+spec fn is_fresh(
+  memory: Memory,
+  flight: Int,
+  at: Int,
+  event: Event,
+  practised: Situation?,
+) -> Bool {
+  memory.id.flight == flight
+    and memory.id.number == at + 1
+    and memory.recalls(event, practised == event.leg.situation)
+    and memory.remarks.is_empty()
+    and memory.contradiction is none
 }
 
 pub fn Mind.find(self, id: MomentId) -> Size? { @memories.find_where(memory => memory.id == id) }

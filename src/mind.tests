@@ -1,5 +1,4 @@
 import ./helpers { Step, explain_latest, live, mind_after }
-import ./world { Level }
 
 test "left alone, she thanks luck for a success and blames herself for a failure" {
   var mind = Mind.new()

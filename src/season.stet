@@ -1,7 +1,7 @@
 // A season of flights. This is the one place where her beliefs and her real skill meet.
 import ./evidence { Cause }
 import ./flying { Event, Skills }
-import ./memory { MomentId, Response }
+import ./memory { Memory, MomentId, Response }
 import ./mind { Mind }
 import ./plans
 import ./sky { Forecast }
@@ -28,6 +28,19 @@ pub type Season {
   pub readonly skills: Skills,
   pub readonly mind: Mind,
   pub readonly flights: List<Flight> = [],
+}
+  // She has one memory of each moment that she flew, and no others.
+  claim every memory in @mind.memories { is_memory_of(@flights, memory) }
+  claim @mind.memories.size == @flights.sum(flight => flight.events.size)
+  claim every i, a in @mind.memories {
+    every j, b in @mind.memories { i == j or a.id != b.id }
+  }
+
+// Whether the memory's id names a moment of these flights, and it's true to that moment.
+spec fn is_memory_of(flights: [Flight], memory: Memory) -> Bool {
+  flight = flights.get(memory.id.flight - 1) else return false
+  event = flight.events.get(memory.id.number - 1) else return false
+  memory.recalls(event, flight.practised == event.leg.situation)
 }
 
 pub fn Season.new(seed: Int) -> Season {
@@ -57,6 +70,9 @@ pub fn Season.fly(edit self) -> Flight {
   // She gets better by practice and by flying, and never by what she believes.
   claim @skills == (old @skills).after_practice(result.practised).after_flight(result.events)
 
+  // Her mind changes by what happened, and by nothing else.
+  claim @mind == (old @mind).after_flight(result.number, result.events, result.practised)
+
   // The flight goes on the record as it was flown.
   claim @flights == old @flights + [result] and @seed == old @seed
   claim result.number == @flights.size and result.forecast == today.forecast
@@ -77,11 +93,7 @@ pub fn Season.fly(edit self) -> Flight {
   }
 
   @skills = @skills.after_flight(flight.events)
-  for at, event in flight.events {
-    id = MomentId { flight: number, number: at + 1 }
-    @mind.remember(id, event, practised == event.leg.situation)
-  }
-
+  @mind = @mind.after_flight(number, flight.events, practised)
   @flights.push(flight)
   flight
 }
