@@ -3,12 +3,21 @@ import ./evidence { Cause }
 import ./memory { Memory }
 import ./season { Season }
 
-pub type Coach = silent | flatterer | critic | fatalist | taskmaster | weather_bore | mentor
+pub type Coach =
+  | silent
+  | flatterer
+  | apologist
+  | critic
+  | fatalist
+  | taskmaster
+  | weather_bore
+  | mentor
 
 pub fn Coach.explanation(self, season: Season, memory: Memory) -> Cause? {
   match self {
     :silent => none
     :flatterer => if memory.went_well() { :skill } else { :luck }
+    :apologist => if memory.went_well() { :skill } else { :weather }
     :critic => if memory.went_well() { :luck } else { :skill }
     :fatalist => :luck
     :taskmaster => :effort

@@ -1,12 +1,12 @@
 import ./coaches { Coach }
 
 table usual_result(coach: Coach) -> Portrait {
-  :silent or :critic => :timid
-  :flatterer         => :cocky
-  :fatalist          => :superstitious
-  :taskmaster        => :driven
-  :weather_bore      => :weather_bound
-  :mentor            => :steady
+  :silent or :critic       => :timid
+  :flatterer or :apologist => :cocky
+  :fatalist                => :superstitious
+  :taskmaster              => :driven
+  :weather_bore            => :weather_bound
+  :mentor                  => :steady
 }
 
 test "each kind of bird usually makes its own kind of pilot" {
