@@ -1,0 +1,171 @@
+// These read what the player sees, on every evening of whole seasons, and set it beside her mind.
+import ./coaches { Coach }
+import ./sittings { Sitting, evenings, read_tenths, sample_seeds }
+
+fn a_season() -> List<Sitting> { evenings(each(Coach.all), each(sample_seeds)) }
+
+test "those seasons reach every state that changes what's printed" {
+  minds = Coach.all
+    .flat_map(coach => sample_seeds.map(seed => evenings(coach, seed)))
+    .flat_map(season => season.map(sitting => sitting.twin.mind))
+  expect minds.any(mind => Situation.all.any(situation => mind.confidence(situation) < 0))
+  expect minds.any(mind => Route.all.any(route => {
+    route.rank > 0 and plans.dares(mind, route, :fair) != plans.dares(mind, route, :stormy)
+  }))
+
+  expect minds.any(
+    mind => plans.thinks_worth_practising(mind, :fog)
+      and not plans.thinks_worth_practising(mind, :ice)
+  )
+  expect minds.any(mind => mind.memories.any(memory => memory.remarks.size == 2))
+  expect minds.any(mind => mind.memories.any(memory => memory.contradiction is not none))
+  expect minds.any(mind => mind.trust == 0) and minds.any(mind => mind.trust == 100)
+}
+
+// What a trace has to say of a memory: the moment, and then each thing that was thought or said.
+fn record_of(memory: Memory) -> List<Text> {
+  Memory { id, leg, evidence, first_thought, .. } = memory
+  var lines: List<Text> = [
+    "{id.flight}.{id.number} {capitalized(leg.situation.name)} {leg.place}: {evidence.outcome.label}.",
+    "she put it down to {first_thought.name}",
+  ]
+
+  for remark in memory.remarks {
+    lines.push(
+      "after flight {remark.evening} you said {remark.cause.name}, and she believed it {remark.credence}%"
+    )
+  }
+
+  if memory.contradiction is some(clash) {
+    lines.push("after flight {clash.evening} you said {clash.cause.name}, and she threw it all out")
+  }
+
+  lines
+}
+
+fn is_alike(a: Situation, b: Situation) -> Bool {
+  a == b
+    or (a, b) is (:crosswind, :swell)
+      | (:swell, :crosswind)
+      | (:fog, :navigation)
+      | (:navigation, :fog)
+      | (:ice, :engine)
+      | (:engine, :ice)
+}
+
+test self_image {
+  -1  => "I'm a danger to the public."
+  0   => "I can't really do it."
+  100 => "I might manage, close to home."
+  200 => "I can do it."
+  300 => "I'm good at it."
+  450 => "There's nobody better."
+}
+
+test "'beliefs' shows each situation's own confidence" {
+  for sitting in a_season() {
+    rows = sitting.ask("beliefs").rows
+    for at, situation in Situation.all {
+      confidence = sitting.twin.mind.confidence(situation)
+      words = rows[at + 1].words().list()
+      expect words[0] == situation.name and read_tenths(words[1]) == confidence
+      expect words[2..].join(" ") == self_image(confidence)
+    }
+  }
+}
+
+test "'why fog' lists every moment and remark that counts, and its figures add up" {
+  for sitting in a_season() {
+    mind = sitting.twin.mind
+    for situation in Situation.all {
+      confidence = mind.confidence(situation)
+      rows = sitting.ask("why {situation.name}").rows
+      expect rows[0] == "== {capitalized(situation.noun)}: \"{self_image(confidence)}\" =="
+      memories = mind.memories.filter(memory => is_alike(memory.leg.situation, situation))
+      if memories.is_empty() {
+        expect confidence == 0 and rows[1..] == ["She has never met anything like it."]
+        continue
+      }
+
+      var at = 1, total = 0
+      for memory in memories {
+        lines = record_of(memory)
+        expect rows[at] == lines[0]
+        var subtotal = 0
+        for offset in 1..lines.size {
+          (figure, words) = rows[at + offset].cut(' ')
+          expect words == lines[offset]
+          subtotal += read_tenths(figure) else panic("no figure")
+          if offset == 1 {
+            expect subtotal
+              == memory.own_lesson() / if memory.leg.situation == situation { 1 } else { 2 }
+          }
+        }
+
+        expect subtotal == memory.lesson() / if memory.leg.situation == situation { 1 } else { 2 }
+        at += lines.size
+        total += subtotal
+      }
+
+      ["=", figure, ..] = rows[at].words().list() else panic("no total")
+      expect read_tenths(figure) == total and total == confidence
+      expect rows[at..]
+        == ["= {figure} in all. Lessons from {situation.cousin.noun} count by half."]
+    }
+  }
+}
+
+test "'why trust' lists every remark, and its figures add up" {
+  for sitting in a_season() {
+    mind = sitting.twin.mind
+    rows = sitting.ask("why trust").rows
+    expect rows[0] == "== \"{opinion_of_bird(mind.trust)}\" =="
+    expect rows[1].starts_with("Her trust began at 80, and is now {mind.trust}.")
+    var said = List<Text>()
+    for memory in mind.memories {
+      for remark in memory.remarks {
+        fit = match memory.evidence.judge(remark.cause).fit {
+          :against => "against her evidence"
+          :open => "which she couldn't check"
+          :backed => "which her evidence backed"
+        }
+
+        said.push(
+          "{remark.trust_change} Of {memory.id}, after flight {remark.evening}, you said {remark.cause.name}, {fit}."
+        )
+      }
+
+      if memory.contradiction is some(clash) {
+        said.push(
+          "{clash.trust_change} Of {memory.id}, after flight {clash.evening}, you said {clash.cause.name}, having said {clash.earlier.cause.name}."
+        )
+      }
+    }
+
+    expect rows[2..].map(row => "{row.trim_prefix("+")}") == said
+    expect 80 + rows[2..].sum(row => row.cut(' ').0.to_int() else panic("no figure")) == mind.trust
+  }
+}
+
+test "'routes' says that she dares just those that her confidence reaches" {
+  for sitting in a_season() {
+    mind = sitting.twin.mind
+    screen = sitting.ask("routes")
+    for at, route in Route.all {
+      is_reached = route.legs().all(leg => mind.confidence(leg.situation) >= leg.difficulty * 10)
+      stance = if at < 2 { "duty" } else if is_reached { "dares" } else { "fears" }
+      legs = route.legs().map(leg => "{leg.situation.name} {leg.difficulty}").join(", ")
+      expect screen.rows[at + 2] == "{stance} {capitalized(route.title)} {legs}"
+    }
+
+    expect screen.prose().contains("When the storm cone is up, she needs 10 more for each leg.")
+      == plans.heeds_forecast(mind)
+  }
+}
+
+test "'log' has every moment and remark, in order" {
+  for sitting in a_season()[1..] {
+    expect sitting.ask("log").rows[1..]
+      == sitting.twin.mind.memories.flat_map(memory => record_of(memory))
+  }
+}
