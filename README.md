@@ -19,7 +19,7 @@ Leave out `--seed` for a new pilot and new weather. A season is one sitting, and
 | `2 skill`, `the fog was luck` | explain a moment of the latest flight |
 | `1.2 luck` | go back to moment 2 of flight 1 |
 | `beliefs` | see what she believes about herself |
-| `why fog`, `why luck`, `why trust` | trace a belief to its flights and remarks |
+| `why fog`, `why luck`, `why storms`, `why drilling`, `why trust` | trace a belief to its flights and remarks |
 | `routes`, `log`, `letters` | see the routes she dares, every moment so far, or her letters |
 | `help`, `quit` | |
 

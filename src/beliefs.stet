@@ -34,6 +34,14 @@ table opinion_of_bird(trust: Int) -> Str {
   else    => "The bird will say anything."
 }
 
+const storm_creed = "A storm cone means what it says."
+
+fn drilling_creed(mind: Mind) -> Text? {
+  worthwhile = Situation.all.filter(situation => plans.thinks_worth_practising(mind, situation))
+  if worthwhile.is_empty() { return none }
+  "It's worth drilling: {worthwhile.map(situation => situation.word).join(", ")}."
+}
+
 pub fn summary(edit page: Page, mind: Mind) {
   page.heading("What Nell believes")
   page.gap()
@@ -46,15 +54,8 @@ pub fn summary(edit page: Page, mind: Mind) {
 
   page.gap()
   for went_well in [true, false] { page.line("  {creed(went_well, mind.story(went_well))}") }
-  if plans.heeds_forecast(mind) { page.line("  A storm cone means what it says.") }
-  worthwhile = Situation.all.filter(situation => plans.thinks_worth_practising(mind, situation))
-  if not worthwhile.is_empty() {
-    page.hang(
-      "  ",
-      "It's worth drilling: {worthwhile.map(situation => situation.word).join(", ")}.",
-    )
-  }
-
+  if plans.heeds_forecast(mind) { page.line("  {storm_creed}") }
+  if drilling_creed(mind) is some(words) { page.hang("  ", words) }
   page.line("  {opinion_of_bird(mind.trust)}")
   page.paragraph("To trace a belief, ask 'why fog', 'why luck' or 'why trust'.")
 }
@@ -129,23 +130,62 @@ fn history(edit page: Page, memory: Memory) {
   }
 }
 
+// Lists the successes, or the failures, that she puts down to a cause.
+fn put_down_to(edit page: Page, mind: Mind, cause: Cause, went_well: Bool) {
+  kind = if went_well { "successes" } else { "failures" }
+  memories = tracing.cause_roots(mind, cause, went_well)
+  page.paragraph(if memories.is_empty() { "None of her {kind}." } else { "Of her {kind}:" })
+  for memory in memories {
+    history(edit page, memory)
+    page.line("        so it's {memory.weight(cause)}% {cause.name} to her")
+  }
+}
+
 pub fn why_cause(edit page: Page, mind: Mind, cause: Cause) {
   page.heading("What she puts down to {cause.name}")
   for went_well in [true, false] {
-    kind = if went_well { "successes" } else { "failures" }
-    memories =
-      mind.memories.filter(memory => memory.went_well() == went_well and memory.weight(cause) > 0)
-    page.paragraph(if memories.is_empty() { "None of her {kind}." } else { "Of her {kind}:" })
-    for memory in memories {
-      history(edit page, memory)
-      page.line("        so it's {memory.weight(cause)}% {cause.name} to her")
-    }
-
+    put_down_to(edit page, mind, cause, went_well)
     if mind.story(went_well) == cause {
       origin = if cause == nervous_cause(went_well) { ", as she has always suspected" } else { "" }
       page.paragraph("So she says{origin}: \"{creed(went_well, cause)}\"")
     }
   }
+}
+
+pub fn why_storms(edit page: Page, mind: Mind) {
+  page.heading("What she blames on the weather")
+  put_down_to(edit page, mind, :weather, false)
+  page.paragraph(
+    "That comes to {mind.weight(:weather, false)}, and it takes {plans.blame_to_heed} for her to heed the storm cone."
+  )
+  if plans.heeds_forecast(mind) { page.paragraph("So she says: \"{storm_creed}\"") }
+}
+
+pub fn why_drilling(edit page: Page, mind: Mind) {
+  page.heading("What she thinks that work can change")
+  page.gap()
+  for memory in tracing.drilling_roots(mind) {
+    history(edit page, memory)
+    for situation in [memory.leg.situation, memory.leg.situation.cousin] {
+      effort = plans.share_near(memory, situation, :effort)
+      luck = plans.share_near(memory, situation, :luck)
+      page.line("        for {situation.word}, that's effort {effort} and luck {luck}")
+    }
+  }
+
+  page.paragraph("In all:")
+  for situation in Situation.all {
+    effort = plans.weight_near(mind, situation, :effort)
+    luck = plans.weight_near(mind, situation, :luck)
+    page.line(
+      "  {situation.word.pad_end(11)} effort {"{effort}".pad_start(4)}   luck {"{luck}".pad_start(4)}"
+    )
+  }
+
+  page.paragraph(
+    "She thinks a situation worth drilling when its effort comes to {plans.effort_to_practise}, and is more than half its luck."
+  )
+  if drilling_creed(mind) is some(words) { page.paragraph("So she says: \"{words}\"") }
 }
 
 table fit_words(fit: Fit) -> Str {

@@ -169,3 +169,59 @@ test "'log' has every moment and remark, in order" {
       == sitting.twin.mind.memories.flat_map(memory => record_of(memory))
   }
 }
+
+// The rows that trace the successes, or the failures, that she puts down to a cause, and their sum.
+fn shares_of(mind: Mind, cause: Cause, went_well: Bool) -> (List<Text>, Int) {
+  var rows = List<Text>(), total = 0
+  for memory in mind.memories {
+    share = memory.weight(cause)
+    if memory.evidence.outcome.went_well != went_well or share == 0 { continue }
+    rows += record_of(memory) + ["so it's {share}% {cause.name} to her"]
+    total += share
+  }
+
+  (rows, total)
+}
+
+test "'why storms' lists the failures that she blames on the weather, and they add up" {
+  for sitting in a_season() {
+    (shares, total) = shares_of(sitting.twin.mind, :weather, false)
+    rows = sitting.ask("why storms").rows
+    expect rows[2..2 + shares.size] == shares
+    verdict = if total >= 100 { ` So she says: "A storm cone means what it says."` } else { "" }
+    expect rows[2 + shares.size..].join(" ")
+      == "That comes to {total}, and it takes 100 for her to heed the storm cone.{verdict}"
+    expect sitting.ask("beliefs").prose().contains("A storm cone") == (total >= 100)
+  }
+}
+
+test "'why drilling' lists what she puts down to effort and luck, and it adds up" {
+  for sitting in a_season() {
+    var expected = List<Text>(), efforts = [0; 6], lucks = [0; 6]
+    for memory in sitting.twin.mind.memories {
+      (effort, luck) = (memory.weight(:effort), memory.weight(:luck))
+      if effort + luck == 0 { continue }
+      expected += record_of(memory)
+      for (situation, part) in [(memory.leg.situation, 1), (memory.leg.situation.cousin, 2)] {
+        expected.push("for {situation.name}, that's effort {effort / part} and luck {luck / part}")
+        efforts[Int(situation)] += effort / part
+        lucks[Int(situation)] += luck / part
+      }
+    }
+
+    expected.push("In all:")
+    var worthwhile = List<Text>()
+    for at, situation in Situation.all {
+      expected.push("{situation.name} effort {efforts[at]} luck {lucks[at]}")
+      if efforts[at] >= 50 and efforts[at] * 2 > lucks[at] { worthwhile.push(situation.name) }
+    }
+
+    screen = sitting.ask("why drilling")
+    expect screen.rows[1..=expected.size] == expected
+    for prose in [screen.prose(), sitting.ask("beliefs").prose()] {
+      expect prose.contains("It's worth drilling") == not worthwhile.is_empty()
+      expect worthwhile.is_empty()
+        or prose.contains("It's worth drilling: {worthwhile.join(", ")}.")
+    }
+  }
+}

@@ -7,7 +7,24 @@ import ./world { Situation }
 pub type Target = number(Int) | situation(Situation) | id(MomentId)
 
 // A belief that can be traced.
-pub type Topic = situation(Situation) | cause(Cause) | trust
+pub type Topic = situation(Situation) | cause(Cause) | storms | drilling | trust
+
+// What to type after "why".
+pub fn Topic.word(self) -> Str {
+  match self {
+    :situation(situation) => situation.word
+    :cause(cause) => cause.name
+    :storms => "storms"
+    :drilling => "drilling"
+    :trust => "trust"
+  }
+}
+
+pub fn topics() -> List<Topic> {
+  Situation.all.map(situation => Topic.situation(situation))
+    + Cause.all.map(cause => Topic.cause(cause))
+    + [Topic.storms, Topic.drilling, Topic.trust]
+}
 
 pub type Command =
   | fly
@@ -39,10 +56,7 @@ fn parse_explanation(words: [Str]) -> Command? {
   :explain(try parse_target(second), try Cause.from_name(first))
 }
 
-fn parse_topic(word: Str) -> Topic? {
-  if Situation.from_name(word) is some(situation) { return :situation(situation) }
-  if word == "trust" { :trust } else { :cause(try Cause.from_name(word)) }
-}
+fn parse_topic(word: Str) -> Topic? { topics().first_where(topic => topic.word() == word) }
 
 // Returns none if the line isn't a command.
 pub fn parse(line: Str) -> Command? {
@@ -85,6 +99,10 @@ test "every cause can be given for every moment of a season" {
       expect parse("{id} {cause.name}") == :explain(:id(id), cause)
     }
   }
+}
+
+test "every topic can be asked about" (topic: Topic) {
+  expect parse("Why {topic.word()}?") == :why(topic)
 }
 
 test "anything doubtful isn't an explanation" {

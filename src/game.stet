@@ -38,7 +38,7 @@ fn help(edit page: Page) {
   page.line("  3.1 luck      go back to moment 1 of flight 3")
   page.line("  beliefs       what she believes about herself")
   page.line("  why fog       trace a belief to its flights and remarks: name a situation,")
-  page.line("                a cause, or trust")
+  page.line("                a cause, storms, drilling or trust")
   page.line("  routes        which routes she dares, and what the others would take")
   page.line("  log           every moment so far, and what was said about it")
   page.line("  letters       read her letters home again")
@@ -172,10 +172,12 @@ fn why(edit page: Page, mind: Mind, topic: Topic?) {
   match topic {
     some(:situation(situation)) => beliefs.why_confident(edit page, mind, situation)
     some(:cause(cause)) => beliefs.why_cause(edit page, mind, cause)
+    some(:storms) => beliefs.why_storms(edit page, mind)
+    some(:drilling) => beliefs.why_drilling(edit page, mind)
     some(:trust) => beliefs.why_trust(edit page, mind)
     none => {
-      topics = Situation.all.map(situation => situation.word) + Cause.all.map(cause => cause.name)
-      page.paragraph("After 'why', name one of these: {topics.join(", ")}, or trust.")
+      words = command.topics().map(each => "{each.word()}")
+      page.paragraph("After 'why', name one of these: {words.join(", ")}.")
     }
   }
 }

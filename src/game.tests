@@ -86,14 +86,18 @@ test "the last flight can be explained, and then the season ends" {
 }
 
 type Move = fly | explain(u8, Cause) | revisit(u8, u8, Cause) | ask(Question) | noise(Text)
-type Question = beliefs | routes | log | letters | help | fog | luck | trust
+type Question = beliefs | routes | log | letters | help | fog | luck | storms | drilling | trust
 
 fn Move.line(self) -> Text {
   match self {
     :fly => "fly"
     :explain(number, cause) => "{number % 4} {cause.name}"
     :revisit(flight, number, cause) => "{flight % 13}.{number % 4} {cause.name}"
-    :ask(topic) => if topic is :fog | :luck | :trust { "why {topic.name}" } else { topic.name }
+    :ask(topic) => if topic is :fog | :luck | :storms | :drilling | :trust {
+      "why {topic.name}"
+    } else {
+      topic.name
+    }
     :noise(text) => text
   }
 }

@@ -1,11 +1,14 @@
 // What she decides to do. Each decision is made from her Mind, which doesn't hold her real skill.
 import ./evidence { Cause }
+import ./memory { Memory }
 import ./mind { Mind }
 import ./sky { Board, Forecast }
 import ./world { Leg, Route, Situation, likeness }
 
 // She heeds the forecast once she blames the weather for about one whole failure.
-pub fn heeds_forecast(mind: Mind) -> Bool { mind.weight(:weather, false) >= 100 }
+pub const blame_to_heed = 100
+
+pub fn heeds_forecast(mind: Mind) -> Bool { mind.weight(:weather, false) >= blame_to_heed }
 
 pub const storm_margin = 10
 
@@ -59,15 +62,27 @@ pub fn choose_route(mind: Mind, board: Board, forecast: Forecast) -> Route {
   best
 }
 
-// How much she puts down to a cause in this situation and its cousin.
-fn weight_near(mind: Mind, situation: Situation, cause: Cause) -> Int {
-  mind.memories.sum(memory => memory.weight(cause) * likeness(memory.leg.situation, situation) / 2)
+// How much one memory tells her that a cause is at work in this situation.
+pub fn share_near(memory: Memory, situation: Situation, cause: Cause) -> Int {
+  spec weight = memory.weight(cause)
+  spec from = memory.leg.situation
+  claim result
+    == if from == situation { weight } else if from.cousin == situation { weight / 2 } else { 0 }
+
+  memory.weight(cause) * likeness(memory.leg.situation, situation) / 2
 }
+
+// How much she puts down to a cause in this situation and its cousin.
+pub fn weight_near(mind: Mind, situation: Situation, cause: Cause) -> Int {
+  mind.memories.sum(memory => share_near(memory, situation, cause))
+}
+
+pub const effort_to_practise = 50
 
 // She practises what she believes that work can change, unless she thinks it's mostly luck.
 pub fn thinks_worth_practising(mind: Mind, situation: Situation) -> Bool {
   effort = weight_near(mind, situation, :effort)
-  effort >= 50 and effort * 2 > weight_near(mind, situation, :luck)
+  effort >= effort_to_practise and effort * 2 > weight_near(mind, situation, :luck)
 }
 
 spec fn doubt(mind: Mind, leg: Leg) -> Int { leg.difficulty * 10 - mind.confidence(leg.situation) }

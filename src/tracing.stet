@@ -1,6 +1,8 @@
 // Takes a belief apart into the moments and remarks that it came from.
+import ./evidence { Cause }
 import ./memory { Contradiction, Memory, Remark }
 import ./mind { Mind, carried }
+import ./plans { share_near }
 import ./world { Situation, likeness }
 
 pub type Source = own_thought | remark(Remark) | contradiction(Contradiction)
@@ -59,4 +61,32 @@ pub fn roots(mind: Mind, situation: Situation) -> List<Root> {
   }
 
   found
+}
+
+// The successes, or the failures, that she puts down to a cause in any part.
+pub fn cause_roots(mind: Mind, cause: Cause, went_well: Bool) -> List<Memory> {
+  spec total = result.sum(memory => memory.weight(cause))
+  claim total == mind.weight(cause, went_well)
+  claim every memory in result {
+    mind.memories.has(memory) and memory.went_well() == went_well
+  }
+
+  // Her respect for the storm cone rests on these failures, and on nothing else.
+  claim if cause == :weather and not went_well { plans.heeds_forecast(mind) == (total >= 100) }
+
+  mind.memories.filter(memory => memory.went_well() == went_well and memory.weight(cause) > 0)
+}
+
+// Every memory that bears on what she thinks is worth drilling.
+pub fn drilling_roots(mind: Mind) -> List<Memory> {
+  claim every memory in result { mind.memories.has(memory) }
+  claim every situation: Situation {
+    effort = result.sum(memory => share_near(memory, situation, :effort))
+    luck = result.sum(memory => share_near(memory, situation, :luck))
+    effort == plans.weight_near(mind, situation, :effort)
+      and luck == plans.weight_near(mind, situation, :luck)
+      and plans.thinks_worth_practising(mind, situation) == (effort >= 50 and effort * 2 > luck)
+  }
+
+  mind.memories.filter(memory => memory.weight(:effort) > 0 or memory.weight(:luck) > 0)
 }
