@@ -26,6 +26,8 @@
 - The similar situations are crosswind and swell, fog and navigation, and ice and engine.
 - She starts with no confidence, and with a leaning to thank luck and blame herself. That leaning is
   her temperament, and the one thing about her that comes from no flight.
+- Her story of her successes, or her failures, is the cause with the largest total. A tie goes to the
+  first of skill, effort, weather and luck.
 - Her evidence is the weather, any fluke that she saw, whether she practised that morning, and
   whether her last two tries at that sort of thing went the same way. She misses a third of flukes.
 - A moment that surprises her counts for up to twice as much.

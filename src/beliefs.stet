@@ -1,7 +1,7 @@
 // Shows what she believes, and where each belief came from.
 import ./evidence { Cause, Fit }
 import ./memory { Memory }
-import ./mind { Mind, first_trust, nervous_cause }
+import ./mind { Mind, first_trust, nerves, nervous_cause }
 import ./page { Page, capitalized, signed_tenths, tenths }
 import ./plans
 import ./tracing { Source }
@@ -145,6 +145,12 @@ pub fn why_cause(edit page: Page, mind: Mind, cause: Cause) {
   page.heading("What she puts down to {cause.name}")
   for went_well in [true, false] {
     put_down_to(edit page, mind, cause, went_well)
+    others = Cause.all
+      .filter(other => other != cause)
+      .map(other => "{other.name} {mind.weight(other, went_well)}")
+    page.paragraph(
+      "That comes to {mind.weight(cause, went_well)}, beside {others.join(", ")}. Her nerves add {nerves} to {nervous_cause(went_well).name}, and she goes by the largest."
+    )
     if mind.story(went_well) == cause {
       origin = if cause == nervous_cause(went_well) { ", as she has always suspected" } else { "" }
       page.paragraph("So she says{origin}: \"{creed(went_well, cause)}\"")

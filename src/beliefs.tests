@@ -183,6 +183,36 @@ fn shares_of(mind: Mind, cause: Cause, went_well: Bool) -> (List<Text>, Int) {
   (rows, total)
 }
 
+test "'why luck' lists what she puts down to it, and her story is the largest total" {
+  for sitting in a_season() {
+    mind = sitting.twin.mind
+    for cause in Cause.all {
+      var expected: List<Text> = ["== What she puts down to {cause.name} =="]
+      for (went_well, kind, leaning) in [
+        (true, "successes", Cause.luck),
+        (false, "failures", Cause.skill),
+      ] {
+        (shares, total) = shares_of(mind, cause, went_well)
+        totals = Cause.all.map(each => (each, shares_of(mind, each, went_well).1))
+        others = totals.filter(pair => pair.0 != cause).map(pair => "{pair.0.name} {pair.1}")
+        expected.push(if shares.is_empty() { "None of her {kind}." } else { "Of her {kind}:" })
+        expected += shares
+        expected.push("That comes to {total}, beside {others.join(", ")}.")
+        expected.push("Her nerves add 100 to {leaning.name}, and she goes by the largest.")
+
+        largest = totals.max_by(pair => pair.1 + if pair.0 == leaning { 100 } else { 0 })?.0
+        expect (mind.story(went_well) == cause) == (largest == cause)
+        if largest == cause {
+          origin = if cause == leaning { ", as she has always suspected" } else { "" }
+          expected.push("So she says{origin}: \"{creed(went_well, cause)}\"")
+        }
+      }
+
+      expect sitting.ask("why {cause.name}").prose() == expected.join(" ")
+    }
+  }
+}
+
 test "'why storms' lists the failures that she blames on the weather, and they add up" {
   for sitting in a_season() {
     (shares, total) = shares_of(sitting.twin.mind, :weather, false)

@@ -39,16 +39,29 @@ pub table nervous_cause(went_well: Bool) -> Cause {
 }
 
 // Her nerves weigh as much as one moment that she's sure about.
-const nerves = 100
+pub const nerves = 100
+
+fn Mind.leaning(self, cause: Cause, went_well: Bool) -> Int {
+  @weight(cause, went_well) + if cause == nervous_cause(went_well) { nerves } else { 0 }
+}
+
+// What her successes, or her failures, add up to for a cause, along with her nerves.
+spec fn Mind.case_for(self, cause: Cause, went_well: Bool) -> Int {
+  is_her_fear = cause == if went_well { :luck } else { :skill }
+  @weight(cause, went_well) + if is_her_fear { 100 } else { 0 }
+}
 
 // The story that she tells about her successes, or her failures.
-pub fn Mind.story(self, went_well: Bool) -> Cause { strongest(cause => @habit(cause, went_well)) }
+pub fn Mind.story(self, went_well: Bool) -> Cause {
+  claim every cause: Cause { @case_for(cause, went_well) <= @case_for(result, went_well) }
+
+  strongest(cause => @leaning(cause, went_well))
+}
 
 // How strongly she leans toward a cause, as a percentage of all four.
 fn Mind.habit(self, cause: Cause, went_well: Bool) -> Int {
   total = nerves + Cause.all.sum(each_cause => @weight(each_cause, went_well))
-  temperament = if cause == nervous_cause(went_well) { nerves } else { 0 }
-  (@weight(cause, went_well) + temperament) * 100 / total
+  @leaning(cause, went_well) * 100 / total
 }
 
 fn strongest(score: fn(Cause) -> Int) -> Cause {
