@@ -1,4 +1,5 @@
 // Shows what she believes, and where each belief came from.
+import ./command { Topic }
 import ./evidence { Cause, Fit }
 import ./memory { Memory }
 import ./mind { Mind, first_trust, nerves, nervous_cause }
@@ -42,22 +43,39 @@ fn drilling_creed(mind: Mind) -> Text? {
   "It's worth drilling: {worthwhile.map(situation => situation.word).join(", ")}."
 }
 
+// A belief can't be shown without the topic that traces it.
+data Belief { topic: Topic, figure: Text = "", words: Text }
+
+fn held(mind: Mind) -> List<Belief> {
+  var beliefs = Situation.all.map(situation => {
+    confidence = mind.confidence(situation)
+    Belief {
+      topic: :situation(situation),
+      figure: "{tenths(confidence).pad_start(6)}  ",
+      words: self_image(confidence),
+    }
+  })
+
+  for went_well in [true, false] {
+    cause = mind.story(went_well)
+    beliefs.push(Belief { topic: :cause(cause), words: creed(went_well, cause) })
+  }
+
+  if plans.heeds_forecast(mind) { beliefs.push(Belief { topic: :storms, words: storm_creed }) }
+  if drilling_creed(mind) is some(words) { beliefs.push(Belief { topic: :drilling, words }) }
+  beliefs.push(Belief { topic: :trust, words: opinion_of_bird(mind.trust) })
+  beliefs
+}
+
 pub fn summary(edit page: Page, mind: Mind) {
   page.heading("What Nell believes")
   page.gap()
-  for situation in Situation.all {
-    confidence = mind.confidence(situation)
-    page.line(
-      "  {situation.word.pad_end(11)}{tenths(confidence).pad_start(6)}  {self_image(confidence)}"
-    )
+  for at, belief in held(mind) {
+    if at == Situation.all.size { page.gap() }
+    page.hang("  {belief.topic.word().pad_end(11)}{belief.figure}", belief.words)
   }
 
-  page.gap()
-  for went_well in [true, false] { page.line("  {creed(went_well, mind.story(went_well))}") }
-  if plans.heeds_forecast(mind) { page.line("  {storm_creed}") }
-  if drilling_creed(mind) is some(words) { page.hang("  ", words) }
-  page.line("  {opinion_of_bird(mind.trust)}")
-  page.paragraph("To trace a belief, ask 'why fog', 'why luck' or 'why trust'.")
+  page.paragraph("To trace a belief, type 'why' and the word that begins its line.")
 }
 
 // The confidence that each route takes, beside what she has.

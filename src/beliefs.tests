@@ -74,6 +74,53 @@ test "'beliefs' shows each situation's own confidence" {
   }
 }
 
+test "'beliefs' keeps its figures in a column" {
+  var sitting = Sitting.new(7)
+  _ = sitting.fly()
+  _ = sitting.explain(1, :skill)
+  lines = sitting.ask("beliefs").lines
+  expect lines.has("  fog          20.7  I can do it.")
+  expect lines.has("  ice           0.4  I can't really do it.")
+}
+
+// Reads every belief off the screen, as its first word and the rest. It knows no list of beliefs,
+// so one that's added later is read too.
+fn shown_beliefs(sitting: Sitting) -> List<(Text, Text)> {
+  lines = sitting.ask("beliefs").lines.filter(line => not line.is_blank())
+  expect lines.first() == "== What Nell believes =="
+  expect lines.last() == "To trace a belief, type 'why' and the word that begins its line."
+  var shown = List<(Text, Text)>()
+  for line in lines[1..lines.size - 1] {
+    words = line.words().list()
+    if line.starts_with("    ") {
+      shown[shown.size - 1].1 += " " + words.join(" ")
+    } else {
+      figures = if read_tenths(words[1]) is none { 0 } else { 1 }
+      shown.push((words[0], words[1 + figures..].join(" ")))
+    }
+  }
+
+  shown
+}
+
+test "every belief that's shown is traced by 'why' and its first word" {
+  for sitting in a_season() {
+    for (word, belief) in shown_beliefs(sitting) {
+      expect sitting.ask("why {word}").prose().contains("\"{belief}\"")
+    }
+  }
+}
+
+test "'beliefs' shows her story of success, her story of failure and her view of the bird" {
+  for sitting in a_season() {
+    mind = sitting.twin.mind
+    shown = shown_beliefs(sitting).map(pair => "{pair.0}: {pair.1}")
+    expect shown[6] == "{mind.story(true).name}: {creed(true, mind.story(true))}"
+    expect shown[7] == "{mind.story(false).name}: {creed(false, mind.story(false))}"
+    expect shown.last() == "trust: {opinion_of_bird(mind.trust)}"
+  }
+}
+
 test "'why fog' lists every moment and remark that counts, and its figures add up" {
   for sitting in a_season() {
     mind = sitting.twin.mind

@@ -6,8 +6,10 @@ import ./evidence { Cause }
 import ./game { Game }
 import ./season { Season }
 
-// A page's lines, without the blank ones and with single spaces between words.
-pub data Screen { rows: List<Text> }
+pub data Screen {
+  lines: List<Text>,
+  rows: List<Text>,  // The same, without the blank ones and with single spaces between words.
+}
 
 // All of it, with its wrapping undone.
 pub fn Screen.prose(self) -> Text { @rows.join(" ") }
@@ -26,6 +28,7 @@ pub fn Sitting.ask(self, line: Str) -> Screen {
 
 fn screen(lines: [Text]) -> Screen {
   Screen {
+    lines,
     rows: lines.filter(line => not line.is_blank()).map(line => line.words().list().join(" ")),
   }
 }
