@@ -90,6 +90,36 @@ pub fn Evidence.judge(self, cause: Cause) -> Judgment {
   claim if cause == :weather and @weather == :foul and @outcome.went_well { result.fit == :against }
   claim if cause == :skill and @luck == :good and @outcome.went_well { result.fit == :against }
 
+  // The weather or a fluke is backed when it pushed the way that things went, and ruled out when it
+  // pushed the other way. A run of the same result rules out luck too, unless she saw a fluke.
+  spec went_well = @outcome.went_well
+  spec weather_agrees = @weather == if went_well { :kind } else { :foul }
+  spec weather_opposes = @weather == if went_well { :foul } else { :kind }
+  spec fluke_agrees = @luck == if went_well { :good } else { :bad }
+  spec fluke_opposes = @luck == if went_well { :bad } else { :good }
+  claim if cause == :weather {
+    (result.fit == :backed) == weather_agrees and (result.fit == :against) == weather_opposes
+  }
+
+  claim if cause == :luck {
+    (result.fit == :backed) == fluke_agrees
+      and (result.fit == :against) == (fluke_opposes or (@is_pattern and not fluke_agrees))
+  }
+
+  // Effort is backed by a success after practice, or a failure without any.
+  claim if cause == :effort {
+    (result.fit == :backed) == (@had_practised == went_well)
+      and (result.fit == :against)
+        == if @had_practised { not went_well } else { @outcome == :clean }
+  }
+
+  // Skill is backed by a result that came in spite of the day, or that keeps coming.
+  spec points_to_her = weather_opposes or fluke_opposes or @is_pattern
+  claim if cause == :skill {
+    (result.fit == :backed) == (points_to_her and not fluke_agrees)
+      and (result.fit == :against) == (fluke_agrees or (weather_agrees and not points_to_her))
+  }
+
   weather = push(@weather.help, @outcome.went_well)
   fluke = push(@luck.help, @outcome.went_well)
   (fit, ground) = match cause {

@@ -61,6 +61,14 @@ pub type Memory {
   claim if @contradiction is some(clash) {
     @remarks.has(clash.earlier) and are_incompatible(clash.earlier.cause, clash.cause)
   }
+  claim every i, a in @remarks {
+    every j, b in @remarks { i == j or a.cause != b.cause }
+  }
+  claim every remark in @remarks {
+    if @evidence.judge(remark.cause).fit == :against {
+      remark.credence <= if remark.cause == @first_thought { 40 } else { 25 }
+    }
+  }
 
 pub fn Memory.new(
   id: MomentId,
@@ -116,15 +124,34 @@ pub fn Memory.lesson_after(self, count: Size) -> Lesson {
 // Once the bird has contradicted itself about a moment, she throws out all that it said of it.
 pub fn Memory.lesson(self) -> Lesson {
   claim if @went_well() { result > 0 } else { result < 0 }
+  claim if @contradiction is not none or @remarks.is_empty() { result == @own_lesson() }
 
   if @contradiction is none { @lesson_after(@remarks.size) } else { @own_lesson() }
 }
 
+spec fn Memory.weight_after(self, count: Int, cause: Cause) -> Int {
+  if count <= 0 or count > @remarks.size {
+    return if cause == @first_thought { 50 } else { 0 }
+  }
+
+  (before, remark) = (@weight_after(count - 1, cause), @remarks[count - 1])
+  before + ((if remark.cause == cause { 100 } else { 0 }) - before) * remark.credence / 100
+}
+
 // How much of this moment she now puts down to a cause. Remarks crowd out her first thought.
 pub fn Memory.weight(self, cause: Cause) -> Percent {
+  // What she has thrown out counts for nothing.
+  claim if @contradiction is not none or @remarks.is_empty() {
+    result == if cause == @first_thought { 50 } else { 0 }
+  }
+
+  claim if @contradiction is none { result == @weight_after(@remarks.size, cause) }
+
   var weight: Percent = if cause == @first_thought { own_credence } else { 0 }
   if @contradiction is not none { return weight }
-  for remark in @remarks {
+  for at, remark in @remarks {
+    invariant weight == @weight_after(at, cause)
+
     target = if remark.cause == cause { 100 } else { 0 }
     weight += (target - weight) * remark.credence / 100
   }
@@ -132,11 +159,44 @@ pub fn Memory.weight(self, cause: Cause) -> Percent {
   weight
 }
 
+// She holds at most two remarks, since a third would repeat or contradict one. An explanation
+// that's against her evidence reaches at most 25, and leaves her first thought or the other remark
+// ahead.
+proof fn doubted_is_outweighed(memory: Memory, cause: Cause) {
+  require memory.contradiction is none, cause != memory.first_thought
+  require memory.evidence.judge(cause).fit == :against
+
+  spec count = memory.remarks.size
+  claim memory.weight_after(count, cause) <= memory.weight_after(count, memory.first_thought)
+    or (count == 2
+      and memory.weight_after(2, cause) < memory.weight_after(2, memory.remarks[0].cause))
+
+  prove count <= 2 by {
+    prove if count > 2 {
+      memory.remarks[0].cause != memory.remarks[1].cause
+        and memory.remarks[0].cause != memory.remarks[2].cause
+        and memory.remarks[1].cause != memory.remarks[2].cause
+    }
+  }
+}
+
 // The explanation that she'd give if you asked her today.
 pub fn Memory.account(self) -> Cause {
+  // No run of remarks can talk her into an account that her evidence is against.
+  claim result == @first_thought or @evidence.judge(result).fit != :against
+  claim if @contradiction is not none { result == @first_thought }
+
   var best = @first_thought
   for cause in Cause.all {
     if @weight(cause) > @weight(best) { best = cause }
+  }
+
+  prove every cause: Cause { @weight(cause) <= @weight(best) }
+  prove best == @first_thought or @weight(best) > @weight(@first_thought)
+  prove if @contradiction is none and best != @first_thought {
+    @evidence.judge(best).fit != :against
+  } by {
+    if @evidence.judge(best).fit == :against { doubted_is_outweighed(self, best) }
   }
 
   best
@@ -212,6 +272,13 @@ pub fn Memory.hear(edit self, cause: Cause, evening: Int, trust: Percent) -> Res
   // She never comes even halfway to believing what her evidence is against.
   claim if result is :weighed(remark) and @evidence.judge(cause).fit == :against {
     remark.credence < 50
+  }
+
+  // How far she believes it comes from her evidence, her own view and her trust.
+  claim if result is :weighed(remark) {
+    @remarks.last() == remark
+      and remark.judgment == @evidence.judge(cause)
+      and remark.credence == credence(remark.judgment.fit, cause == @first_thought, trust)
   }
 
   // She forgets nothing that she's told, up to the contradiction.

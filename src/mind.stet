@@ -1,6 +1,6 @@
 // What she believes about herself. Her confidence and her story are never stored: they're worked
 // out from her memories each time, so they can't come from anywhere else.
-import ./evidence { Cause, Evidence, Fit, Percent }
+import ./evidence { Cause, Evidence, Fit, Percent, credence }
 import ./flying { Event }
 import ./memory { Impact, Lesson, Memory, MomentId, Response }
 import ./world { Level, Situation, likeness }
@@ -192,6 +192,20 @@ pub fn Mind.hear(edit self, at: Size, cause: Cause, evening: Int) -> Response {
     if likeness((old @memories)[at].leg.situation, other) == 0 {
       @confidence(other) == (old self).confidence(other)
     }
+  }
+
+  // She weighs it by the trust that she had, which goes up if her evidence backs it and down if
+  // not.
+  claim if result is :weighed(remark) {
+    is_her_own_view = cause == (old @memories)[at].first_thought
+    @memories[at].remarks.last() == remark
+      and remark.judgment == (old @memories)[at].evidence.judge(cause)
+      and remark.credence == credence(remark.judgment.fit, is_her_own_view, old @trust)
+      and match remark.judgment.fit {
+        :against => @trust < old @trust or @trust == 0
+        :open => @trust == old @trust
+        :backed => @trust > old @trust or @trust == 100
+      }
   }
 
   // A contradiction is noticed and costs trust, and a repetition gains nothing.
