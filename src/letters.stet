@@ -64,7 +64,9 @@ fn provenance(mind: Mind, memory: Memory) -> Text {
   }
 
   is_learned = account != nervous_cause(memory.went_well()) and mind.memories.any(other => {
-    other.id.flight < memory.id.flight and other.remarks.any(remark => remark.cause == account)
+    other.contradiction is none
+      and other.went_well() == memory.went_well()
+      and other.remarks.any(remark => remark.cause == account and remark.evening < memory.id.flight)
   })
 
   if is_learned {

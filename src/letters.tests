@@ -1,4 +1,5 @@
 import ./coaches { Coach }
+import ./helpers { explain_latest, live }
 
 fn correspondence(coach: Coach, seed: Int) -> List<Letter> {
   var season = Season.new(seed), sent = List<Letter>()
@@ -51,4 +52,27 @@ test "she complains of a contradiction once" {
 test "she tells her story again only when it changes" {
   expect all_text(correspondence(:silent, 7)).count("When it goes right") == 1
   expect all_text(correspondence(:taskmaster, 7)).contains("I see it differently now.")
+}
+
+test "she only says that she learned a view from a remark that could have taught it" {
+  var season = Season.new(7)
+  _ = season.fly()
+  for at in 0..3 { _ = season.explain(at, :skill) }
+  _ = season.fly()
+  learned = season.mind.memories[3..].first_where(
+    memory => memory.first_thought == :skill and memory.went_well()
+  ) else panic("praise didn't take")
+  expect provenance(season.mind, learned).contains("I can do its voice myself now.")
+
+  var thrown_out = copy season
+  for at in 0..3 { _ = thrown_out.explain(at, :luck) }
+  var said_later = Season.new(7)
+  for _ in 0..2 { _ = said_later.fly() }
+  _ = said_later.explain(0, :skill)
+  var said_of_a_failure = Mind.new()
+  live(edit said_of_a_failure, :fog, :botched)
+  explain_latest(edit said_of_a_failure, :skill)
+  for mind in [thrown_out.mind, said_later.mind, said_of_a_failure] {
+    expect provenance(mind, learned) == "The albatross said nothing about it."
+  }
 }
