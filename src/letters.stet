@@ -122,11 +122,17 @@ fn complaint_about(memory: Memory) -> Text {
   "The albatross put {memory.leg.phrase()} down to {clash.earlier.cause.name}, and afterward to {clash.cause.name}. It can't be both. Do you suppose that it just says things?"
 }
 
+spec fn is_in_voice(passage: Str, voice: Portrait) -> Bool {
+  passage == voices.farewell(voice)
+    or any earlier in 0..5 { passage == voices.confession(voice, earlier) }
+}
+
 pub fn write(season: Season, sent: [Letter]) -> Letter {
   require is_due(season, sent)
 
   // The voice is that of who she has become.
   claim result.portrait == portrait.of(season)
+  claim result.paragraphs.last() is some(heart) and is_in_voice(heart, result.portrait)
 
   mind = season.mind
   voice = portrait.of(season)

@@ -1,5 +1,6 @@
 import ./coaches { Coach }
 import ./helpers { explain_latest, live }
+import ./sittings { evenings, sample_seeds }
 
 fn correspondence(coach: Coach, seed: Int) -> List<Letter> {
   var season = Season.new(seed), sent = List<Letter>()
@@ -74,5 +75,50 @@ test "she only says that she learned a view from a remark that could have taught
   explain_latest(edit said_of_a_failure, :skill)
   for mind in [thrown_out.mind, said_later.mind, said_of_a_failure] {
     expect provenance(mind, learned) == "The albatross said nothing about it."
+  }
+}
+
+test "each letter that's printed is true to her flights, her beliefs and who she has become" {
+  sitting = evenings(each(Coach.all), each(sample_seeds))[each(2, 4, 6, 8, 10, 12)]
+  (season, prose) = (sitting.twin, sitting.ask("fly").prose())
+  (mind, voice) = (season.mind, portrait.of(season))
+  expect prose.contains(
+    "== A letter home, after flight {season.flights.size} == {voices.salutation(voice)}"
+  )
+  expect prose.contains(voices.signature(voice))
+
+  trips = season.flights.last_items(2).map(flight => {
+    is_lost = flight.events.any(event => event.outcome == :mishap)
+    "{flight.route.title}{if is_lost { " (or part of it)" } else { "" }}"
+  })
+
+  expect prose.contains("My last two trips were {trips[0]} and {trips[1]}.")
+
+  how = [
+    "I ended up in the sea (don't tell Mother)",
+    "it went badly",
+    "I just got through",
+    "it went beautifully",
+  ]
+  expect mind.memories.any(memory => {
+    telling = "about {memory.leg.phrase()}, where {how[Int(memory.evidence.outcome)]}."
+    memory.id.flight > season.flights.size - 2
+      and prose.contains("{telling} {retelling(memory.went_well(), memory.account())}")
+  })
+
+  levels = Situation.all.map(situation => mind.confidence(situation))
+  for extreme in [levels.min(), levels.max()] {
+    expect Situation.all.any(situation => {
+      image = beliefs.self_image(mind.confidence(situation))
+      mind.confidence(situation) == extreme
+        and (prose.contains("{page.capitalized(situation.noun)}? {image}")
+          or prose.contains("it's the same: {image}"))
+    })
+  }
+
+  for went_well in [true, false] {
+    for cause in Cause.all {
+      if prose.contains(beliefs.creed(went_well, cause)) { expect mind.story(went_well) == cause }
+    }
   }
 }

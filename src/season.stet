@@ -111,6 +111,16 @@ pub fn Season.explain(edit self, at: Size, cause: Cause) -> Response {
 
 // The mean of her confidence less her real skill, in Levels.
 pub fn Season.overconfidence(self) -> Int {
+  spec levels = @skills.levels
+  spec truth = levels[0] + levels[1] + levels[2] + levels[3] + levels[4] + levels[5]
+  spec belief = @mind.confidence(:crosswind)
+    + @mind.confidence(:swell)
+    + @mind.confidence(:fog)
+    + @mind.confidence(:navigation)
+    + @mind.confidence(:ice)
+    + @mind.confidence(:engine)
+  claim result == (belief - truth * 10) / 60
+
   gaps = Situation.all.sum(situation => @mind.confidence(situation) - @skills.at(situation) * 10)
   gaps / (Situation.all.size * 10)
 }
