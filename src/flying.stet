@@ -53,6 +53,11 @@ fn Skills.improve(edit self, situation: Situation, step: Level) {
 }
 
 pub fn Skills.after_practice(self, practised: Situation?) -> Skills {
+  claim every situation: Situation {
+    gain = if practised == situation { 8 } else if practised == situation.cousin { 4 } else { 0 }
+    result.at(situation) == min(@at(situation) + gain, 100)
+  }
+
   var skills = self
   if practised is some(situation) { skills.improve(situation, 4) }
   skills

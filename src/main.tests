@@ -37,6 +37,12 @@ test "every line goes to the game as it was typed, and its whole answer is print
   })
 }
 
+test "the largest seed is played as it's given" with scenarios {
+  with_tool(() => {
+    expect run_command("--seed 4294967295").stdout.contains("This is season 4294967295.")
+  })
+}
+
 test "a bad seed is refused" with scenarios {
   with_tool(() => { expect run_command("--seed soon").exit_code == 2 })
 }

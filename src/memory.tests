@@ -30,3 +30,25 @@ test "a repeated remark is pointed out, and adds nothing" {
   expect memory.hear(:skill, 4, 100) is :heard_before(Remark { evening: 1, .. })
   expect memory == before
 }
+
+test "a remark moves the lesson toward its cause just as far as she believes it" (
+  evidence: Evidence,
+  first_thought: Cause,
+  causes: [Cause; 2],
+) {
+  trust: Percent = each(0, 40, 100)
+  var memory = remembered(evidence, first_thought)
+  for cause in causes {
+    before = memory.lesson()
+    :weighed(remark) = memory.hear(cause, 1, trust) else return
+    distance = everyday_lesson(evidence.outcome, cause) - before
+    expect memory.lesson() - before == distance * remark.credence / 100
+  }
+}
+
+test "skill teaches her most, then effort, and the weather and luck next to nothing" {
+  outcome = each(Outcome.all)
+  [skill, effort, weather, luck] =
+    Cause.all.map(cause => everyday_lesson(outcome, cause).abs()) else panic("four causes")
+  expect skill > effort and effort > 2 * weather and weather >= luck
+}

@@ -1,4 +1,6 @@
+import ./flying { Outcome }
 import ./helpers { Step, explain_latest, live, mind_after }
+import ./sky { Weather }
 
 test "left alone, she thanks luck for a success and blames herself for a failure" {
   var mind = Mind.new()
@@ -110,4 +112,45 @@ test "her real skill leaves no mark on her mind, except by how things turn out" 
   mind.remember(id, event, false)
   twin.remember(id, Event { ..event, skill: other_skill }, false)
   expect mind == twin
+}
+
+test "nor does it over a whole flight" (
+  steps: List<Step>,
+  events: [Event; 3],
+  practised: Situation?,
+  other_skill: Level,
+) {
+  mind = mind_after(steps)
+  disguised = events.map(event => Event { ..event, skill: other_skill })
+  expect mind.after_flight(99, events, practised) == mind.after_flight(99, disguised, practised)
+}
+
+test "a run is her last two tries at that sort of thing, whatever came before or between" {
+  outcomes: [Outcome; 4] = [
+    each(:clean, :botched),
+    each(:scraped, :mishap),
+    each(:clean, :botched),
+    each(:scraped, :botched),
+  ]
+  var mind = Mind.new()
+  for at, situation in [Situation.fog, Situation.fog, Situation.navigation, Situation.fog] {
+    live(edit mind, :ice, :botched)
+    live(edit mind, situation, outcomes[at])
+  }
+
+  expect mind.memories[7].evidence.is_pattern
+    == outcomes[1..].all(outcome => outcome.went_well == outcomes[3].went_well)
+}
+
+test "when two habits are close, her evidence decides what she thinks" {
+  var mind = Mind.new()
+  for situation in [Situation.fog, Situation.swell] {
+    live(edit mind, situation, :scraped)
+    explain_latest(edit mind, :weather)
+  }
+
+  expect 0 < mind.habit(:luck, true) - mind.habit(:weather, true) < 20
+  (weather, thought): (Weather, Cause) = each((:ordinary, :luck), (:kind, :weather))
+  live(edit mind, :ice, :scraped, weather)
+  expect mind.memories[2].first_thought == thought
 }

@@ -83,3 +83,18 @@ test "a stormy forecast is worth heeding" {
 
   expect foul_legs[0] * 2 < foul_legs[1] and foul_legs[1] * 2 < foul_legs[2]
 }
+
+test "flukes are as often good as bad, and she misses a third of them" {
+  legs = List.filled_by(1000, seed => day(seed, 1)).flat_map(d => d.conditions.map(c => c))
+  for luck in [Luck.good, Luck.bad] {
+    flukes = legs.filter(c => c.luck == luck)
+    expect 400 <= flukes.size <= 500
+    expect 28 <= flukes.count(c => c.is_fluke_hidden) * 100 / flukes.size <= 38
+  }
+}
+
+test "no day of a season always repeats another" {
+  (a, b) = (each(1..=12), each(1..=12))
+  repeats = List.filled_by(20, seed => day(seed, a).conditions == day(seed, b).conditions)
+  expect repeats.all(is_same => is_same) == (a == b)
+}
