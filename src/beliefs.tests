@@ -62,6 +62,13 @@ test self_image {
   450 => "There's nobody better."
 }
 
+test opinion_of_bird {
+  39 => "The bird will say anything."
+  40 => "I take the bird with a pinch of salt."
+  65 => "The bird is worth listening to."
+  90 => "I'd take the bird's word over the barometer's."
+}
+
 test "'beliefs' shows each situation's own confidence" {
   for sitting in a_season() {
     rows = sitting.ask("beliefs").rows

@@ -1,5 +1,6 @@
 // These read what the player sees of a flight and its talk, and set it beside what happened.
 import ./coaches { Coach }
+import ./dialogue
 import ./flying { Event }
 import ./sittings { Sitting, evenings, read_tenths, sample_seeds }
 import ./world { Situation }
@@ -51,6 +52,9 @@ test "a report tells the flight that was flown" {
     expect telling.contains(birds_verdict(event))
     expect telling.contains("She noticed that") == (memory.evidence.luck != :even)
     expect telling.contains("Only you know") == (memory.evidence.luck != event.conditions.luck)
+    expect [false, true].any(is_retold => telling.contains(scenes.account(event, is_retold)))
+    expect first_thought_lines(event.outcome.went_well, memory.first_thought)
+      .any(line => telling.contains(line))
     expect telling.ends_with("[{memory.first_thought.name}")
     rest = after
   }
@@ -63,6 +67,8 @@ test "the note under her answer gives just what the remark changed" {
     before = sitting.twin.mind
     prose = sitting.explain(before.memories.size - 1, cause).prose()
     after = sitting.twin.mind
+    went_well = after.memories[after.memories.size - 1].went_well()
+    expect prose.contains(dialogue.birds_words(went_well, cause) + "\" Nell:")
     words = (prose.cut('[').1 else "").words().list()
     for situation in Situation.all {
       change = after.confidence(situation) - before.confidence(situation)

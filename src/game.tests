@@ -83,6 +83,9 @@ test "the last flight can be explained, and then the season ends" {
   expect game.say([each("fly", "2 skill")]).contains("The season is over")
   expect game.season == ended
   expect game.say(["letters"]).count("A letter home") == 6
+  headings = game.respond("letters").lines.filter(line => line.starts_with("=="))
+  expect headings
+    == [2, 4, 6, 8, 10, 12].map(flight => "== A letter home, after flight {flight} ==")
 }
 
 type Move = fly | explain(u8, Cause) | revisit(u8, u8, Cause) | ask(Question) | noise(Text)

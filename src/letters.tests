@@ -122,3 +122,40 @@ test "each letter that's printed is true to her flights, her beliefs and who she
     }
   }
 }
+
+test "she says where her account of a moment came from" {
+  (causes, origin): (List<Cause>, Str) = each(
+    ([], "The albatross said nothing about it."),
+    ([:luck], "I thought so at the time, and the albatross agrees."),
+    ([:skill], "I didn't see it until the albatross said, 'That was skill."),
+    ([:effort], "The albatross said, 'That was effort."),
+    ([:weather], "The albatross puts it down to weather, but I was there."),
+    ([:skill, :luck], "I had to work that out for myself."),
+  )
+
+  var mind = Mind.new()
+  live(edit mind, :fog, :scraped, :foul)
+  for cause in causes { explain_latest(edit mind, cause) }
+  expect provenance(mind, mind.memories[0]).starts_with(origin)
+}
+
+test "each letter complains of one more contradiction, while there are any" {
+  var season = Season.new(7), sent = List<Letter>()
+  while not season.is_over() {
+    _ = season.fly()
+    if season.flights.size == 2 {
+      for at in 0..4 {
+        for cause in [Cause.skill, Cause.luck] { _ = season.explain(at, cause) }
+      }
+    }
+
+    if is_due(season, sent) { sent.push(write(season, sent)) }
+  }
+
+  for at, letter in sent {
+    expect (letter.postscript is not none) == (at < 4)
+    if letter.postscript is some(text) {
+      expect text.contains(season.mind.memories[at].leg.phrase())
+    }
+  }
+}

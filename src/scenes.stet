@@ -136,3 +136,12 @@ test "a fluke that she missed is told only to the bird" {
   expect aside(event).contains("compass") == is_fluke_hidden
   expect aside(event).contains("skill to spare")
 }
+
+test "a moment is told with its own weather, situation and outcome" (
+  event: Event,
+  is_retold: Bool,
+) {
+  (situation, told) = (event.leg.situation, account(event, is_retold))
+  opening = weather_line(situation, event.conditions.weather).map(line => "{line} ") else ""
+  expect told.starts_with(opening + action(situation, event.outcome, is_retold))
+}

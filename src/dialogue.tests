@@ -1,0 +1,35 @@
+import ./evidence { Evidence, Percent }
+import ./memory { MomentId }
+import ./world { Leg }
+
+fn remembered(evidence: Evidence, first_thought: Cause) -> Memory {
+  leg = Leg { situation: :fog, difficulty: 20, place: "in the Narrows" }
+  Memory.new(MomentId { flight: 1, number: 1 }, leg, evidence, 100, first_thought)
+}
+
+test "she gives her evidence, and agrees only if she's convinced" {
+  evidence = Evidence {
+    outcome: each(:scraped, :botched),
+    weather: each(:kind, :ordinary, :foul),
+    luck: each(:good, :even),
+    had_practised: each(false, true),
+  }
+
+  (cause, trust): (Cause, Percent) = (each(Cause.all), each(0, 50, 100))
+  var memory = remembered(evidence, each(:skill, :luck))
+  :weighed(remark) = memory.hear(cause, 1, trust) else panic("it's the first remark")
+  words = reply(memory, :weighed(remark))
+  expect words.starts_with(evidence_words(remark.judgment.ground, evidence.outcome == :scraped))
+  expect words.contains(conclusion(memory, cause)) == (remark.credence >= 60)
+  objects = words.contains(objection(memory.went_well(), cause)) or words.contains("sounds thin")
+  expect objects == (evidence.judge(cause).fit == :against)
+}
+
+test "she remembers the evening of a remark, which needn't be that of its flight" {
+  var memory = remembered(Evidence { outcome: :clean }, :luck)
+  _ = memory.hear(:skill, 3, 80)
+  repeated = memory.hear(:skill, 5, 80)
+  expect reply(memory, repeated).starts_with("You said so after flight 3.")
+  contradicted = memory.hear(:luck, 6, 80)
+  expect reply(memory, contradicted).starts_with("Wait. After flight 3 you told me")
+}
