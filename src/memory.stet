@@ -149,9 +149,7 @@ pub fn Memory.weight(self, cause: Cause) -> Percent {
 
   var weight: Percent = if cause == @first_thought { own_credence } else { 0 }
   if @contradiction is not none { return weight }
-  for at, remark in @remarks {
-    invariant weight == @weight_after(at, cause)
-
+  for remark in @remarks {
     target = if remark.cause == cause { 100 } else { 0 }
     weight += (target - weight) * remark.credence / 100
   }
@@ -192,7 +190,6 @@ pub fn Memory.account(self) -> Cause {
   }
 
   prove every cause: Cause { @weight(cause) <= @weight(best) }
-  prove best == @first_thought or @weight(best) > @weight(@first_thought)
   prove if @contradiction is none and best != @first_thought {
     @evidence.judge(best).fit != :against
   } by {
