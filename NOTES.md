@@ -7,6 +7,9 @@
 - **How do effort and luck reach a flight, if its outcome follows skill and weather?** Effort only
   does so by practice, which raises her real skill. Luck is a fluke that's drawn with the day's
   weather, and it counts for less than the weather does.
+- **May the bird confirm a view of her own that her evidence is against?** A strong habit can give
+  her such a first thought. Agreeing with it costs trust, and she believes the remark less than
+  halfway, but it does strengthen that view. Rule 3 is read as being about views that weren't hers.
 - **Should a season be saved?** The spec doesn't ask for it, so a season is one sitting, and the
   program touches no files.
 
@@ -33,10 +36,15 @@
 - A moment that surprises her counts for up to twice as much.
 - After a contradiction she ignores anything more about that moment, at no further cost in trust.
 - The less she trusts the bird, the less she believes it, down to a quarter as much.
+- She heeds the storm cone while she blames the weather for one whole failure in all. She thinks a
+  situation worth drilling while she puts half a moment there down to effort, unless she puts twice
+  as much or more down to luck. Moments in the similar situation count by half toward drilling.
 - She practises at most one leg before a flight. She also improves on a leg that goes well, unless
   it's far too easy for her.
 - A mishap ends the flight and loses the mail, but never ends the season. A botched leg does neither.
 - She writes after every second flight, once the evening's talk is over. After the last letter,
   nothing more can be explained, but everything can still be read.
+- A letter only credits a view of her own to the bird if an earlier remark, about the same kind of
+  result and not thrown out, could have taught it to her.
 - An explanation with a word that the game doesn't know, such as "not", is refused and not guessed at.
 - The end of the input ends the program quietly, with exit code 0.

@@ -18,7 +18,7 @@ Leave out `--seed` for a new pilot and new weather. A season is one sitting, and
 | `fly` | end the evening, and see her next flight or letter |
 | `2 skill`, `the fog was luck` | explain a moment of the latest flight |
 | `1.2 luck` | go back to moment 2 of flight 1 |
-| `beliefs` | see what she believes about herself |
+| `beliefs` | see what she believes about herself, each belief beside the word that traces it |
 | `why fog`, `why luck`, `why storms`, `why drilling`, `why trust` | trace a belief to its flights and remarks |
 | `routes`, `log`, `letters` | see the routes she dares, every moment so far, or her letters |
 | `help`, `quit` | |
@@ -36,32 +36,50 @@ keep quiet she explains things herself, and in time she does it your way. There 
 she can become.
 
 ## What's proved
-- She takes the grandest route on offer that she dares, or else the duty run. She never dares a leg
-  that's beyond her confidence, and unless a storm is forecast nothing else stops her.
+- She takes the grandest route on offer that she dares, or else the duty run. She dares a route just
+  when her confidence reaches each leg, with 10 to spare in a storm if she heeds the storm cone.
+- She practises the leg that she's least sure of, among those that she thinks worth drilling. Her
+  real skill has no say in that, or in her route.
 - Each leg goes by her real skill, its difficulty, the weather and luck, and more skill never makes
-  it go worse. A remark changes neither her skill nor a past flight.
+  it go worse. Her skill changes only by practice and by legs that go well, and never falls.
+- Once a line has been read as an explanation, she hears that cause about that moment and no other,
+  from her first landing until her last letter. A remark changes neither her skill nor a past
+  flight, and no command but that and `fly` changes her at all. Reading the line is only tested.
+- She has one memory of each moment that she flew, and no others. It's true to the moment, apart
+  from a fluke that she missed, and her real skill leaves no mark on it except by the outcome.
+- Whether her evidence backs a cause follows from the outcome, the weather, a fluke that she saw, her
+  practice and any run of like results. Spotting such a run is only tested.
 - Other things being equal, she believes an explanation more when her evidence backs it, and less
-  than halfway when it's against. What counts as evidence is mostly only tested.
-- A lesson counts fully in its own situation and by half in the similar one, and a remark leaves her
-  confidence in the others alone. No talk turns a failure into a lesson that raises her confidence,
-  or a success into one that lowers it.
+  than halfway when it's against. No remarks can make such an explanation her account of the moment,
+  unless it was her own first thought. How she comes by that thought is only tested.
+- A lesson counts fully in its own situation and by half in the similar one. Neither a flight nor a
+  remark changes her confidence in the others. No talk turns a failure into a lesson that raises her
+  confidence, or a success into one that lowers it. The size of a lesson is only tested.
 - Her confidence in each situation, and her trust in you, add up exactly from remembered moments and
-  remarks. That her memories match the flights, and how `why` prints them, are only tested.
+  remarks. So do the totals that decide whether she heeds the storm cone, what she thinks worth
+  drilling and, along with her nerves, her story of success and of failure.
 - She notices every incompatible explanation of a moment, and no compatible one is taken for it. The
-  moment's lesson then goes back to her own, and the first clash costs you trust, if any is left.
-  Repeating a remark changes nothing.
-- A letter takes the boastful voice only when she really overrates herself, and always when she does
-  so by an average of 12 points or more. Working out that average is only tested.
+  moment's lesson and her account of it then go back to her own, and the first clash costs you
+  trust, if any is left. Repeating a remark changes nothing.
+- A letter's last paragraph takes the boastful voice only when she overrates herself by an average
+  of 8 points or more, and always at 12 or more.
+
+The proofs stop short of the screen, and they cover only calls that return. Indexes, arithmetic and
+preconditions that the compiler can't prove safe are checked at run time.
 
 ## What's only tested
-- That her real skill reaches her beliefs only through how flights turn out.
+- What's printed. Scripted birds type whole seasons, and the figures in `beliefs`, each `why`,
+  `routes`, `log`, the flight reports, the letters and the ending are read back and set beside her
+  mind and her real skill. The rest of the prose is tested by samples, or not at all.
+- That each line of `beliefs` is traced by `why` and its first word, and that the printed trace adds up.
+- That her real skill leaves no mark on her mind over a whole flight. It's proved for each moment.
 - That your explanations become her own, and lead to practice or to care in storms.
+- Which situations are similar, how weather and flukes are drawn, and the five other voices.
 - The balance, by seasons played by scripted birds: flattery makes her overconfident and wrecks
   flights, silence keeps her in the harbour, and careful coaching does best.
-- Reading your commands, and all of the prose. Indexes and arithmetic that the compiler can't prove
-  safe are checked at run time.
 
 ## The code
 `world`, `sky` and `flying` are what really happens. `evidence`, `memory`, `mind`, `plans` and
 `tracing` are what she makes of it, and `season` joins the two. `game` answers each line, with words
-from the remaining modules, and only `main` reads or prints.
+from the remaining modules, and only `main` reads or prints. `sittings.tests` plays by typing, for the
+tests that read the screen.
