@@ -42,6 +42,7 @@ she can become.
   real skill has no say in that, or in her route.
 - Each leg goes by her real skill, its difficulty, the weather and luck, and more skill never makes
   it go worse. Her skill changes only by practice and by legs that go well, and never falls.
+  That such a leg does improve it is only tested.
 - Once a line has been read as an explanation, she hears that cause about that moment and no other,
   from her first landing until her last letter. A remark changes neither her skill nor a past
   flight, and no command but that and `fly` changes her at all. Reading the line is only tested.
