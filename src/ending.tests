@@ -1,5 +1,5 @@
 import ./coaches { Coach }
-import ./sittings { evenings, read_tenths }
+import ./sittings { Sitting, evenings, read_tenths }
 
 test "the ending sets each belief beside her real skill in the same situation" {
   sitting = evenings(each(Coach.all), each(0..8))[12]
@@ -28,4 +28,23 @@ test "the ending tells what became of the mail, and of her" {
   }
 
   expect prose.contains(epilogue(portrait.of(sitting.twin)))
+}
+
+test "praise for fog alone doesn't pass for knowing herself" {
+  var sitting = Sitting.new(42)
+  while not sitting.twin.is_over() {
+    first = sitting.twin.mind.memories.size
+    _ = sitting.fly()
+    for at in first..sitting.twin.mind.memories.size {
+      memory = sitting.twin.mind.memories[at]
+      if memory.went_well() and memory.leg.situation is :fog | :navigation {
+        _ = sitting.explain(at, :skill)
+      }
+    }
+  }
+
+  prose = sitting.ask("fly").prose()
+  expect prose.contains("fog 98.0 32.0")
+  expect not prose.contains("She knows about what she can do")
+  expect prose.contains("My dear little Dot,")
 }
