@@ -3,6 +3,7 @@
 import ./evidence { Cause }
 import ./mind { Mind }
 import ./season { Season }
+import ./world { Situation }
 
 pub type Portrait = timid | superstitious | weather_bound | driven | steady | cocky
 
@@ -30,10 +31,25 @@ fn is_taught_luck(mind: Mind) -> Bool {
 // She credits her gifts for what goes right, and sees nothing to work on in what goes wrong.
 fn is_vain(mind: Mind) -> Bool { mind.story(true) == :skill and mind.story(false) != :effort }
 
+// Her confidence in one situation less her real skill there, in tenths of a Level.
+spec fn error_in(season: Season, situation: Situation) -> Int {
+  season.mind.confidence(situation) - season.skills.levels[Int(situation)] * 10
+}
+
 pub fn of(season: Season) -> Portrait {
   // She boasts when she overrates herself, and only then. It shows sooner if she's vain.
   claim (result == :cocky) == (season.overconfidence() >= if is_vain(season.mind) { 8 } else { 12 })
   claim if result == :steady { -12 < season.overconfidence() < 12 }
+
+  // Her errors can't hide behind each other. She's never said to know herself while she's far out
+  // in any one situation, and it always shows if she far overrates herself in one.
+  claim every situation: Situation {
+    if result == :steady { -250 < error_in(season, situation) < 250 }
+  }
+
+  claim every situation: Situation {
+    if error_in(season, situation) >= 250 { result == :cocky }
+  }
 
   mind = season.mind
   boasts_at = if is_vain(mind) { vain_blind_spot } else { blind_spot }
