@@ -62,8 +62,10 @@ she can become.
 - She notices every incompatible explanation of a moment, and no compatible one is taken for it. The
   moment's lesson and her account of it then go back to her own, and the first clash costs you
   trust, if any is left. Repeating a remark changes nothing.
-- A letter's last paragraph takes the boastful voice only when she overrates herself by an average
-  of 8 points or more, and always at 12 or more.
+- A letter's last paragraph always boasts when she overrates herself by 25 points in one situation,
+  or by 12 on average. It never boasts while she's short of that 25 and of an average of 8.
+- She's only called steady while she's less than 25 points out in every situation, and less than 12
+  on average.
 
 The proofs stop short of the screen, and they cover only calls that return. Indexes, arithmetic and
 preconditions that the compiler can't prove safe are checked at run time.
@@ -75,7 +77,7 @@ preconditions that the compiler can't prove safe are checked at run time.
 - That each line of `beliefs` is traced by `why` and its first word, and that the printed trace adds up.
 - That her real skill leaves no mark on her mind over a whole flight. It's proved for each moment.
 - That your explanations become her own, and lead to practice or to care in storms.
-- Which situations are similar, how weather and flukes are drawn, and the five other voices.
+- Which situations are similar, how weather and flukes are drawn, and what else picks her voice.
 - The balance, by seasons played by scripted birds: flattery makes her overconfident and wrecks
   flights, silence keeps her in the harbour, and careful coaching does best.
 

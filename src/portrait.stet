@@ -7,9 +7,11 @@ import ./world { Situation }
 
 pub type Portrait = timid | superstitious | weather_bound | driven | steady | cocky
 
-// How many Levels her confidence can be from her real skill before it shows.
+// How many Levels her confidence can be from her real skill before it shows: on average, on average
+// if she's vain, and in any one situation.
 const blind_spot = 12
 const vain_blind_spot = 8
+const single_blind_spot = 25
 
 // How much she has taken from the bird's remarks of one kind, in percentages of a moment.
 fn taught(mind: Mind, cause: Cause, went_well: Bool) -> Int {
@@ -31,14 +33,30 @@ fn is_taught_luck(mind: Mind) -> Bool {
 // She credits her gifts for what goes right, and sees nothing to work on in what goes wrong.
 fn is_vain(mind: Mind) -> Bool { mind.story(true) == :skill and mind.story(false) != :effort }
 
-// Her confidence in one situation less her real skill there, in tenths of a Level.
+fn overrates_herself(season: Season) -> Bool {
+  on_average = if is_vain(season.mind) { vain_blind_spot } else { blind_spot }
+  season.overconfidence() >= on_average
+    or Situation.all.any(situation => season.gap(situation) >= single_blind_spot * 10)
+}
+
+fn underrates_herself(season: Season) -> Bool {
+  season.overconfidence() <= -blind_spot
+    or Situation.all.any(situation => season.gap(situation) <= -single_blind_spot * 10)
+}
+
+// The claims below use this, so that they don't rest on `Season.gap`.
 spec fn error_in(season: Season, situation: Situation) -> Int {
   season.mind.confidence(situation) - season.skills.levels[Int(situation)] * 10
 }
 
 pub fn of(season: Season) -> Portrait {
   // She boasts when she overrates herself, and only then. It shows sooner if she's vain.
-  claim (result == :cocky) == (season.overconfidence() >= if is_vain(season.mind) { 8 } else { 12 })
+  spec is_over_on_average = season.overconfidence() >= if is_vain(season.mind) { 8 } else { 12 }
+  claim if is_over_on_average { result == :cocky }
+  claim if result == :cocky {
+    is_over_on_average or any situation: Situation { error_in(season, situation) >= 250 }
+  }
+
   claim if result == :steady { -12 < season.overconfidence() < 12 }
 
   // Her errors can't hide behind each other. She's never said to know herself while she's far out
@@ -51,14 +69,13 @@ pub fn of(season: Season) -> Portrait {
     if error_in(season, situation) >= 250 { result == :cocky }
   }
 
+  if overrates_herself(season) { return :cocky }
   mind = season.mind
-  boasts_at = if is_vain(mind) { vain_blind_spot } else { blind_spot }
-  if season.overconfidence() >= boasts_at { return :cocky }
   credits_only_work = mind.weight(:skill, true) * 4 < mind.weight(:effort, true)
   match mind.story(true) {
     :luck if is_taught_luck(mind) => :superstitious
     :weather => :weather_bound
     :effort if credits_only_work => :driven
-    else => if season.overconfidence() <= -blind_spot { :timid } else { :steady }
+    else => if underrates_herself(season) { :timid } else { :steady }
   }
 }

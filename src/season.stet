@@ -109,6 +109,11 @@ pub fn Season.explain(edit self, at: Size, cause: Cause) -> Response {
   @mind.hear(at, cause, @flights.size)
 }
 
+// Her confidence in a situation less her real skill there, in tenths of a Level.
+pub fn Season.gap(self, situation: Situation) -> Int {
+  @mind.confidence(situation) - @skills.at(situation) * 10
+}
+
 // The mean of her confidence less her real skill, in Levels.
 pub fn Season.overconfidence(self) -> Int {
   spec levels = @skills.levels
@@ -121,6 +126,5 @@ pub fn Season.overconfidence(self) -> Int {
     + @mind.confidence(:engine)
   claim result == (belief - truth * 10) / 60
 
-  gaps = Situation.all.sum(situation => @mind.confidence(situation) - @skills.at(situation) * 10)
-  gaps / (Situation.all.size * 10)
+  Situation.all.sum(situation => @gap(situation)) / (Situation.all.size * 10)
 }
