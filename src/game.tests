@@ -43,6 +43,14 @@ test "a moment that didn't happen can't be explained" {
     .contains("no such moment")
 }
 
+test "'good effort' for a botched leg isn't taken as a scolding" {
+  var game = Game.new(7)
+  expect game.say(["fly", "fly"]).contains("3. Swell off the shearing shed: botched.")
+  before = game.season
+  expect not game.say(["3 good effort"]).contains("You weren't prepared.")
+  expect game.season == before
+}
+
 test "a belief is traced to its flights and remarks" {
   traced = answer(["fly", "2 skill", "fly", "why navigation"])
   expect traced.contains(
