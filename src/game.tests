@@ -165,3 +165,29 @@ test "she hears the cause that was typed, about the moment that was meant" (
     }
   }
 }
+
+type Padding = the | was | down | due | to | your | just | good | bad
+
+test "however it's padded, she hears what was meant or nothing" (
+  seed: u32,
+  pick: u8,
+  cause: Cause,
+  padding: [Padding; 3],
+  is_cause_first: Bool,
+) {
+  var game = Game.new(seed)
+  _ = game.say(List.filled(5, "fly"[..]))
+  var twin = copy game.season
+  at = Int(pick) % twin.mind.memories.size
+  (id, went_well) = (twin.mind.memories[at].id, twin.mind.memories[at].went_well())
+  (a, b, c) = (padding[0].name, padding[1].name, padding[2].name)
+  reply = game.say([
+    if is_cause_first { "{a} {cause.name} {b} {id} {c}" } else { "{a} {id} {b} {c} {cause.name}" },
+  ])
+
+  // The bird can only speak well of a success, and ill of a failure.
+  can_be_said = not padding.has(if went_well { :bad } else { :good })
+  if can_be_said { _ = twin.explain(at, cause) }
+  expect game.season == twin
+  expect reply.contains("Nell: ") == can_be_said
+}
