@@ -47,4 +47,5 @@
 - A letter only credits a view of her own to the bird if an earlier remark, about the same kind of
   result and not thrown out, could have taught it to her.
 - An explanation with a word that the game doesn't know, such as "not", is refused and not guessed at.
+  So is one that calls the cause of a failure "good", or that of a success "bad".
 - The end of the input ends the program quietly, with exit code 0.

@@ -44,8 +44,9 @@ she can become.
   it go worse. Her skill changes only by practice and by legs that go well, and never falls.
   That such a leg does improve it is only tested.
 - Once a line has been read as an explanation, she hears that cause about that moment and no other,
-  from her first landing until her last letter. A remark changes neither her skill nor a past
-  flight, and no command but that and `fly` changes her at all. Reading the line is only tested.
+  from her first landing until her last letter. If it calls a failure's cause "good", or a
+  success's "bad", she hears nothing. A remark changes neither her skill nor a past flight, and no
+  command but that and `fly` changes her at all. Reading the line is only tested.
 - She has one memory of each moment that she flew, and no others. It's true to the moment, apart
   from a fluke that she missed, and her real skill leaves no mark on it except by the outcome.
 - Whether her evidence backs a cause follows from the outcome, the weather, a fluke that she saw, her

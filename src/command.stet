@@ -26,9 +26,15 @@ pub fn topics() -> List<Topic> {
     + [Topic.storms, Topic.drilling, Topic.trust]
 }
 
+// The player may say which way a cause worked, as in "bad luck".
+pub table Slant | went_well: Bool {
+  good          | true
+  bad           | false
+}
+
 pub type Command =
   | fly
-  | explain(Target, Cause)
+  | explain(Target, Cause, Slant?)
   | beliefs
   | why(Topic?)
   | routes
@@ -39,7 +45,7 @@ pub type Command =
 
 // These may pad out an explanation. Any other word spoils it, so that "2 wasn't luck" is never
 // taken for "2 luck".
-const filler: List<Text> = ["the", "was", "is", "down", "due", "to", "your", "just", "good", "bad"]
+const filler: List<Text> = ["the", "was", "is", "down", "due", "to", "your", "just"]
 
 fn parse_number(word: Str) -> Int? { Int.of(try word.to_u64()) }
 
@@ -50,10 +56,18 @@ fn parse_target(word: Str) -> Target? {
 }
 
 fn parse_explanation(words: [Str]) -> Command? {
-  [first, second] =
-    words.filter(word => not filler.any(padding => padding == word)) else return none
-  if Cause.from_name(second) is some(cause) { return :explain(try parse_target(first), cause) }
-  :explain(try parse_target(second), try Cause.from_name(first))
+  slants = Slant.all.filter(slant => words.any(word => word == slant.name))
+  if slants.size > 1 { return none }
+  slant = slants.first()
+  [first, second] = words.filter(word => {
+    word != slant?.name and not filler.any(padding => padding == word)
+  }) else return none
+
+  if Cause.from_name(second) is some(cause) {
+    return :explain(try parse_target(first), cause, slant)
+  }
+
+  :explain(try parse_target(second), try Cause.from_name(first), slant)
 }
 
 fn parse_topic(word: Str) -> Topic? { topics().first_where(topic => topic.word() == word) }
@@ -84,19 +98,20 @@ test "case and spacing don't matter" {
 }
 
 test "an explanation is a moment and a cause" {
-  expect parse(each("2 luck", "luck 2", "2: bad luck!")) == :explain(:number(2), :luck)
-  expect parse("The fog was down to your skill.") == :explain(:situation(:fog), :skill)
-  expect parse("11.3 effort") == :explain(:id(MomentId { flight: 11, number: 3 }), :effort)
+  expect parse(each("2 luck", "luck 2")) == :explain(:number(2), :luck, none)
+  expect parse("2: bad luck!") == :explain(:number(2), :luck, :bad)
+  expect parse("The fog was down to your skill.") == :explain(:situation(:fog), :skill, none)
+  expect parse("11.3 effort") == :explain(:id(MomentId { flight: 11, number: 3 }), :effort, none)
 }
 
 test "every cause can be given for every moment of a season" {
   (cause, situation) = (each(Cause.all), each(Situation.all))
-  expect parse("{situation.word} {cause.name}") == :explain(:situation(situation), cause)
+  expect parse("{situation.word} {cause.name}") == :explain(:situation(situation), cause, none)
   for number in 1..=3 {
-    expect parse("{number} {cause.name}") == :explain(:number(number), cause)
+    expect parse("{number} {cause.name}") == :explain(:number(number), cause, none)
     for flight in 1..=12 {
       id = MomentId { flight, number }
-      expect parse("{id} {cause.name}") == :explain(:id(id), cause)
+      expect parse("{id} {cause.name}") == :explain(:id(id), cause, none)
     }
   }
 }
@@ -109,4 +124,5 @@ test "anything doubtful isn't an explanation" {
   expect parse(each("2 wasn't luck", "2 not luck", "2 skill luck", "1 2 luck", "skill luck"))
     is none
   expect parse(each("2", "luck", "-1 luck", "1.2.3 luck", "99999999999999999999 luck")) is none
+  expect parse("2 was good, just bad luck") is none
 }

@@ -1,6 +1,6 @@
 // The conversation with the player: a line comes in, and a page goes out. It uses no ports.
 import ./beliefs
-import ./command { Target, Topic }
+import ./command { Slant, Target, Topic }
 import ./debrief
 import ./dialogue
 import ./ending
@@ -130,12 +130,21 @@ fn show_changes(edit page: Page, before: Mind, after: Mind) {
   if not notes.is_empty() { page.hang("      ", "[{notes.join(" ")}]") }
 }
 
+fn misfit(memory: Memory, cause: Cause, slant: Slant) -> Text {
+  how = if memory.went_well() { "well" } else { "badly" }
+  words = dialogue.birds_words(memory.went_well(), cause)
+  "Moment {memory.id} went {how}, so you can't put it down to {slant.name} {cause.name}. If you mean \"{words}\", type '{memory.id} {cause.name}'."
+}
+
 // She listens from her first landing until her sixth letter. In that time she hears the very cause
-// that was given, of the very moment that was meant. Talk changes nothing else.
-spec fn Game.has_heard(self, before: Game, target: Target, cause: Cause) -> Bool {
+// that was given, of the very moment that was meant, unless a success was called bad or a failure
+// good. Talk changes nothing else.
+spec fn Game.has_heard(self, before: Game, target: Target, cause: Cause, slant: Slant?) -> Bool {
   (then, evening) = (before.season, before.season.flights.size)
   is_listening = evening >= 1 and (evening < 12 or evening >= (before.sent.size + 1) * 2)
-  if is_listening and before.find(target) is some(at) {
+  if is_listening
+      and before.find(target) is some(at)
+      and slant != (if then.mind.memories[at].went_well() { Slant.bad } else { Slant.good }) {
     @season.mind.has_heard(then.mind, at, cause, evening)
       and @season.skills == then.skills
       and @season.flights == then.flights
@@ -146,8 +155,8 @@ spec fn Game.has_heard(self, before: Game, target: Target, cause: Cause) -> Bool
   }
 }
 
-fn Game.explain(edit self, edit page: Page, target: Target, cause: Cause) {
-  claim @has_heard(old self, target, cause)
+fn Game.explain(edit self, edit page: Page, target: Target, cause: Cause, slant: Slant?) {
+  claim @has_heard(old self, target, cause, slant)
 
   if @season.flights.is_empty() { return page.paragraph("She hasn't flown yet. Type 'fly'.") }
   if @season.is_over() and not letters.is_due(@season, @sent) {
@@ -159,6 +168,10 @@ fn Game.explain(edit self, edit page: Page, target: Target, cause: Cause) {
   )
 
   before = @season.mind
+  if slant is some(said) and said.went_well != before.memories[at].went_well() {
+    return page.paragraph(misfit(before.memories[at], cause, said))
+  }
+
   response = @season.explain(at, cause)
   memory = @season.mind.memories[at]
   moment = "{capitalized(memory.leg.situation.word)} {memory.leg.place}?"
@@ -184,12 +197,12 @@ fn why(edit page: Page, mind: Mind, topic: Topic?) {
 
 pub fn Game.respond(edit self, line: Str) -> Page {
   // An explanation reaches her as it was typed, and only that and a flight can change her.
-  claim if not line.is_blank() and command.parse(line) is some(:explain(target, cause)) {
-    @has_heard(old self, target, cause)
+  claim if not line.is_blank() and command.parse(line) is some(:explain(target, cause, slant)) {
+    @has_heard(old self, target, cause, slant)
   }
 
   claim if not line.is_blank() and command.parse(line) == :fly { @has_moved_on(old self) }
-  claim if line.is_blank() or command.parse(line) is not some(:explain(_, _) | :fly) {
+  claim if line.is_blank() or command.parse(line) is not some(:explain(_, _, _) | :fly) {
     @season == old @season and @sent == old @sent
   }
 
@@ -198,7 +211,7 @@ pub fn Game.respond(edit self, line: Str) -> Page {
   match command.parse(line) {
     none => page.paragraph("Nell doesn't follow. Type 'help' for what you can say.")
     some(:fly) => @fly(edit page)
-    some(:explain(target, cause)) => @explain(edit page, target, cause)
+    some(:explain(target, cause, slant)) => @explain(edit page, target, cause, slant)
     some(:beliefs) => beliefs.summary(edit page, @season.mind)
     some(:why(topic)) => why(edit page, @season.mind, topic)
     some(:routes) => beliefs.routes(edit page, @season.mind)

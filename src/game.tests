@@ -47,7 +47,9 @@ test "'good effort' for a botched leg isn't taken as a scolding" {
   var game = Game.new(7)
   expect game.say(["fly", "fly"]).contains("3. Swell off the shearing shed: botched.")
   before = game.season
-  expect not game.say(["3 good effort"]).contains("You weren't prepared.")
+  expect game.say(["3 good effort"])
+    == "Moment 2.3 went badly, so you can't put it down to good effort. "
+      + `If you mean "That was want of effort. You weren't prepared.", type '2.3 effort'.`
   expect game.season == before
 }
 
