@@ -16,6 +16,14 @@ test "praise for a fluke that she saw moves her only a little" {
   expect (memory.lesson(), memory.account()) == (41, :luck)
 }
 
+test "she can't be talked back into a first thought that her evidence is against" {
+  var memory = remembered(Evidence { outcome: :clean, luck: :bad }, :luck)
+  _ = memory.hear(:weather, 1, 80)
+  expect memory.account() == :weather
+  _ = memory.hear(:luck, 1, 80)
+  expect memory.account() == :weather
+}
+
 test "blaming the weather lifts most of the blame from her" {
   var memory = remembered(Evidence { outcome: :botched, weather: :foul }, :skill)
   expect memory.lesson() == -70
