@@ -271,6 +271,11 @@ pub fn Memory.hear(edit self, cause: Cause, evening: Int, trust: Percent) -> Res
     remark.credence < 50
   }
 
+  // Nor does it become her account, even if it once was.
+  claim if @evidence.judge(cause).fit == :against and @contradiction is none {
+    @account() != cause or (old self).account() == cause
+  }
+
   // How far she believes it comes from her evidence, her own view and her trust.
   claim if result is :weighed(remark) {
     @remarks.last() == remark
