@@ -34,6 +34,8 @@
 - Her evidence is the weather, any fluke that she saw, whether she practised that morning, and
   whether her last two tries at that sort of thing went the same way. She misses a third of flukes.
 - A moment that surprises her counts for up to twice as much.
+- Once she's talked out of a first thought that her evidence is against, hearing it from the bird
+  teaches her nothing, and costs trust like any other such remark.
 - After a contradiction she ignores anything more about that moment, at no further cost in trust.
 - The less she trusts the bird, the less she believes it, down to a quarter as much.
 - She heeds the storm cone while she blames the weather for one whole failure in all. She thinks a

@@ -52,8 +52,8 @@ she can become.
 - Whether her evidence backs a cause follows from the outcome, the weather, a fluke that she saw, her
   practice and any run of like results. Spotting such a run is only tested.
 - Other things being equal, she believes an explanation more when her evidence backs it, and less
-  than halfway when it's against. No remarks can make such an explanation her account of the moment,
-  unless it was her own first thought. How she comes by that thought is only tested.
+  than halfway when it's against. Telling her such an explanation never makes it her account of the
+  moment. She can still hold one as her own first thought, and how she comes by that is only tested.
 - A lesson counts fully in its own situation and by half in the similar one. Neither a flight nor a
   remark changes her confidence in the others. No talk turns a failure into a lesson that raises her
   confidence, or a success into one that lowers it. The size of a lesson is only tested.

@@ -30,6 +30,6 @@ test "some explanation is always open to her" (evidence: Evidence) {
 }
 
 test "a bird that she doesn't trust is a quarter as convincing" {
-  expect credence(:backed, true, 100) == 100
-  expect credence(:backed, true, 0) == 25
+  expect credence(:backed, :her_own, 100) == 100
+  expect credence(:backed, :her_own, 0) == 25
 }

@@ -1,5 +1,5 @@
 // One remembered moment: what she made of it, what the bird said of it, and what it teaches her.
-import ./evidence { Cause, Evidence, Fit, Judgment, Percent, are_incompatible, credence }
+import ./evidence { Cause, Evidence, Fit, Judgment, Percent, Standing, are_incompatible, credence }
 import ./flying { Event, Outcome }
 import ./world { Leg }
 
@@ -184,6 +184,10 @@ pub fn Memory.account(self) -> Cause {
   claim result == @first_thought or @evidence.judge(result).fit != :against
   claim if @contradiction is not none { result == @first_thought }
 
+  // It's what weighs most with her, and her first thought wins a tie.
+  claim every cause: Cause { @weight(cause) <= @weight(result) }
+  claim result == @first_thought or @weight(result) > @weight(@first_thought)
+
   var best = @first_thought
   for cause in Cause.all {
     if @weight(cause) > @weight(best) { best = cause }
@@ -197,6 +201,13 @@ pub fn Memory.account(self) -> Cause {
   }
 
   best
+}
+
+pub fn Memory.standing(self, cause: Cause) -> Standing {
+  claim (result == :new_to_her) == (cause != @first_thought)
+
+  if cause != @first_thought { return :new_to_her }
+  if cause == @account() { :her_own } else { :given_up }
 }
 
 table trust_earned(fit: Fit) -> TrustChange {
@@ -280,7 +291,7 @@ pub fn Memory.hear(edit self, cause: Cause, evening: Int, trust: Percent) -> Res
   claim if result is :weighed(remark) {
     @remarks.last() == remark
       and remark.judgment == @evidence.judge(cause)
-      and remark.credence == credence(remark.judgment.fit, cause == @first_thought, trust)
+      and remark.credence == credence(remark.judgment.fit, (old self).standing(cause), trust)
   }
 
   // She forgets nothing that she's told, up to the contradiction.
@@ -306,7 +317,7 @@ pub fn Memory.hear(edit self, cause: Cause, evening: Int, trust: Percent) -> Res
   }
 
   judgment = @evidence.judge(cause)
-  believed = credence(judgment.fit, cause == @first_thought, trust)
+  believed = credence(judgment.fit, @standing(cause), trust)
   trust_change = possible_change(trust, trust_earned(judgment.fit))
   remark = Remark { evening, cause, judgment, credence: believed, trust_change }
   @remarks.push(remark)

@@ -197,10 +197,10 @@ pub fn Mind.hear(edit self, at: Size, cause: Cause, evening: Int) -> Response {
   // She weighs it by the trust that she had, which goes up if her evidence backs it and down if
   // not.
   claim if result is :weighed(remark) {
-    is_her_own_view = cause == (old @memories)[at].first_thought
+    standing = (old @memories)[at].standing(cause)
     @memories[at].remarks.last() == remark
       and remark.judgment == (old @memories)[at].evidence.judge(cause)
-      and remark.credence == credence(remark.judgment.fit, is_her_own_view, old @trust)
+      and remark.credence == credence(remark.judgment.fit, standing, old @trust)
       and match remark.judgment.fit {
         :against => @trust < old @trust or @trust == 0
         :open => @trust == old @trust
