@@ -37,6 +37,11 @@ test "she quotes the earlier remark when it's contradicted" {
   expect answer(["fly", "2 skill", "2 effort"]).contains("As well as skill? It could be both.")
 }
 
+test "she doesn't let 'nothing else' stand beside something else" {
+  talk = answer(["fly", "fly", "3 luck"]) + answer(["fly", "fly", "3 luck", "3 weather"])
+  expect not (talk.contains("nothing else") and talk.contains("It could be both."))
+}
+
 test "a moment that didn't happen can't be explained" {
   expect answer(["1 skill"]).contains("hasn't flown yet")
   expect answer(["fly", each("4 luck", "0 luck", "2.1 luck", "ice luck")])
