@@ -33,3 +33,15 @@ test "she remembers the evening of a remark, which needn't be that of its flight
   contradicted = memory.hear(:luck, 6, 80)
   expect reply(memory, contradicted).starts_with("Wait. After flight 3 you told me")
 }
+
+test "when she lets two remarks stand together, neither of them says that it's the only cause" {
+  var memory = remembered(Evidence { outcome: each(:clean, :botched) }, :luck)
+  causes: [Cause; 2] = [each(Cause.all), each(Cause.all)]
+  for cause in causes { _ = memory.hear(cause, 1, 80) }
+  if memory.remarks.size < 2 { return }
+  said = birds_words(memory.went_well(), causes[0]).lower_ascii()
+  exclusive = each("nothing", "only", "alone", "just", "pure", "sheer", "all", "entirely", "simply")
+  expect not said.split_in(breaks).has(exclusive)
+}
+
+const breaks = ascii_set(" .,")
