@@ -2,15 +2,16 @@
 import ./evidence { Cause, Ground, convincing }
 import ./memory { Memory, Remark, Response }
 
+// Each of these can stand beside one other, so none may say that it's the only cause.
 pub table birds_words(went_well: Bool, cause: Cause) -> Str {
   true  | :skill   => "That was skill. You're good at this."
   true  | :effort  => "That was effort. You worked for it."
   true  | :weather => "That was the weather. The day was kind."
-  true  | :luck    => "That was luck, and nothing else."
+  true  | :luck    => "That was luck. It fell your way."
   false | :skill   => "That was you. You haven't the skill for it."
   false | :effort  => "That was want of effort. You weren't prepared."
   false | :weather => "That was the weather. It would beat anyone."
-  false | :luck    => "That was bad luck, and nothing else."
+  false | :luck    => "That was bad luck. It fell against you."
 }
 
 table evidence_words(ground: Ground, went_well: Bool) -> Str {
