@@ -37,6 +37,12 @@ test "she quotes the earlier remark when it's contradicted" {
   expect answer(["fly", "2 skill", "2 effort"]).contains("As well as skill? It could be both.")
 }
 
+test "she doesn't say that it could be both, when she won't have one of them" {
+  (first, second) = each(("2 luck", "2 weather"), ("2 weather", "2 luck"))
+  expect answer(["fly", "2 weather"]).contains("You can hardly thank the weather.")
+  expect not answer(["fly", first, second]).contains("It could be both.")
+}
+
 test "she doesn't let 'nothing else' stand beside something else" {
   talk = answer(["fly", "fly", "3 luck"]) + answer(["fly", "fly", "3 luck", "3 weather"])
   expect not (talk.contains("nothing else") and talk.contains("It could be both."))
