@@ -25,6 +25,21 @@ test "she gives her evidence, and agrees only if she's convinced" {
   expect objects == (evidence.judge(cause).fit == :against)
 }
 
+test "she grants both of two remarks just when her evidence allows both" (
+  evidence: Evidence,
+  first_thought: Cause,
+  trust: Percent,
+) {
+  (first, second): (Cause, Cause) =
+    each((:skill, :effort), (:effort, :skill), (:weather, :luck), (:luck, :weather))
+  var memory = remembered(evidence, first_thought)
+  _ = memory.hear(first, 1, trust)
+  response = memory.hear(second, 1, trust)
+  allows_both = evidence.judge(first).fit != :against and evidence.judge(second).fit != :against
+  expect reply(memory, response).starts_with("As well as {first.name}? It could be both.")
+    == allows_both
+}
+
 test "she remembers the evening of a remark, which needn't be that of its flight" {
   var memory = remembered(Evidence { outcome: :clean }, :luck)
   _ = memory.hear(:skill, 3, 80)
