@@ -127,7 +127,8 @@ fn verdict(memory: Memory, remark: Remark) -> Text {
 pub fn reply(memory: Memory, response: Response) -> Text {
   match response {
     :weighed(remark) => {
-      also = if memory.remarks.size > 1 {
+      allows_all = memory.remarks.all(each => each.judgment.fit != :against)
+      also = if memory.remarks.size > 1 and allows_all {
         "As well as {memory.remarks[0].cause.name}? It could be both. "
       } else {
         ""
