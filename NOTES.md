@@ -7,9 +7,23 @@
 - **How do effort and luck reach a flight, if its outcome follows skill and weather?** Effort only
   does so by practice, which raises her real skill. Luck is a fluke that's drawn with the day's
   weather, and it counts for less than the weather does.
-- **May the bird confirm a view of her own that her evidence is against?** A strong habit can give
-  her such a first thought. Agreeing with it costs trust, and she believes the remark less than
-  halfway, but it does strengthen that view. Rule 3 is read as being about views that weren't hers.
+- **May the bird confirm a view of her own that her evidence is against?** Her nerves or a habit can
+  give her such a first thought. Agreeing with it costs trust, but strengthens it: in season 7,
+  `2.3 skill` takes her self-blame from 50% to 67%. Rule 3 is read as being about views that she
+  doesn't hold. The alternative is for such a remark to teach her nothing.
+- **Should a remark that she objects to move her at all?** She believes it up to a quarter, and that
+  adds up. A bird that only says `effort` where she objects to it gets her out of the harbour in
+  about half of all seasons. The alternative is that objecting means believing none of it.
+- **Should a trace name the remarks behind a habit?** Praise in fog can make skill her first thought
+  about later successes in ice. `why ice` then lists those flights and her thoughts, and only
+  `why skill` shows the praise. The thoughts stay even if she later throws the praise out.
+- **Should a second, compatible remark add to the first?** It crowds the first out, as far as she
+  believes it. In season 7, `1.2 skill` and then `1.2 effort` takes skill from 72% to 31%, though she
+  says that it could be both.
+- **Is the keeper's year of letters one bag?** Every flight to the Last Light carries it, so it can
+  be lost and then delivered, or delivered twice. The alternative is ordinary mail after the first.
+- **How far out may she be, and still know herself?** The limit is 25 points in one situation, and 12
+  on average. If she's that far over in one and under in another, she boasts.
 - **Should a season be saved?** The spec doesn't ask for it, so a season is one sitting, and the
   program touches no files.
 
@@ -19,7 +33,7 @@
 3. She takes an explanation more to heart when her own evidence backs it, and I can never convince
    her of one that goes against it.
 4. What she learns from a moment spreads to similar situations, more weakly, and her confidence in
-   unlike ones stays as it was.
+   unlike ones stays as it was. Only her habit of explaining things reaches those, on later flights.
 5. Every belief adds up exactly from flights that she flew and remarks that I made.
 6. If I give one moment incompatible explanations, she notices, however long ago the first was.
    She then throws out what I said of it and trusts me less. Repeating myself gains me nothing.

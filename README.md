@@ -55,18 +55,19 @@ she can become.
   than halfway when it's against. Telling her such an explanation never makes it her account of the
   moment. She can still hold one as her own first thought, and how she comes by that is only tested.
 - A lesson counts fully in its own situation and by half in the similar one. Neither a flight nor a
-  remark changes her confidence in the others. No talk turns a failure into a lesson that raises her
-  confidence, or a success into one that lowers it. The size of a lesson is only tested.
+  remark changes her confidence in the others, though a habit that it teaches her can colour any
+  later flight. No talk turns a failure into a lesson that raises her confidence, or a success into
+  one that lowers it. The size of a lesson is only tested.
 - Her confidence in each situation, and her trust in you, add up exactly from remembered moments and
   remarks. So do the totals that decide whether she heeds the storm cone, what she thinks worth
   drilling and, along with her nerves, her story of success and of failure.
 - She notices every incompatible explanation of a moment, and no compatible one is taken for it. The
   moment's lesson and her account of it then go back to her own, and the first clash costs you
-  trust, if any is left. Repeating a remark changes nothing.
+  trust, if any is left. What she has made of other moments stays. Repeating a remark changes nothing.
 - A letter's last paragraph always boasts when she overrates herself by 25 points in one situation,
-  or by 12 on average. It never boasts while she's short of that 25 and of an average of 8.
-- She's only called steady while she's less than 25 points out in every situation, and less than 12
-  on average.
+  or by 12 on average. Otherwise it can only boast at an average of 8 or more.
+- That paragraph only has the steady voice, of a pilot who knows herself, while she's less than 25
+  points out in every situation, and less than 12 on average.
 
 The proofs stop short of the screen, and they cover only calls that return. Indexes, arithmetic and
 preconditions that the compiler can't prove safe are checked at run time.
