@@ -18,7 +18,7 @@
   about later successes in ice. `why ice` then lists those flights and her thoughts, and only
   `why skill` shows the praise. The thoughts stay even if she later throws the praise out.
 - **Should a second, compatible remark add to the first?** It crowds the first out, as far as she
-  believes it. In season 7, `1.2 skill` and then `1.2 effort` takes skill from 72% to 31%, though she
+  believes it. In season 7, `1.2 skill` and then `1.2 effort` takes skill from 72% to 32%, though she
   says that it could be both.
 - **Is the keeper's year of letters one bag?** Every flight to the Last Light carries it, so it can
   be lost and then delivered, or delivered twice. The alternative is ordinary mail after the first.
