@@ -204,3 +204,46 @@ test "however it's padded, she hears what was meant or nothing" (
   expect game.season == twin
   expect reply.contains("Nell: ") == can_be_said
 }
+
+// Types the lines, which are separated by semicolons, and returns every answer with its wrapping
+// undone.
+fn transcript(seed: Int, script: Str) -> Text {
+  var game = Game.new(seed), answers = List<Text>()
+  for line in script.split(';') { answers.push(game.say([line])) }
+  answers.join(" ")
+}
+
+const praise = "1 skill; 2 skill; 3 skill"
+
+test "the keeper's letters don't come back from the sea" {
+  told = transcript(
+    226,
+    "fly; 1 skill; 3 skill; fly; {praise}; fly; fly; {praise}; fly; {praise}" + "; fly".repeat(13),
+  )
+
+  (until_seventh, some(later)) = told.cut_text("== Flight 7 of 12") else panic("no seventh flight")
+  expect until_seventh.contains("the Last Light: a year of letters for the lighthouse keeper.")
+  expect not later.contains("in both arms") and not later.contains("a year of letters")
+  expect later.contains("She signs for the Last Light: lamp oil and the week's post.")
+  expect later.contains(
+    "The keeper comes down the steps for his post. Nell flies home under the stars."
+  )
+  expect later.contains(
+    "The mail got through on 10 of 12 flights. The keeper's year of letters is at the bottom of the sea, but she reached the Last Light on flight 8."
+  )
+}
+
+test "the keeper's letters aren't delivered twice" {
+  told = transcript(
+    12,
+    "fly; {praise}; fly; {praise}; fly; fly; 1 skill; 2 skill; fly; {praise}; fly; fly; {praise}"
+      + "; fly".repeat(6),
+  )
+
+  (_, some(later)) = told.cut_text("in both arms") else panic("he never got his letters")
+  expect not later.contains("year of letters")
+  expect later.contains("She signs for the Last Light: lamp oil and the week's post.")
+  expect later.contains(
+    "The keeper comes down the steps for his post. Nell flies home under the stars."
+  )
+}
