@@ -19,15 +19,56 @@ test "the ending tells what became of the mail, and of her" {
   delivered =
     flights.filter(flight => flight.events.size == 3 and flight.events[2].outcome != :mishap)
   expect prose.contains("The mail got through on {delivered.size} of 12 flights.")
-  if delivered.first_where(flight => flight.route == :last_light) is some(first) {
-    expect prose.contains("got his letters, on flight {first.number}.")
-  } else if flights.any(flight => flight.route == :last_light) {
-    expect prose.contains("the keeper's letters are at the bottom of the sea")
-  } else {
-    expect prose.contains("She never tried for the Last Light")
+  expect prose.contains(epilogue(portrait.of(sitting.twin)))
+}
+
+// What a reader of the flight reports knows of the keeper's year of letters.
+type Bag = in_harbour | delivered(flight: Int) | sunk(light_reached_on: Int?)
+
+// Follows the bag through a season's reports, and checks that they and the ending agree about it.
+fn follow_bag(coach: Coach, seed: Int) -> Bag {
+  var sitting = Sitting.new(seed), bag = Bag.in_harbour
+  for number in 1..=12 {
+    report = sitting.fly().prose()
+    sitting.debrief(coach)
+    is_for_light = report.contains("She signs for the Last Light: ")
+    is_aboard = report.contains(": a year of letters for the lighthouse keeper.")
+    has_arrived = is_for_light and not report.contains("The mail is lost")
+    expect is_aboard == (is_for_light and bag == :in_harbour)
+    expect report.contains(": lamp oil and the week's post.") == (is_for_light and not is_aboard)
+    expect report.contains("takes his year of letters") == (has_arrived and is_aboard)
+    expect report.contains("comes down the steps for his post") == (has_arrived and not is_aboard)
+    if is_aboard {
+      bag = if has_arrived { :delivered(number) } else { :sunk(none) }
+    } else if has_arrived and bag == :sunk(none) {
+      bag = :sunk(number)
+    }
   }
 
-  expect prose.contains(epilogue(portrait.of(sitting.twin)))
+  sentence = match bag {
+    :in_harbour =>
+      "She never tried for the Last Light, and the keeper's letters will wait for spring."
+    :delivered(flight) => "The keeper of the Last Light got his letters, on flight {flight}."
+    :sunk(none) =>
+      "She tried for the Last Light, and the keeper's letters are at the bottom of the sea."
+    :sunk(some(flight)) => "The keeper's year of letters is at the bottom of the sea, but she reached the Last Light on flight {flight}."
+  }
+
+  expect sitting.ask("fly").prose().contains("of 12 flights. {sentence} She ")
+  bag
+}
+
+test "the keeper's letters leave the harbour once at most, and the ending tells their fate" (
+  coach: Coach,
+  seed: u32,
+) {
+  _ = follow_bag(coach, seed)
+}
+
+test "the keeper's letters are followed to each of their fates" {
+  bags = Coach.all.flat_map(coach => List.filled_by(8, seed => follow_bag(coach, seed)))
+  expect bags.has(:in_harbour) and bags.any(bag => bag is :delivered(_))
+  expect bags.has(:sunk(none)) and bags.any(bag => bag is :sunk(some(_)))
 }
 
 test "praise for fog alone doesn't pass for knowing herself" {
