@@ -20,8 +20,6 @@
 - **Should a second, compatible remark add to the first?** It crowds the first out, as far as she
   believes it. In season 7, `1.2 skill` and then `1.2 effort` takes skill from 72% to 32%, though she
   says that it could be both.
-- **Is the keeper's year of letters one bag?** Every flight to the Last Light carries it, so it can
-  be lost and then delivered, or delivered twice. The alternative is ordinary mail after the first.
 - **How far out may she be, and still know herself?** The limit is 25 points in one situation, and 12
   on average. If she's that far over in one and under in another, she boasts.
 - **Should a season be saved?** The spec doesn't ask for it, so a season is one sitting, and the
@@ -38,6 +36,8 @@
 6. If I give one moment incompatible explanations, she notices, however long ago the first was.
    She then throws out what I said of it and trusts me less. Repeating myself gains me nothing.
 7. Too much praise makes her overconfident, and it shows in her letters.
+8. The keeper's year of letters leaves the harbour once at most, and the ending agrees with what
+   became of it.
 
 ## Other rules
 - The similar situations are crosswind and swell, fog and navigation, and ice and engine.
@@ -58,6 +58,9 @@
 - She practises at most one leg before a flight. She also improves on a leg that goes well, unless
   it's far too easy for her.
 - A mishap ends the flight and loses the mail, but never ends the season. A botched leg does neither.
+- Her first flight to the Last Light carries the keeper's year of letters, and later ones carry lamp
+  oil and the week's post. If the letters were lost and a later flight got through, the ending says
+  both, and names the first such flight.
 - She writes after every second flight, once the evening's talk is over. After the last letter,
   nothing more can be explained, but everything can still be read.
 - A letter only credits a view of her own to the bird if an earlier remark, about the same kind of

@@ -64,6 +64,8 @@ she can become.
 - She notices every incompatible explanation of a moment, and no compatible one is taken for it. The
   moment's lesson and her account of it then go back to her own, and the first clash costs you
   trust, if any is left. What she has made of other moments stays. Repeating a remark changes nothing.
+- The keeper's year of letters leaves the harbour once at most, on her first flight to the Last
+  Light. That the reports and the ending agree with what became of it is only tested.
 - A letter's last paragraph always boasts when she overrates herself by 25 points in one situation,
   or by 12 on average. Otherwise it can only boast at an average of 8 or more.
 - That paragraph only has the steady voice, of a pilot who knows herself, while she's less than 25

@@ -45,7 +45,13 @@ fn departure(flight: Flight) -> Text {
     text += "Nell walks past every bag but the last. "
   }
 
-  text += "She signs for {flight.route.title}: {flight.route.cargo}."
+  cargo = if flight.has_keepers_letters {
+    "a year of letters for the lighthouse keeper"
+  } else {
+    flight.route.cargo
+  }
+
+  text += "She signs for {flight.route.title}: {cargo}."
   if flight.practised is some(situation) {
     text += " She has been up since five, drilling for {situation.noun}."
   }
@@ -58,8 +64,12 @@ fn arrival(flight: Flight) -> Str {
     return "The mail is lost, and the Petrel comes home on a tow rope. Nell sits on the slipway in a borrowed blanket."
   }
 
-  if flight.route == :last_light {
+  if flight.has_keepers_letters {
     return "The keeper takes his year of letters in both arms, and can't speak. Nell flies home under the stars."
+  }
+
+  if flight.route == :last_light {
+    return "The keeper comes down the steps for his post. Nell flies home under the stars."
   }
 
   match flight.events.count(event => not event.outcome.went_well) {

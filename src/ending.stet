@@ -16,7 +16,11 @@ table epilogue(portrait: Portrait) -> Str {
 fn record(season: Season) -> Text {
   delivered = season.flights.filter(flight => flight.is_delivered())
   light = if delivered.first_where(flight => flight.route == :last_light) is some(flight) {
-    "The keeper of the Last Light got his letters, on flight {flight.number}."
+    if flight.has_keepers_letters {
+      "The keeper of the Last Light got his letters, on flight {flight.number}."
+    } else {
+      "The keeper's year of letters is at the bottom of the sea, but she reached the Last Light on flight {flight.number}."
+    }
   } else if season.flights.any(flight => flight.route == :last_light) {
     "She tried for the Last Light, and the keeper's letters are at the bottom of the sea."
   } else {

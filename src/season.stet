@@ -16,6 +16,7 @@ pub data Flight {
   number: Int,
   forecast: Forecast,
   route: Route,
+  has_keepers_letters: Bool,  // His year of letters goes in place of the route's usual cargo.
   balk: Balk?,
   practised: Situation?,
   events: List<Event>,
@@ -34,6 +35,16 @@ pub type Season {
   claim @mind.memories.size == @flights.sum(flight => flight.events.size)
   claim every i, a in @mind.memories {
     every j, b in @mind.memories { i == j or a.id != b.id }
+  }
+
+  // The keeper's year of letters leaves the harbour once at most.
+  claim @flights.count(flight => flight.has_keepers_letters) <= 1
+
+  // It goes on her first flight to the Last Light.
+  claim every at, flight in @flights {
+    flight.has_keepers_letters
+      == (flight.route == :last_light
+        and every before in 0..at { @flights[before].route != :last_light })
   }
 
 // Whether the memory's id names a moment of these flights, and it's true to that moment.
@@ -87,6 +98,7 @@ pub fn Season.fly(edit self) -> Flight {
     number,
     forecast: day.forecast,
     route,
+    has_keepers_letters: route == :last_light and @flights.all(earlier => earlier.route != route),
     balk: balk(@mind, day, route),
     practised,
     events,

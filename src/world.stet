@@ -39,7 +39,7 @@ pub table Route | rank: Int | title: Str          | cargo: Str {
   whalers_deep  | 2         | "Whalers' Deep"     | "tobacco and news of two babies"
   cape_sorrow   | 3         | "Cape Sorrow"       | "the doctor's serum, packed in straw"
   glacier_bay   | 3         | "Glacier Bay"       | "valves for the survey party's wireless"
-  last_light    | 4         | "the Last Light"    | "a year of letters for the lighthouse keeper"
+  last_light    | 4         | "the Last Light"    | "lamp oil and the week's post"
 }
 
 fn leg(situation: Situation, difficulty: Level, place: Str) -> Leg {
