@@ -247,3 +247,26 @@ test "the keeper's letters aren't delivered twice" {
     "The keeper comes down the steps for his post. Nell flies home under the stars."
   )
 }
+
+test "a trace names the praise in fog that taught her a habit in ice" {
+  expect transcript(7, "fly; 2 skill; fly; 1 skill; fly; fly; why ice").ends_with(
+    "= 7.4 in all. Lessons from engine trouble count by half. "
+      + "Her habit of putting successes down to skill was fed by what you said of 1.2, 2.1."
+  )
+}
+
+test "a trace marks what she threw out later, and leaves out what came too late" {
+  script = "fly; 2 skill; 3 skill; 3 luck; fly; 1 skill; fly; fly; 2 skill; 1.2 luck; why ice"
+  expect transcript(7, script).ends_with(
+    "= 7.4 in all. Lessons from engine trouble count by half. "
+      + "Her habit of putting successes down to skill was fed by what you said of 1.2 (since thrown out), 2.1."
+  )
+}
+
+test "a trace names a habit of failures, and none that has nothing to name" {
+  script = "fly; 2 skill; 3 skill; 3 luck; fly; 1 skill; 3 weather; fly; fly; fly; why swell"
+  expect transcript(7, script).ends_with(
+    "= -1.8 in all. Lessons from crosswinds count by half. "
+      + "Her habit of putting failures down to weather was fed by what you said of 2.3."
+  )
+}
