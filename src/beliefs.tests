@@ -1,6 +1,6 @@
 // These read what the player sees, on every evening of whole seasons, and set it beside her mind.
 import ./coaches { Coach }
-import ./sittings { Sitting, evenings, read_tenths, sample_seeds }
+import ./sittings { Screen, Sitting, evenings, read_tenths, sample_seeds }
 
 fn a_season() -> List<Sitting> { evenings(each(Coach.all), each(sample_seeds)) }
 
@@ -128,8 +128,78 @@ test "'beliefs' shows her story of success, her story of failure and her view of
   }
 }
 
+// Whether, at the end of some evening, she was giving weight to the bird's word that this moment
+// was down to this cause.
+fn is_heeded(night: Sitting, at: Size, cause: Cause) -> Bool {
+  memory = night.twin.mind.memories.get(at) else return false
+  memory.contradiction is none
+    and memory.remarks.any(remark => remark.cause == cause and remark.credence > 0)
+}
+
+// What a trace has to say of her habits, given the sitting at the end of each evening so far. It
+// never looks at a remark's date: a remark fed a habit if she took it with her on a flight, no
+// later than the last where that habit showed.
+fn habits_behind(nights: [Sitting], situation: Situation) -> List<Text> {
+  memories = nights[nights.size - 1].twin.mind.memories
+  var paragraphs = List<Text>()
+  for (went_well, kind) in [(true, "successes"), (false, "failures")] {
+    for cause in [Cause.skill, Cause.effort, Cause.weather, Cause.luck] {
+      latest = memories.last_where(memory => {
+        is_alike(memory.leg.situation, situation)
+          and (memory.went_well(), memory.first_thought) == (went_well, cause)
+      }) else continue
+
+      var names = List<Text>()
+      for at, memory in memories {
+        was_heeded = nights[..latest.id.flight].any(night => is_heeded(night, at, cause))
+        if memory.went_well() != went_well or not was_heeded { continue }
+        is_kept = is_heeded(nights[nights.size - 1], at, cause)
+        names.push(if is_kept { "{memory.id}" } else { "{memory.id} (since thrown out)" })
+      }
+
+      if names.is_empty() { continue }
+      paragraphs.push(
+        "Her habit of putting {kind} down to {cause.name} was fed by what you said of {names.join(", ")}."
+      )
+    }
+  }
+
+  paragraphs
+}
+
+// The paragraphs that follow a trace's total, with their wrapping undone.
+fn after_total(screen: Screen) -> List<Text> {
+  paragraphs =
+    screen.lines.split_where(line => line.is_blank()).filter(lines => not lines.is_empty())
+  paragraphs[2..].map(lines => lines.join(" "))
+}
+
+// The bird explains one of her latest few moments, so that it often comes back to the same one.
+data Aside { back: u8, cause: Cause }
+
+test "whatever is said, a trace names just the remarks that fed its habits in time" (
+  seed: u32,
+  talks: [[Aside; 3]; 12],
+) {
+  var sitting = Sitting.new(seed)
+  var nights: List<Sitting> = [sitting]
+  for asides in talks {
+    _ = sitting.fly()
+    count = sitting.twin.mind.memories.size
+    for aside in asides {
+      _ = sitting.explain(count - 1 - Int(aside.back) % min(count, 6), aside.cause)
+    }
+
+    nights.push(sitting)
+    for situation in Situation.all {
+      expect after_total(sitting.ask("why {situation.name}")) == habits_behind(nights, situation)
+    }
+  }
+}
+
 test "'why fog' lists every moment and remark that counts, and its figures add up" {
-  for sitting in a_season() {
+  nights = a_season()
+  for evening, sitting in nights {
     mind = sitting.twin.mind
     for situation in Situation.all {
       confidence = mind.confidence(situation)
@@ -163,8 +233,8 @@ test "'why fog' lists every moment and remark that counts, and its figures add u
 
       ["=", figure, ..] = rows[at].words().list() else panic("no total")
       expect read_tenths(figure) == total and total == confidence
-      expect rows[at..]
-        == ["= {figure} in all. Lessons from {situation.cousin.noun} count by half."]
+      expect rows[at] == "= {figure} in all. Lessons from {situation.cousin.noun} count by half."
+      expect rows[at + 1..].join(" ") == habits_behind(nights[..=evening], situation).join(" ")
     }
   }
 }
