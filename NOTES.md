@@ -14,9 +14,6 @@
 - **Should a remark that she objects to move her at all?** She believes it up to a quarter, and that
   adds up. A bird that only says `effort` where she objects to it gets her out of the harbour in
   about half of all seasons. The alternative is that objecting means believing none of it.
-- **Should a trace name the remarks behind a habit?** Praise in fog can make skill her first thought
-  about later successes in ice. `why ice` then lists those flights and her thoughts, and only
-  `why skill` shows the praise. The thoughts stay even if she later throws the praise out.
 - **Should a second, compatible remark add to the first?** It crowds the first out, as far as she
   believes it. In season 7, `1.2 skill` and then `1.2 effort` takes skill from 72% to 32%, though she
   says that it could be both.
@@ -38,6 +35,8 @@
 7. Too much praise makes her overconfident, and it shows in her letters.
 8. The keeper's year of letters leaves the harbour once at most, and the ending agrees with what
    became of it.
+9. If a remark of mine fed a habit behind her confidence in a situation, `why` names it, and names
+   none that came too late to count.
 
 ## Other rules
 - The similar situations are crosswind and swell, fog and navigation, and ice and engine.
@@ -47,6 +46,13 @@
   first of skill, effort, weather and luck.
 - Her evidence is the weather, any fluke that she saw, whether she practised that morning, and
   whether her last two tries at that sort of thing went the same way. She misses a third of flukes.
+- After its total, `why` of a situation has a paragraph for each habit behind the moments that it
+  lists. A habit is a kind of result, with a cause that was her first thought about a listed moment
+  of that kind. Successes come first, and causes go skill, effort, weather, luck.
+- That paragraph names, in the log's order, each moment of that kind, in any situation, that I gave
+  that cause before she flew the latest listed moment with the habit. It leaves out a remark that she
+  believed 0% or threw out the same evening, and marks one that she threw out later. A habit with
+  nothing to name has no paragraph.
 - A moment that surprises her counts for up to twice as much.
 - Once she's talked out of a first thought that her evidence is against, hearing it from the bird
   teaches her nothing, and costs trust like any other such remark.

@@ -32,8 +32,8 @@ In season 7, `fly` and then `2 skill` gets this:
 
 Skill moves her confidence most, up or down. Effort gets her practising, which makes her better.
 Blaming the weather teaches her to heed the forecast. Luck teaches her next to nothing. Where you
-keep quiet she explains things herself, and in time she does it your way. There are six pilots that
-she can become.
+keep quiet she explains things herself, and in time she does it your way: `why` of a situation ends
+with the remarks that fed those habits. There are six pilots that she can become.
 
 ## What's proved
 - She takes the grandest route on offer that she dares, or else the duty run. She dares a route just
@@ -61,6 +61,9 @@ she can become.
 - Her confidence in each situation, and her trust in you, add up exactly from remembered moments and
   remarks. So do the totals that decide whether she heeds the storm cone, what she thinks worth
   drilling and, along with her nerves, her story of success and of failure.
+- The moments found behind a habit are just those of its kind that you gave its cause, in a remark
+  that she believed at all and didn't throw out that evening, before a flight where the habit showed
+  in that situation or the similar one. That `why` prints them, in order and marked, is only tested.
 - She notices every incompatible explanation of a moment, and no compatible one is taken for it. The
   moment's lesson and her account of it then go back to her own, and the first clash costs you
   trust, if any is left. What she has made of other moments stays. Repeating a remark changes nothing.

@@ -5,7 +5,7 @@ import ./memory { Memory }
 import ./mind { Mind, first_trust, nerves, nervous_cause }
 import ./page { Page, capitalized, signed_tenths, tenths }
 import ./plans
-import ./tracing { Source }
+import ./tracing { Habit, Source }
 import ./world { Route, Situation }
 
 pub table self_image(confidence: Int) -> Str {
@@ -119,6 +119,22 @@ fn describe(memory: Memory, source: Source) -> Text {
   }
 }
 
+table kind_word(went_well: Bool) -> Str {
+  true  => "successes"
+  false => "failures"
+}
+
+fn habit_paragraph(edit page: Page, mind: Mind, situation: Situation, habit: Habit) {
+  names = tracing.habit_roots(mind, situation, habit).map(memory => {
+    "{memory.id}{if memory.contradiction is none { "" } else { " (since thrown out)" }}"
+  })
+
+  if names.is_empty() { return }
+  page.paragraph(
+    "Her habit of putting {kind_word(habit.went_well)} down to {habit.cause.name} was fed by what you said of {names.join(", ")}."
+  )
+}
+
 pub fn why_confident(edit page: Page, mind: Mind, situation: Situation) {
   confidence = mind.confidence(situation)
   page.heading("{capitalized(situation.noun)}: \"{self_image(confidence)}\"")
@@ -138,6 +154,11 @@ pub fn why_confident(edit page: Page, mind: Mind, situation: Situation) {
   page.line(
     "{"= {tenths(confidence)}".pad_start(12)}  in all. Lessons from {situation.cousin.noun} count by half."
   )
+  for went_well in [true, false] {
+    for cause in Cause.all {
+      habit_paragraph(edit page, mind, situation, Habit { went_well, cause })
+    }
+  }
 }
 
 // A memory with all that was thought and said about it.
@@ -150,7 +171,7 @@ fn history(edit page: Page, memory: Memory) {
 
 // Lists the successes, or the failures, that she puts down to a cause.
 fn put_down_to(edit page: Page, mind: Mind, cause: Cause, went_well: Bool) {
-  kind = if went_well { "successes" } else { "failures" }
+  kind = kind_word(went_well)
   memories = tracing.cause_roots(mind, cause, went_well)
   page.paragraph(if memories.is_empty() { "None of her {kind}." } else { "Of her {kind}:" })
   for memory in memories {

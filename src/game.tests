@@ -270,3 +270,17 @@ test "a trace names a habit of failures, and none that has nothing to name" {
       + "Her habit of putting failures down to weather was fed by what you said of 2.3."
   )
 }
+
+test "a trace leaves out a remark that she didn't believe at all" {
+  told = transcript(3, "fly; 3 weather; 3 luck; 1 luck; fly; why swell")
+  expect told.contains("you said luck, and she believed it 0%")
+  expect told.ends_with(
+    "Her habit of putting successes down to luck was fed by what you said of 1.1."
+  )
+}
+
+test "a trace leaves out a second remark that she threw out at once, along with an older one" {
+  script = "fly; 1 effort; 2 skill; fly; 1 skill; 1.1 skill; 1.1 luck; fly; fly; why ice"
+  expect transcript(7, script)
+    .ends_with("Her habit of putting successes down to skill was fed by what you said of 1.2, 2.1.")
+}

@@ -63,6 +63,65 @@ pub fn roots(mind: Mind, situation: Situation) -> List<Root> {
   found
 }
 
+// Her way of putting successes, or failures, down to a cause before the bird has spoken.
+pub data Habit { went_well: Bool, cause: Cause }
+
+// Whether she believed a remark at all, and didn't throw it out on the evening that it was made.
+spec fn was_kept(memory: Memory, remark: Remark) -> Bool {
+  remark.credence != 0
+    and not (memory.contradiction is some(clash) and clash.evening == remark.evening)
+}
+
+// Whether, after this evening, she flew a moment that bears on the situation and showed the habit.
+spec fn shows_later(mind: Mind, situation: Situation, habit: Habit, evening: Int) -> Bool {
+  any memory in mind.memories {
+    (memory.leg.situation == situation or memory.leg.situation.cousin == situation)
+      and memory.went_well() == habit.went_well
+      and memory.first_thought == habit.cause
+      and memory.id.flight > evening
+  }
+}
+
+// The moments, in any situation, where a remark fed a habit behind her confidence in this one.
+pub fn habit_roots(mind: Mind, situation: Situation, habit: Habit) -> List<Memory> {
+  // A remark that she believed at all, and kept overnight, is never hidden if the habit then
+  // showed.
+  claim every memory in mind.memories {
+    every remark in memory.remarks {
+      if memory.went_well() == habit.went_well
+          and remark.cause == habit.cause
+          and was_kept(memory, remark)
+          and shows_later(mind, situation, habit, remark.evening) {
+        result.has(memory)
+      }
+    }
+  }
+
+  // Nothing is named for a remark that wasn't made, didn't count or came too late.
+  claim every memory in result {
+    mind.memories.has(memory)
+      and memory.went_well() == habit.went_well
+      and any remark in memory.remarks {
+        remark.cause == habit.cause
+          and was_kept(memory, remark)
+          and shows_later(mind, situation, habit, remark.evening)
+      }
+  }
+
+  same_kind = mind.memories.filter(memory => memory.went_well() == habit.went_well)
+  showings = same_kind.filter(memory => {
+    memory.first_thought == habit.cause and likeness(memory.leg.situation, situation) > 0
+  })
+
+  latest = showings.max_by(memory => memory.id.flight) else return []
+  same_kind.filter(memory => memory.remarks.any(remark => {
+    remark.cause == habit.cause
+      and remark.evening < latest.id.flight
+      and remark.credence > 0
+      and memory.contradiction?.evening != remark.evening
+  }))
+}
+
 // The successes, or the failures, that she puts down to a cause in any part.
 pub fn cause_roots(mind: Mind, cause: Cause, went_well: Bool) -> List<Memory> {
   spec total = result.sum(memory => memory.weight(cause))
