@@ -284,3 +284,21 @@ test "a trace leaves out a second remark that she threw out at once, along with 
   expect transcript(7, script)
     .ends_with("Her habit of putting successes down to skill was fed by what you said of 1.2, 2.1.")
 }
+
+test "she follows 'engine trouble' and 'crosswinds', but not 'trouble' alone" {
+  var game = Game.new(7)
+  _ = game.say(["fly"])
+  expect game.say(["the engine trouble was skill"])
+    .ends_with("[Confidence: ice +9.4, engine +18.7. She trusts you a little more.]")
+  expect game.say(["crosswinds effort"]).ends_with("[Confidence: crosswind +11.7, swell +5.8.]")
+  expect game.say(["the trouble was skill"]).starts_with("Nell doesn't follow.")
+  expect game.say(["why crosswinds"]).contains("= 12.7 in all. Lessons from swell landings")
+  expect game.say(["why engine trouble"]).contains("= 19.6 in all. Lessons from ice")
+  expect game.say(["why swell landings"]).contains("= 6.3 in all. Lessons from crosswinds")
+}
+
+test "'why storm' is 'why storms', and the list of topics has each just once" {
+  expect answer(["fly", each("why storm", "Why storm?")]) == answer(["fly", "why storms"])
+  expect answer(["why"])
+    == "After 'why', name one of these: crosswind, swell, fog, navigation, ice, engine, skill, effort, weather, luck, storms, drilling, trust."
+}
