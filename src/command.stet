@@ -126,3 +126,20 @@ test "anything doubtful isn't an explanation" {
   expect parse(each("2", "luck", "-1 luck", "1.2.3 luck", "99999999999999999999 luck")) is none
   expect parse("2 was good, just bad luck") is none
 }
+
+test "the second word of a name counts only straight after its first" {
+  (first, second) = each(("engine", "trouble"), ("swell", "landings"))
+  other =
+    each(Situation.all.flat_map(situation => ["{situation.word}", "{situation.noun}"]) + ["2"])
+  name = each(
+    "{second}",
+    "{second} {first}",
+    "{first} the {second}",
+    "{first} bad {second}",
+    "{other} {second}",
+  )
+
+  if name == "{first} {second}" { return }
+  expect parse(each("{name} luck", "luck {name}", "{first} luck {second}")) is none
+  expect parse("why {name}") == :why(none)
+}

@@ -1,3 +1,5 @@
+import ./world { Leg }
+
 // Types the lines, and returns the answer to the last of them with its wrapping undone.
 fn Game.say(edit self, lines: [Str]) -> Text {
   var answer = ""
@@ -301,4 +303,29 @@ test "'why storm' is 'why storms', and the list of topics has each just once" {
   expect answer(["fly", each("why storm", "Why storm?")]) == answer(["fly", "why storms"])
   expect answer(["why"])
     == "After 'why', name one of these: crosswind, swell, fog, navigation, ice, engine, skill, effort, weather, luck, storms, drilling, trust."
+}
+
+// What the game calls a situation when it prints it: in the heading of its trace, and in a sentence
+// about one of its legs.
+fn printed_names(situation: Situation) -> List<Text> {
+  heading = answer(["why {situation.word}"]).trim_prefix("== ").cut(':').0
+  [heading, Leg { situation, difficulty: 0, place: "" }.phrase().trim_prefix("the ").trim()]
+}
+
+test "whatever the game calls a situation, the player can call it too" {
+  (situation, cause) = (each(Situation.all), each(Cause.all))
+
+  // Her first two flights meet every situation.
+  var game = Game.new(7)
+  while game.find(:situation(situation)) is none { _ = game.say(["fly"]) }
+  form = each("NAME CAUSE", "CAUSE: NAME.", "The NAME was down to CAUSE!", "why NAME", "Why  NAME?")
+  line = form.replace("CAUSE", cause.name)
+  var plain = copy game
+  expected = plain.say([line.replace("NAME", situation.word)])
+  expect expected.starts_with("You: ") or expected.starts_with("== ")
+  for name in printed_names(situation) {
+    var named = copy game
+    expect named.say([line.replace("NAME", name)]) == expected
+    expect named.season == plain.season
+  }
 }
