@@ -73,4 +73,7 @@
   result and not thrown out, could have taught it to her.
 - An explanation with a word that the game doesn't know, such as "not", is refused and not guessed at.
   So is one that calls the cause of a failure "good", or that of a success "bad".
+- "Crosswinds", "swell landings" and "engine trouble" name their situations, in an explanation and
+  after `why`, and `why storm` is `why storms`. "Trouble" or "landings" anywhere but straight after
+  its own situation is refused. The printed list of topics has only one word for each.
 - The end of the input ends the program quietly, with exit code 0.

@@ -16,7 +16,7 @@ Leave out `--seed` for a new pilot and new weather. A season is one sitting, and
 | Type | To |
 |-|-|
 | `fly` | end the evening, and see her next flight or letter |
-| `2 skill`, `the fog was luck` | explain a moment of the latest flight |
+| `2 skill`, `the fog was luck`, `engine trouble effort` | explain a moment of the latest flight |
 | `1.2 luck` | go back to moment 2 of flight 1 |
 | `beliefs` | see what she believes about herself, each belief beside the word that traces it |
 | `why fog`, `why luck`, `why storms`, `why drilling`, `why trust` | trace a belief to its flights and remarks |

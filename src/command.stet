@@ -49,8 +49,29 @@ const filler: List<Text> = ["the", "was", "is", "down", "due", "to", "your", "ju
 
 fn parse_number(word: Str) -> Int? { Int.of(try word.to_u64()) }
 
+// A situation goes by either of the names that the game prints.
+fn parse_situation(name: Str) -> Situation? {
+  Situation.all.first_where(situation => name == situation.word or name == situation.noun)
+}
+
+// The words of a line, with a name such as "engine trouble" kept together as one.
+fn join_names(words: [Str]) -> List<Str> {
+  var terms = List<Str>()
+  for word in words {
+    if terms.last() is some(previous)
+        and Situation.from_name(previous) is some(situation)
+        and situation.noun == "{previous} {word}" {
+      terms[terms.size - 1] = situation.noun
+    } else {
+      terms.push(word)
+    }
+  }
+
+  terms
+}
+
 fn parse_target(word: Str) -> Target? {
-  if Situation.from_name(word) is some(situation) { return :situation(situation) }
+  if parse_situation(word) is some(situation) { return :situation(situation) }
   (before, some(after)) = word.cut('.') else return :number(try parse_number(word))
   :id(MomentId { flight: try parse_number(before), number: try parse_number(after) })
 }
@@ -59,7 +80,7 @@ fn parse_explanation(words: [Str]) -> Command? {
   slants = Slant.all.filter(slant => words.any(word => word == slant.name))
   if slants.size > 1 { return none }
   slant = slants.first()
-  [first, second] = words.filter(word => {
+  [first, second] = join_names(words).filter(word => {
     word != slant?.name and not filler.any(padding => padding == word)
   }) else return none
 
@@ -70,7 +91,11 @@ fn parse_explanation(words: [Str]) -> Command? {
   :explain(try parse_target(second), try Cause.from_name(first), slant)
 }
 
-fn parse_topic(word: Str) -> Topic? { topics().first_where(topic => topic.word() == word) }
+fn parse_topic(name: Str) -> Topic? {
+  if parse_situation(name) is some(situation) { return :situation(situation) }
+  if name == "storm" { return :storms }
+  topics().first_where(topic => topic.word() == name)
+}
 
 // Returns none if the line isn't a command.
 pub fn parse(line: Str) -> Command? {
@@ -79,8 +104,8 @@ pub fn parse(line: Str) -> Command? {
   match words {
     ["fly" | "next" | "f"] => :fly
     ["beliefs"] => :beliefs
-    ["why", word] => :why(parse_topic(word.trim_suffix("?")))
-    ["why" | "why?", ..] => :why(none)
+    ["why", ..] => :why(parse_topic(words[1..].join(" ").trim_suffix("?")))
+    ["why?", ..] => :why(none)
     ["routes"] => :routes
     ["log" | "logbook"] => :log
     ["letters"] => :letters
