@@ -1,32 +1,15 @@
 # Notes
 
 ## Open questions about the spec
-- **Which explanations are incompatible?** The spec doesn't say. Skill and effort both say "it was
-  you", and weather and luck both say "it wasn't", so each pair can stand together. One from each
-  pair is a contradiction.
-- **How do effort and luck reach a flight, if its outcome follows skill and weather?** Effort only
-  does so by practice, which raises her real skill. Luck is a fluke that's drawn with the day's
-  weather, and it counts for less than the weather does.
-- **May the bird confirm a view of her own that her evidence is against?** Her nerves or a habit can
-  give her such a first thought. Agreeing with it costs trust, but strengthens it: in season 7,
-  `2.3 skill` takes her self-blame from 50% to 67%. Rule 3 is read as being about views that she
-  doesn't hold. The alternative is for such a remark to teach her nothing.
-- **Should a remark that she objects to move her at all?** She believes it up to a quarter, and that
-  adds up. A bird that only says `effort` where she objects to it gets her out of the harbour in
-  about half of all seasons. The alternative is that objecting means believing none of it.
-- **Should a second, compatible remark add to the first?** It crowds the first out, as far as she
-  believes it. In season 7, `1.2 skill` and then `1.2 effort` takes skill from 72% to 32%, though she
-  says that it could be both.
-- **How far out may she be, and still know herself?** The limit is 25 points in one situation, and 12
-  on average. If she's that far over in one and under in another, she boasts.
-- **Should a season be saved?** The spec doesn't ask for it, so a season is one sitting, and the
-  program touches no files.
+- **Should "were" pad an explanation, as "was" does?** Two names are plural, but `the crosswinds were
+  luck` is refused, since the game doesn't know that word. `the crosswinds was luck` is heard.
 
 ## Rules that must always hold
 1. She picks her route by what she believes about herself, and never by how good she really is.
 2. A flight goes by her real skill and the day's conditions. Nothing I say can fly the plane.
 3. She takes an explanation more to heart when her own evidence backs it, and I can never convince
-   her of one that goes against it.
+   her of one that goes against it. A remark that she objects to still moves her a little, and can
+   strengthen a view that she still holds.
 4. What she learns from a moment spreads to similar situations, more weakly, and her confidence in
    unlike ones stays as it was. Only her habit of explaining things reaches those, on later flights.
 5. Every belief adds up exactly from flights that she flew and remarks that I made.
@@ -40,6 +23,11 @@
 
 ## Other rules
 - The similar situations are crosswind and swell, fog and navigation, and ice and engine.
+- Skill and effort both say "it was you", and weather and luck both say "it wasn't", so each pair can
+  stand together. One from each pair is a contradiction.
+- A second, compatible remark takes its share from the first, as far as she believes it.
+- Effort reaches a flight only by practice, which raises her real skill. Luck is a fluke that's drawn
+  with the day's weather, and it counts for less than the weather does.
 - She starts with no confidence, and with a leaning to thank luck and blame herself. That leaning is
   her temperament, and the one thing about her that comes from no flight.
 - Her story of her successes, or her failures, is the cause with the largest total. A tie goes to the
@@ -69,6 +57,8 @@
   both, and names the first such flight.
 - She writes after every second flight, once the evening's talk is over. After the last letter,
   nothing more can be explained, but everything can still be read.
+- She only knows herself while she's less than 25 points out in each situation, and less than 12 on
+  average. If she's that far over in one and under in another, she boasts.
 - A letter only credits a view of her own to the bird if an earlier remark, about the same kind of
   result and not thrown out, could have taught it to her.
 - An explanation with a word that the game doesn't know, such as "not", is refused and not guessed at.
@@ -76,4 +66,5 @@
 - "Crosswinds", "swell landings" and "engine trouble" name their situations, in an explanation and
   after `why`, and `why storm` is `why storms`. "Trouble" or "landings" anywhere but straight after
   its own situation is refused. The printed list of topics has only one word for each.
+- A season is one sitting. It isn't saved, and the program touches no files.
 - The end of the input ends the program quietly, with exit code 0.
