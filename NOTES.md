@@ -1,8 +1,11 @@
 # Notes
 
 ## Open questions about the spec
-- **Should "were" pad an explanation, as "was" does?** Two names are plural, but `the crosswinds were
-  luck` is refused, since the game doesn't know that word. `the crosswinds was luck` is heard.
+- **Is rule 4 about her lessons, or about what's left after a limit?** I took it to be her lessons.
+  With a limit on fog that she believes well, praise in fog can lift her confidence in navigation by
+  more than in fog, since the limit takes more of it back there.
+- **Should `why` say that a limit from the similar situation counts at half the belief?** No case
+  shows one. It's worded like the situation's own, with the whole belief, beside the halved figure.
 
 ## Rules that must always hold
 1. She picks her route by what she believes about herself, and never by how good she really is.
@@ -12,14 +15,18 @@
    strengthen a view that she still holds.
 4. What she learns from a moment spreads to similar situations, more weakly, and her confidence in
    unlike ones stays as it was. Only her habit of explaining things reaches those, on later flights.
-5. Every belief adds up exactly from flights that she flew and remarks that I made.
+5. Every belief adds up exactly from flights that she flew and remarks that I made. In `why`, her
+   confidence and her trust do so with limits included.
 6. If I give one moment incompatible explanations, she notices, however long ago the first was.
-   She then throws out what I said of it and trusts me less. Repeating myself gains me nothing.
-7. Too much praise makes her overconfident, and it shows in her letters.
+   She then throws out my explanations of it and trusts me less. Repeating myself gains me nothing,
+   though a limit is new again once she has flown its situation again.
+7. Too much praise, without limits, makes her overconfident, and it shows in her letters.
 8. The keeper's year of letters leaves the harbour once at most, and the ending agrees with what
    became of it.
 9. If a remark of mine fed a habit behind her confidence in a situation, `why` names it, and names
    none that came too late to count.
+10. A limit only holds her back. It never lifts her confidence above the sum of her lessons, never
+    drags it below that limit's number, and never touches unlike situations or her real skill.
 
 ## Other rules
 - The similar situations are crosswind and swell, fog and navigation, and ice and engine.
@@ -44,7 +51,7 @@
 - A moment that surprises her counts for up to twice as much.
 - Once she's talked out of a first thought that her evidence is against, hearing it from the bird
   teaches her nothing, and costs trust like any other such remark.
-- After a contradiction she ignores anything more about that moment, at no further cost in trust.
+- After a contradiction she ignores any more explanations of that moment, at no further cost.
 - The less she trusts the bird, the less she believes it, down to a quarter as much.
 - She heeds the storm cone while she blames the weather for one whole failure in all. She thinks a
   situation worth drilling while she puts half a moment there down to effort, unless she puts twice
@@ -63,8 +70,35 @@
   result and not thrown out, could have taught it to her.
 - An explanation with a word that the game doesn't know, such as "not", is refused and not guessed at.
   So is one that calls the cause of a failure "good", or that of a success "bad".
+- "Were" pads an explanation wherever "was" does.
 - "Crosswinds", "swell landings" and "engine trouble" name their situations, in an explanation and
-  after `why`, and `why storm` is `why storms`. "Trouble" or "landings" anywhere but straight after
-  its own situation is refused. The printed list of topics has only one word for each.
+  after `why` or `limit`, and `why storm` is `why storms`. "Trouble" or "landings" anywhere but
+  straight after its own situation is refused. The printed list of topics has one word for each.
+- `limit` takes a situation and a whole number from 0 to 100, with no padding. It's refused, in this
+  order, for any other form (".5" isn't 5), when she wouldn't hear an explanation, and for a
+  situation that she hasn't flown. It belongs to her latest moment in that very situation.
+- A success is unaided if it had neither kind weather nor a good fluke that she saw. Her best is the
+  hardest such leg in that very situation, or 0. Her evidence is against a limit below her best,
+  backs one from there to 10 above, and leaves a higher one open. Her belief and the change in trust
+  are those of an explanation that's new to her, and are fixed when she hears it.
+- A standing limit takes off her confidence the amount by which her lessons there exceed it, times
+  her belief. In the similar situation it takes that situation's own excess, at half the belief.
+  Only what comes off is rounded, down to a tenth. What's left is her confidence for every purpose.
+- Where two limits reach a situation, the one that takes more, once rounded, counts alone, and its
+  own wins a tie. So a low limit next door can take her below a situation's own, higher one.
+- Once she has flown a situation again, a new limit is weighed afresh and replaces the old for good.
+  Until then the same number changes nothing, and another is a contradiction: she throws out both,
+  no older one returns, and she ignores limits there, at no cost, until she has flown it again.
+- A limit never clashes with an explanation, and throwing out one leaves the other. Limits feed no
+  habit or story, and don't count as speaking of a moment when a letter picks one or tells of it.
+- A later unaided success in that very situation, on a harder leg, ends a standing limit at no cost
+  in trust. That moment's surprise is still reckoned with the limit, and the flight's report says so.
+- `beliefs` marks each standing limit on its own situation. `why` of a situation shows the limit that
+  counts just before the total, if it takes anything off. `log` and `why trust` give each limit that
+  she weighed, and any contradiction, after the other lines for its moment, and `log` says when she
+  outgrew one. The other `why` pages list no limits.
+- Of the standing limits on moments of a letter's two flights, the letter tells of the one on the
+  latest moment. She tries to remember it if she believed it 60% or more, and otherwise scoffs.
+  Limits get no postscript.
 - A season is one sitting. It isn't saved, and the program touches no files.
 - The end of the input ends the program quietly, with exit code 0.
