@@ -45,7 +45,7 @@ pub type Command =
 
 // These may pad out an explanation. Any other word spoils it, so that "2 wasn't luck" is never
 // taken for "2 luck".
-const filler: List<Text> = ["the", "was", "is", "down", "due", "to", "your", "just"]
+const filler: List<Text> = ["the", "was", "were", "is", "down", "due", "to", "your", "just"]
 
 fn parse_number(word: Str) -> Int? { Int.of(try word.to_u64()) }
 
@@ -127,6 +127,12 @@ test "an explanation is a moment and a cause" {
   expect parse("2: bad luck!") == :explain(:number(2), :luck, :bad)
   expect parse("The fog was down to your skill.") == :explain(:situation(:fog), :skill, none)
   expect parse("11.3 effort") == :explain(:id(MomentId { flight: 11, number: 3 }), :effort, none)
+}
+
+test "'were' is read as 'was' is" {
+  expect parse("the crosswinds were luck") == :explain(:situation(:crosswind), :luck, none)
+  form = each("2 VERB bad luck", "VERB skill 1.2", "2 VERBn't luck", "VERB luck", "why VERB fog")
+  expect parse(form.replace("VERB", "were")) == parse(form.replace("VERB", "was"))
 }
 
 test "every cause can be given for every moment of a season" {

@@ -181,7 +181,7 @@ test "she hears the cause that was typed, about the moment that was meant" (
   }
 }
 
-type Padding = the | was | down | due | to | your | just | good | bad
+type Padding = the | was | were | down | due | to | your | just | good | bad
 
 test "however it's padded, she hears what was meant or nothing" (
   seed: u32,
