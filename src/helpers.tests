@@ -1,16 +1,31 @@
 // Ways for tests to give her a past.
 import ./evidence { Cause }
 import ./flying { Event, Outcome }
-import ./memory { MomentId }
+import ./memory { LimitResponse, MomentId }
 import ./mind { Mind }
 import ./sky { Conditions, Weather }
-import ./world { Leg, Situation }
+import ./world { Leg, Level, Situation }
 
 // She lives through one more moment, as a flight of its own.
 pub fn live(edit mind: Mind, situation: Situation, outcome: Outcome, weather: Weather = :ordinary) {
-  leg = Leg { situation, difficulty: 20, place: "in the Narrows" }
-  event = Event { leg, conditions: Conditions { weather, luck: :even }, skill: 20, outcome }
+  live_at(edit mind, situation, 20, outcome, Conditions { weather, luck: :even })
+}
+
+// The same, on a leg of any difficulty and in any conditions.
+pub fn live_at(
+  edit mind: Mind,
+  situation: Situation,
+  difficulty: Level,
+  outcome: Outcome = :clean,
+  conditions: Conditions = Conditions { weather: :ordinary, luck: :even },
+) {
+  leg = Leg { situation, difficulty, place: "in the Narrows" }
+  event = Event { leg, conditions, skill: 20, outcome }
   mind.remember(MomentId { flight: mind.memories.size + 1, number: 1 }, event, false)
+}
+
+pub fn tell_limit(edit mind: Mind, situation: Situation, level: Level) -> LimitResponse {
+  mind.hear_limit(situation, level, mind.memories.size)
 }
 
 pub fn explain_latest(edit mind: Mind, cause: Cause) {

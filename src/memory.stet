@@ -1,7 +1,9 @@
 // One remembered moment: what she made of it, what the bird said of it, and what it teaches her.
-import ./evidence { Cause, Evidence, Fit, Judgment, Percent, Standing, are_incompatible, credence }
+import ./evidence {
+  Cause, Evidence, Fit, Judgment, Percent, Standing, are_incompatible, credence, judge_limit,
+}
 import ./flying { Event, Outcome }
-import ./world { Leg }
+import ./world { Leg, Level }
 
 // Names a moment. Both numbers start at 1, and it's written as 3.2.
 pub data MomentId { flight: Int, number: Int }
@@ -43,6 +45,20 @@ pub data Remark {
 // A remark that couldn't be true along with an earlier one.
 pub data Contradiction { evening: Int, cause: Cause, earlier: Remark, trust_change: TrustChange }
 
+// The bird's word that she's good for this level in a moment's situation, and no more.
+pub data Limit {
+  evening: Int,
+  level: Level,
+  best: Level,  // The hardest leg that she had flown there unaided.
+  fit: Fit,
+  credence: Percent,
+  trust_change: TrustChange,
+  contradiction: LimitClash? = none,
+}
+
+// A different limit, given before she had flown the situation again.
+pub data LimitClash { evening: Int, level: Level, trust_change: TrustChange }
+
 // How sure she is of an explanation that nobody has given her.
 const own_credence = 50
 
@@ -54,6 +70,7 @@ pub type Memory {
   pub readonly first_thought: Cause,
   pub readonly remarks: List<Remark> = [],
   pub readonly contradiction: Contradiction? = none,
+  pub readonly limit: Limit? = none,  // It stays on record after it has ceased to stand.
 }
   claim every a in @remarks {
     every b in @remarks { not are_incompatible(a.cause, b.cause) }
@@ -225,7 +242,10 @@ fn possible_change(trust: Percent, earned: TrustChange) -> TrustChange {
 
 // What all the talk of this moment has done to her trust.
 pub spec fn Memory.trust_change(self) -> Int {
-  @remarks.sum(remark => remark.trust_change) + (@contradiction?.trust_change else 0)
+  @remarks.sum(remark => remark.trust_change)
+    + (@contradiction?.trust_change else 0)
+    + (@limit?.trust_change else 0)
+    + (@limit?.contradiction?.trust_change else 0)
 }
 
 pub type Response =
@@ -255,6 +275,7 @@ pub spec fn Memory.has_heard(self, before: Memory, cause: Cause, evening: Int) -
     and @evidence == before.evidence
     and @impact == before.impact
     and @first_thought == before.first_thought
+    and @limit == before.limit
   is_same_moment
     and if before.was_told_otherwise(cause) {
       @remarks == before.remarks
@@ -322,4 +343,34 @@ pub fn Memory.hear(edit self, cause: Cause, evening: Int, trust: Percent) -> Res
   remark = Remark { evening, cause, judgment, credence: believed, trust_change }
   @remarks.push(remark)
   :weighed(remark)
+}
+
+// Each case holds the first limit that the moment was given.
+pub type LimitResponse =
+  | weighed(Limit)
+  | heard_before(Limit)
+  | contradicted(Limit, LimitClash)
+  | still_in_doubt(Limit, LimitClash)
+
+pub fn Memory.hear_limit(
+  edit self,
+  level: Level,
+  best: Level,
+  evening: Int,
+  trust: Percent,
+) -> LimitResponse {
+  if @limit is some(earlier) {
+    if earlier.contradiction is some(clash) { return :still_in_doubt(earlier, clash) }
+    if earlier.level == level { return :heard_before(earlier) }
+    clash = LimitClash { evening, level, trust_change: possible_change(trust, -contradiction_cost) }
+    @limit = Limit { ..earlier, contradiction: clash }
+    return :contradicted(earlier, clash)
+  }
+
+  fit = judge_limit(level, best)
+  believed = credence(fit, :new_to_her, trust)
+  trust_change = possible_change(trust, trust_earned(fit))
+  limit = Limit { evening, level, best, fit, credence: believed, trust_change }
+  @limit = limit
+  :weighed(limit)
 }

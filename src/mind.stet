@@ -2,7 +2,7 @@
 // out from her memories each time, so they can't come from anywhere else.
 import ./evidence { Cause, Evidence, Fit, Percent, credence }
 import ./flying { Event }
-import ./memory { Impact, Lesson, Memory, MomentId, Response }
+import ./memory { Impact, Lesson, LimitResponse, Memory, MomentId, Response }
 import ./world { Level, Situation, likeness }
 
 pub const first_trust = 80
@@ -220,6 +220,41 @@ pub fn Mind.hear(edit self, at: Size, cause: Cause, evening: Int) -> Response {
     :weighed(remark) => remark.trust_change
     :contradicted(clash) => clash.trust_change
     :heard_before(_) | :still_in_doubt(_) => 0
+  }
+
+  response
+}
+
+// The position of her latest memory of this very situation.
+pub fn Mind.find_latest(self, situation: Situation) -> Size? {
+  @memories.find_last_where(memory => memory.leg.situation == situation)
+}
+
+// The difficulty of her hardest unaided success in this very situation, or 0.
+fn Mind.best(self, situation: Situation) -> Level {
+  unaided = @memories.filter(memory => {
+    memory.leg.situation == situation and memory.evidence.is_unaided_success()
+  })
+
+  unaided.max_by(memory => memory.leg.difficulty)?.leg.difficulty else 0
+}
+
+// The bird tells her the hardest leg that she's good for. It belongs to her latest moment there, so
+// flying the situation again makes room for a new one.
+pub fn Mind.hear_limit(
+  edit self,
+  situation: Situation,
+  level: Level,
+  evening: Int,
+) -> LimitResponse {
+  require @find_latest(situation) is not none
+
+  at = @find_latest(situation) else panic("she has flown it")
+  response = @memories[at].hear_limit(level, @best(situation), evening, @trust)
+  @trust += match response {
+    :weighed(limit) => limit.trust_change
+    :contradicted(_, clash) => clash.trust_change
+    :heard_before(_) | :still_in_doubt(_, _) => 0
   }
 
   response
