@@ -2,6 +2,7 @@
 // out from her memories each time, so they can't come from anywhere else.
 import ./evidence { Cause, Evidence, Fit, Percent, credence }
 import ./flying { Event }
+import ./limits { Deduction }
 import ./memory { Impact, Lesson, LimitResponse, Memory, MomentId, Response }
 import ./world { Level, Situation, likeness }
 
@@ -22,9 +23,20 @@ pub fn carried(lesson: Lesson, from: Situation, to: Situation) -> Lesson {
   lesson * likeness(from, to) / 2
 }
 
+// What her lessons add up to in a situation, in tenths of a Level.
+pub fn Mind.lessons(self, situation: Situation) -> Int {
+  @memories.sum(memory => carried(memory.lesson(), memory.leg.situation, situation))
+}
+
+// The limit that holds her back in a situation, if any does.
+pub fn Mind.deduction(self, situation: Situation) -> Deduction? {
+  limits.deduction(@memories, situation, @lessons(situation))
+}
+
 // How hard a leg she thinks she can manage, in tenths of a Level.
 pub fn Mind.confidence(self, situation: Situation) -> Int {
-  @memories.sum(memory => carried(memory.lesson(), memory.leg.situation, situation))
+  lessons = @lessons(situation)
+  lessons - (limits.deduction(@memories, situation, lessons)?.amount else 0)
 }
 
 // How much of her successes, or of her failures, she puts down to a cause.

@@ -45,9 +45,10 @@ pub fn influences(memory: Memory, situation: Situation) -> List<Influence> {
 
 pub data Root { memory: Memory, influences: List<Influence> }
 
-// Every memory that her confidence in a situation rests on.
+// Every memory that her confidence in a situation rests on, before a limit takes anything off.
 pub fn roots(mind: Mind, situation: Situation) -> List<Root> {
-  claim result.sum(root => root.influences.sum(each => each.amount)) == mind.confidence(situation)
+  spec total = result.sum(root => root.influences.sum(each => each.amount))
+  claim total - (mind.deduction(situation)?.amount else 0) == mind.confidence(situation)
   claim every root in result {
     mind.memories.has(root.memory)
       and every influence in root.influences { is_on_record(root.memory, influence.source) }
