@@ -1,7 +1,7 @@
 // Reads what the player types.
 import ./evidence { Cause }
 import ./memory { MomentId }
-import ./world { Situation }
+import ./world { Level, Situation }
 
 // The ways to point at a moment. The first two are about the latest flight.
 pub type Target = number(Int) | situation(Situation) | id(MomentId)
@@ -35,6 +35,8 @@ pub table Slant | went_well: Bool {
 pub type Command =
   | fly
   | explain(Target, Cause, Slant?)
+  | limit(Situation, Level)
+  | garbled_limit
   | beliefs
   | why(Topic?)
   | routes
@@ -97,12 +99,21 @@ fn parse_topic(name: Str) -> Topic? {
   topics().first_where(topic => topic.word() == name)
 }
 
+// Reads what follows "limit". `typed` is the last word with its punctuation, since ".5" isn't 5.
+fn parse_limit(words: [Str], typed: Str) -> Command? {
+  number = try words.last()
+  if typed.contains(".{number}") { return none }
+  situation = try parse_situation(words[..words.size - 1].join(" "))
+  :limit(situation, try Level.of(try parse_number(number)))
+}
+
 // Returns none if the line isn't a command.
 pub fn parse(line: Str) -> Command? {
   lowered = line.lower_ascii()
   words = lowered.words().map(word => word.trim_chars(punctuation))
   match words {
     ["fly" | "next" | "f"] => :fly
+    ["limit", ..] => parse_limit(words[1..], try lowered.words().last()) else :garbled_limit
     ["beliefs"] => :beliefs
     ["why", ..] => :why(parse_topic(words[1..].join(" ").trim_suffix("?")))
     ["why?", ..] => :why(none)
@@ -173,4 +184,43 @@ test "the second word of a name counts only straight after its first" {
   if name == "{first} {second}" { return }
   expect parse(each("{name} luck", "luck {name}", "{first} luck {second}")) is none
   expect parse("why {name}") == :why(none)
+}
+
+test "every limit can be given, by either name of its situation" {
+  situation = each(Situation.all)
+  name = each(situation.word, situation.noun)
+  for level in 0..=100 {
+    expect parse("limit {name} {level}") == :limit(situation, level)
+    expect parse(" Limit:  {name.upper_ascii()}, {level}. ") == :limit(situation, level)
+  }
+}
+
+test "nothing else after 'limit' is a limit" {
+  rest = each(
+    "",
+    "fog",
+    "20",
+    "20 fog",
+    "2 20",
+    "1.2 20",
+    "luck 20",
+    "trouble 20",
+    "fog trouble 20",
+    "the fog 20",
+    "fog 20 please",
+    "fog 20 20",
+    "fog ice 20",
+    "fog 101",
+    "fog -1",
+    "fog +1",
+    "fog 2.5",
+    "fog .5",
+    "fog '.5'",
+    "fog .",
+    "fog twenty",
+    "fog 99999999999999999999",
+    "fog luck",
+  )
+
+  expect parse("limit {rest}") == :garbled_limit
 }

@@ -1,6 +1,6 @@
 // What the bird says about a moment, and what she says back.
-import ./evidence { Cause, Ground, convincing }
-import ./memory { Memory, Remark, Response }
+import ./evidence { Cause, Fit, Ground, convincing }
+import ./memory { LimitResponse, Memory, Remark, Response }
 
 // Each of these can stand beside one other, so none may say that it's the only cause.
 pub table birds_words(went_well: Bool, cause: Cause) -> Str {
@@ -123,6 +123,10 @@ fn verdict(memory: Memory, remark: Remark) -> Text {
   "I had thought it was {own_view(memory)}. But perhaps you're right."
 }
 
+fn said_already(evening: Int) -> Text {
+  "You said so after flight {evening}. Saying it twice doesn't make it truer."
+}
+
 // `memory` is as it stands after the remark.
 pub fn reply(memory: Memory, response: Response) -> Text {
   match response {
@@ -136,9 +140,7 @@ pub fn reply(memory: Memory, response: Response) -> Text {
 
       "{also}{recollection(memory, remark.judgment.ground)} {verdict(memory, remark)}"
     }
-    :heard_before(earlier) => {
-      "You said so after flight {earlier.evening}. Saying it twice doesn't make it truer."
-    }
+    :heard_before(earlier) => said_already(earlier.evening)
     :contradicted(clash) => {
       when = if clash.earlier.evening == clash.evening {
         "Only just now"
@@ -150,6 +152,29 @@ pub fn reply(memory: Memory, response: Response) -> Text {
     }
     :still_in_doubt(clash) => {
       "You've called that {clash.earlier.cause.name}, and you've called it {clash.cause.name}. I've stopped listening to you about it."
+    }
+  }
+}
+
+table limit_verdict(fit: Fit) -> Str {
+  :against => "I'm better than you think."
+  :open    => "You may be right."
+  :backed  => "That sounds about right."
+}
+
+pub fn limit_reply(response: LimitResponse) -> Text {
+  match response {
+    :weighed(limit) => if limit.best == 0 {
+      "I've done nothing there unaided. {limit_verdict(limit.fit)}"
+    } else {
+      "The best I've done unaided is {limit.best}. {limit_verdict(limit.fit)}"
+    }
+    :heard_before(earlier) => said_already(earlier.evening)
+    :contradicted(earlier, _) => {
+      "Wait. You said {earlier.level}, and I haven't flown it since. I'll make up my own mind."
+    }
+    :still_in_doubt(earlier, clash) => {
+      "You've said {earlier.level}, and you've said {clash.level}. Wait until I've flown it again."
     }
   }
 }

@@ -10,7 +10,7 @@ import ./memory { Memory, MomentId }
 import ./mind { Mind }
 import ./page { Page, capitalized, signed_tenths }
 import ./season { Season }
-import ./world { Situation }
+import ./world { Level, Situation }
 
 pub type Game { season: Season, sent: List<Letter> = [], pub readonly has_quit: Bool = false }
 
@@ -36,6 +36,7 @@ fn help(edit page: Page) {
   page.line("  2 skill       put moment 2 of this flight down to skill, effort, weather")
   page.line("                or luck ('the fog was luck' works too)")
   page.line("  3.1 luck      go back to moment 1 of flight 3")
+  page.line("  limit fog 20  tell her the hardest leg that she's good for in a situation")
   page.line("  beliefs       what she believes about herself")
   page.line("  why fog       trace a belief to its flights and remarks: name a situation,")
   page.line("                a cause, storms, drilling or trust")
@@ -136,6 +137,15 @@ fn misfit(memory: Memory, cause: Cause, slant: Slant) -> Text {
   "Moment {memory.id} went {how}, so you can't put it down to {slant.name} {cause.name}. If you mean \"{words}\", type '{memory.id} {cause.name}'."
 }
 
+fn Game.why_not_listening(self) -> Str? {
+  if @season.flights.is_empty() { return "She hasn't flown yet. Type 'fly'." }
+  if @season.is_over() and not letters.is_due(@season, @sent) {
+    return "The season is over, and she has gone home with what you told her."
+  }
+
+  none
+}
+
 // She listens from her first landing until her sixth letter. In that time she hears the very cause
 // that was given, of the very moment that was meant, unless a success was called bad or a failure
 // good. Talk changes nothing else.
@@ -158,11 +168,7 @@ spec fn Game.has_heard(self, before: Game, target: Target, cause: Cause, slant: 
 fn Game.explain(edit self, edit page: Page, target: Target, cause: Cause, slant: Slant?) {
   claim @has_heard(old self, target, cause, slant)
 
-  if @season.flights.is_empty() { return page.paragraph("She hasn't flown yet. Type 'fly'.") }
-  if @season.is_over() and not letters.is_due(@season, @sent) {
-    return page.paragraph("The season is over, and she has gone home with what you told her.")
-  }
-
+  if @why_not_listening() is some(reason) { return page.paragraph(reason) }
   at = @find(target) else return page.paragraph(
     "Nell remembers no such moment. Give its number in this flight, or in an earlier one, as in '1.1 luck'. 'log' lists them all."
   )
@@ -181,6 +187,20 @@ fn Game.explain(edit self, edit page: Page, target: Target, cause: Cause, slant:
   show_changes(edit page, before, @season.mind)
 }
 
+fn Game.limit(edit self, edit page: Page, situation: Situation, level: Level) {
+  if @why_not_listening() is some(reason) { return page.paragraph(reason) }
+  if @season.mind.find_latest(situation) is none {
+    return page.paragraph("She hasn't met {situation.noun} yet.")
+  }
+
+  before = @season.mind
+  response = @season.limit(situation, level)
+  page.gap()
+  page.hang("You:  ", "\"{capitalized(situation.noun)}? You're good for {level}, and no more.\"")
+  page.hang("Nell: ", "\"{dialogue.limit_reply(response)}\"")
+  show_changes(edit page, before, @season.mind)
+}
+
 fn why(edit page: Page, mind: Mind, topic: Topic?) {
   match topic {
     some(:situation(situation)) => beliefs.why_confident(edit page, mind, situation)
@@ -196,13 +216,14 @@ fn why(edit page: Page, mind: Mind, topic: Topic?) {
 }
 
 pub fn Game.respond(edit self, line: Str) -> Page {
-  // An explanation reaches her as it was typed, and only that and a flight can change her.
+  // An explanation reaches her as it was typed, and only that, a limit and a flight can change her.
   claim if not line.is_blank() and command.parse(line) is some(:explain(target, cause, slant)) {
     @has_heard(old self, target, cause, slant)
   }
 
   claim if not line.is_blank() and command.parse(line) == :fly { @has_moved_on(old self) }
-  claim if line.is_blank() or command.parse(line) is not some(:explain(_, _, _) | :fly) {
+  claim if line.is_blank()
+      or command.parse(line) is not some(:explain(_, _, _) | :limit(_, _) | :fly) {
     @season == old @season and @sent == old @sent
   }
 
@@ -212,6 +233,10 @@ pub fn Game.respond(edit self, line: Str) -> Page {
     none => page.paragraph("Nell doesn't follow. Type 'help' for what you can say.")
     some(:fly) => @fly(edit page)
     some(:explain(target, cause, slant)) => @explain(edit page, target, cause, slant)
+    some(:limit(situation, level)) => @limit(edit page, situation, level)
+    some(:garbled_limit) => {
+      page.paragraph("After 'limit', give a situation and a whole number from 0 to 100.")
+    }
     some(:beliefs) => beliefs.summary(edit page, @season.mind)
     some(:why(topic)) => why(edit page, @season.mind, topic)
     some(:routes) => beliefs.routes(edit page, @season.mind)

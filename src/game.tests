@@ -111,13 +111,21 @@ test "the last flight can be explained, and then the season ends" {
     == [2, 4, 6, 8, 10, 12].map(flight => "== A letter home, after flight {flight} ==")
 }
 
-type Move = fly | explain(u8, Cause) | revisit(u8, u8, Cause) | ask(Question) | noise(Text)
+type Move =
+  | fly
+  | explain(u8, Cause)
+  | limit(Situation, Level)
+  | revisit(u8, u8, Cause)
+  | ask(Question)
+  | noise(Text)
+
 type Question = beliefs | routes | log | letters | help | fog | luck | storms | drilling | trust
 
 fn Move.line(self) -> Text {
   match self {
     :fly => "fly"
     :explain(number, cause) => "{number % 4} {cause.name}"
+    :limit(situation, level) => "limit {situation.noun} {level}"
     :revisit(flight, number, cause) => "{flight % 13}.{number % 4} {cause.name}"
     :ask(topic) => if topic is :fog | :luck | :storms | :drilling | :trust {
       "why {topic.name}"
@@ -328,4 +336,75 @@ test "whatever the game calls a situation, the player can call it too" {
     expect named.say([line.replace("NAME", name)]) == expected
     expect named.season == plain.season
   }
+}
+
+fn after(seed: Int, script: Str) -> Game {
+  var game = Game.new(seed)
+  _ = game.say(script.split(';').list())
+  game
+}
+
+test "she answers a limit with her best, and says whether it fits" {
+  var game = after(1, "fly; {praise}")
+  expect game.say(["limit fog 9"])
+    == `You: "Fog? You're good for 9, and no more." `
+      + `Nell: "The best I've done unaided is 9. That sounds about right." `
+      + "[Confidence: fog -5.0. She trusts you a little more.]"
+  expect game.say(["limit engine trouble 7"])
+    == `You: "Engine trouble? You're good for 7, and no more." `
+      + `Nell: "The best I've done unaided is 8. I'm better than you think." `
+      + "[Confidence: engine -1.7. She trusts you less.]"
+  expect game.say(["limit crosswinds 20"])
+    .ends_with(`is 10. That sounds about right." [She trusts you a little more.]`)
+  expect game.say(["fly", "limit navigation 20"]).ends_with(`is 9. You may be right."`)
+  expect game.say(["limit swell landings 10"]).ends_with(
+    `"I've done nothing there unaided. That sounds about right." `
+      + "[Confidence: crosswind -2.5. She trusts you a little more.]"
+  )
+  expect game.say(["limit ice 100"])
+    .ends_with(`"I've done nothing there unaided. You may be right."`)
+}
+
+test "she points out a repeated limit, and throws out two that differ" {
+  var game = after(1, "fly; 2 skill; limit fog 15")
+  expect game.say(["limit fog 15"])
+    .ends_with(`Nell: "You said so after flight 1. Saying it twice doesn't make it truer."`)
+  expect game.say(["fly", "limit fog 18"]).ends_with(
+    `Nell: "Wait. You said 15, and I haven't flown it since. I'll make up my own mind." `
+      + "[Confidence: fog +0.8. She trusts you less.]"
+  )
+  expect game.say(["limit fog 15"])
+    .ends_with(`Nell: "You've said 15, and you've said 18. Wait until I've flown it again."`)
+}
+
+test "a limit is refused for its form, then for the time, then for its situation" {
+  form = "After 'limit', give a situation and a whole number from 0 to 100."
+  (flies, line, refusal): (Size, Str, Str) = each(
+    (0, "limit fog", form),
+    (0, "limit fog 20", "She hasn't flown yet. Type 'fly'."),
+    (1, "limit ice 101", form),
+    (1, "limit ice 20", "She hasn't met ice yet."),
+    (1, "limit swell 20", "She hasn't met swell landings yet."),
+    (18, "limit", form),
+    (18, "limit fog 20", "The season is over, and she has gone home with what you told her."),
+  )
+
+  var game = after(1, "fly;".repeat(flies))
+  before = game
+  expect game.say([line]) == refusal
+  expect game == before
+}
+
+test "a limit puts her off a route that she dared" {
+  var game = after(0, "fly; {praise}; fly; {praise}")
+  expect game.say(["routes"]).contains("dares The Three Widows")
+  expect game.say(["limit fog 12"]).contains("[Confidence: fog -8.5, navigation -3.7. She trusts")
+  expect game.say(["routes"]).contains("fears The Three Widows")
+  expect game.say(["fly", "fly"]).starts_with("== Flight 3 of 12: the Cannery ==")
+}
+
+test "'help' has a line for limits" {
+  expect answer(["help"]).contains(
+    "flight 3 limit fog 20 tell her the hardest leg that she's good for in a situation beliefs"
+  )
 }

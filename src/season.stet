@@ -1,11 +1,11 @@
 // A season of flights. This is the one place where her beliefs and her real skill meet.
 import ./evidence { Cause }
 import ./flying { Event, Skills }
-import ./memory { Memory, MomentId, Response }
+import ./memory { LimitResponse, Memory, MomentId, Response }
 import ./mind { Mind }
 import ./plans
 import ./sky { Forecast }
-import ./world { Leg, Route, Situation }
+import ./world { Leg, Level, Route, Situation }
 
 pub const flights_per_season = 12
 
@@ -119,6 +119,13 @@ pub fn Season.explain(edit self, at: Size, cause: Cause) -> Response {
   claim @mind.has_heard(old @mind, at, cause, @flights.size)
 
   @mind.hear(at, cause, @flights.size)
+}
+
+// The bird tells her the hardest leg that she's good for in a situation that she has flown.
+pub fn Season.limit(edit self, situation: Situation, level: Level) -> LimitResponse {
+  require @mind.find_latest(situation) is not none
+
+  @mind.hear_limit(situation, level, @flights.size)
 }
 
 // Her confidence in a situation less her real skill there, in tenths of a Level.
