@@ -1,5 +1,6 @@
 // The report of a flight, from the mail board to her first thoughts on the slipway.
 import ./evidence { Cause }
+import ./limits
 import ./memory { MomentId }
 import ./page { Page, capitalized }
 import ./scenes
@@ -101,6 +102,11 @@ pub fn report(edit page: Page, season: Season, flight: Flight) {
     page.hang("    ", scenes.account(event, retellings % 2 == 1))
     page.hang("    ", "({scenes.aside(event)})")
     page.hang("    ", "Nell: \"{thought}\" [{memory.first_thought.name}]")
+    if limits.outgrown(season.mind.memories, position) is some(ended) {
+      words =
+        "You said {ended.limit.level}, and that was {event.leg.difficulty}. So much for my limit."
+      page.hang("    ", "Nell: \"{words}\"")
+    }
   }
 
   page.paragraph(arrival(flight))

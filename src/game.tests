@@ -408,3 +408,15 @@ test "'help' has a line for limits" {
     "flight 3 limit fog 20 tell her the hardest leg that she's good for in a situation beliefs"
   )
 }
+
+const two_limits = "fly; {praise}; limit engine 11; limit crosswind 12; fly; {praise}; fly"
+
+test "the report says when she outgrows a limit, but not when kind weather did it" {
+  var game = after(1, two_limits)
+  report = game.say(["fly"])
+  expect report.contains("1. Engine over the kelp beds: cleanly flown. The air is dry")
+  expect report.count("So much for my limit.") == 1
+  expect report.contains(
+    `[skill] Nell: "You said 12, and that was 13. So much for my limit." The mail is on time.`
+  )
+}

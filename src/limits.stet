@@ -7,13 +7,30 @@ import ./world { Level, Likeness, Situation, likeness }
 // A limit that stands, with the moment that it belongs to.
 pub data StandingLimit { moment: MomentId, situation: Situation, limit: Limit }
 
+fn outgrows(memory: Memory, situation: Situation, level: Level) -> Bool {
+  memory.leg.situation == situation
+    and memory.evidence.is_unaided_success()
+    and memory.leg.difficulty > level
+}
+
 // Only the latest limit in a situation can stand, so no older one ever returns.
 pub fn standing(memories: [Memory], situation: Situation) -> StandingLimit? {
-  memory =
-    try memories.last_where(each => each.leg.situation == situation and each.limit is not none)
-  limit = try memory.limit
+  at = try memories.find_last_where(
+    each => each.leg.situation == situation and each.limit is not none
+  )
+  limit = try memories[at].limit
   if limit.contradiction is not none { return none }
-  StandingLimit { moment: memory.id, situation, limit }
+  if memories[at + 1..].any(later => outgrows(later, situation, limit.level)) { return none }
+  StandingLimit { moment: memories[at].id, situation, limit }
+}
+
+// The limit that she outgrew in the moment at this position. A limit belongs to her latest moment
+// in its situation, so those on earlier moments are just the ones that she had heard by then.
+pub fn outgrown(memories: [Memory], at: Size) -> StandingLimit? {
+  require at < memories.size
+
+  held = try standing(memories[..at], memories[at].leg.situation)
+  if outgrows(memories[at], held.situation, held.limit.level) { held } else { none }
 }
 
 // What a limit takes off a sum of lessons. Both are in tenths of a Level.

@@ -1,5 +1,6 @@
 import ./helpers { explain_latest, live, live_at, tell_limit }
 import ./mind { Mind }
+import ./sky { Conditions }
 
 // Her lessons come to 21.8 in fog and 10.9 in navigation, her best in fog is 20, and her trust 82.
 fn praised_in_fog() -> Mind {
@@ -64,5 +65,40 @@ test "a new limit replaces the old for good, even when it's thrown out" {
   expect standing(mind.memories, :fog)?.limit.level == 90
   _ = tell_limit(edit mind, :fog, 20)
   expect standing(mind.memories, :fog) is none
+  expect mind.confidence(:fog) == mind.lessons(:fog)
+}
+
+test "she outgrows a limit only by a later unaided success on a harder leg of that situation" {
+  var mind = praised_in_fog()
+  _ = tell_limit(edit mind, :fog, 15)  // She has done 20 already.
+  trust = mind.trust
+  live_at(edit mind, :navigation, 40)
+  live_at(edit mind, :fog, 15)
+  live_at(edit mind, :fog, 40, :botched)
+  live_at(edit mind, :fog, 40, :clean, Conditions { weather: :kind, luck: :even })
+  live_at(edit mind, :fog, 40, :clean, Conditions { weather: :ordinary, luck: :good })
+  held = standing(mind.memories, :fog) else panic("it should still stand")
+
+  for _ in 0..2 { live_at(edit mind, :fog, 16, :scraped) }
+  expect standing(mind.memories, :fog) is none and mind.trust == trust
+  for at in 0..mind.memories.size {
+    expect outgrown(mind.memories, at) == if at == 6 { held } else { none }
+  }
+}
+
+test "she doesn't outgrow a limit that was replaced or thrown out" {
+  var mind = praised_in_fog()
+  _ = tell_limit(edit mind, :fog, 20)
+  if each(false, true) { live_at(edit mind, :fog, 10) }
+  _ = tell_limit(edit mind, :fog, 40)
+  live_at(edit mind, :fog, 30)
+  expect outgrown(mind.memories, mind.memories.size - 1) is none
+}
+
+test "the surprise of outgrowing a limit is reckoned with that limit" {
+  var mind = praised_in_fog()
+  _ = tell_limit(edit mind, :fog, 20)
+  live_at(edit mind, :fog, 25)
+  expect mind.memories[1].impact == 100 + 250 - (218 - 13)
   expect mind.confidence(:fog) == mind.lessons(:fog)
 }
