@@ -1,7 +1,8 @@
 // Shows what she believes, and where each belief came from.
 import ./command { Topic }
 import ./evidence { Cause, Fit }
-import ./memory { Memory }
+import ./limits { Deduction }
+import ./memory { Limit, Memory }
 import ./mind { Mind, first_trust, nerves, nervous_cause }
 import ./page { Page, capitalized, signed_tenths, tenths }
 import ./plans
@@ -49,10 +50,11 @@ data Belief { topic: Topic, figure: Text = "", words: Text }
 fn held(mind: Mind) -> List<Belief> {
   var beliefs = Situation.all.map(situation => {
     confidence = mind.confidence(situation)
+    mark = limits.standing(mind.memories, situation).map(each => " (Limit {each.limit.level}.)")
     Belief {
       topic: :situation(situation),
       figure: "{tenths(confidence).pad_start(6)}  ",
-      words: self_image(confidence),
+      words: self_image(confidence) + (mark else ""),
     }
   })
 
@@ -119,6 +121,14 @@ fn describe(memory: Memory, source: Source) -> Text {
   }
 }
 
+fn describe_limit(situation: Situation, limit: Limit) -> Text {
+  "after flight {limit.evening} you said {situation.word} limit {limit.level}, and she believed it {limit.credence}%"
+}
+
+fn amount_line(edit page: Page, amount: Int, text: Str) {
+  page.hang("{signed_tenths(amount).pad_start(12)}  ", text)
+}
+
 table kind_word(went_well: Bool) -> Str {
   true  => "successes"
   false => "failures"
@@ -144,11 +154,13 @@ pub fn why_confident(edit page: Page, mind: Mind, situation: Situation) {
   for root in roots {
     moment_line(edit page, root.memory)
     for influence in root.influences {
-      page.hang(
-        "{signed_tenths(influence.amount).pad_start(12)}  ",
-        describe(root.memory, influence.source),
-      )
+      amount_line(edit page, influence.amount, describe(root.memory, influence.source))
     }
+  }
+
+  if mind.deduction(situation) is some(Deduction { source, amount }) {
+    page.line("      The limit that you set on {source.moment}:")
+    amount_line(edit page, -amount, describe_limit(source.situation, source.limit))
   }
 
   page.line(
@@ -255,6 +267,15 @@ pub fn why_trust(edit page: Page, mind: Mind) {
       said = "you said {clash.cause.name}, having said {clash.earlier.cause.name}"
       trust_line(edit page, clash.trust_change, memory, clash.evening, said)
     }
+
+    limit = memory.limit else continue
+    you_said = "you said {memory.leg.situation.word} limit"
+    weighed = "{you_said} {limit.level}, {fit_words(limit.fit)}"
+    trust_line(edit page, limit.trust_change, memory, limit.evening, weighed)
+    if limit.contradiction is some(clash) {
+      said = "{you_said} {clash.level}, having said {limit.level}"
+      trust_line(edit page, clash.trust_change, memory, clash.evening, said)
+    }
   }
 }
 
@@ -263,11 +284,30 @@ fn trust_line(edit page: Page, change: Int, memory: Memory, evening: Int, said: 
   page.hang("{signed.pad_start(5)}  ", "Of {memory.id}, after flight {evening}, {said}.")
 }
 
+// The limit that was set on a moment, if any, and what became of it.
+fn limit_history(edit page: Page, mind: Mind, memory: Memory) {
+  limit = memory.limit else return
+  page.hang("        ", describe_limit(memory.leg.situation, limit))
+  if limit.contradiction is some(clash) {
+    page.hang(
+      "        ",
+      "after flight {clash.evening} you said {memory.leg.situation.word} limit {clash.level}, and she threw both out",
+    )
+  }
+
+  for at, later in mind.memories {
+    if limits.outgrown(mind.memories, at)?.moment == memory.id {
+      page.line("        she outgrew that limit at {later.id}")
+    }
+  }
+}
+
 pub fn logbook(edit page: Page, mind: Mind) {
   page.heading("The logbook")
   if mind.memories.is_empty() { return page.paragraph("Its pages are blank.") }
   for memory in mind.memories {
     if memory.id.number == 1 { page.gap() }
     history(edit page, memory)
+    limit_history(edit page, mind, memory)
   }
 }

@@ -420,3 +420,70 @@ test "the report says when she outgrows a limit, but not when kind weather did i
     `[skill] Nell: "You said 12, and that was 13. So much for my limit." The mail is on time.`
   )
 }
+
+test "'beliefs' marks a standing limit on its own situation, and 'why' shows what it takes" {
+  var game = after(1, "fly; {praise}; limit fog 9")
+  expect game.respond("beliefs").lines[5..7] == [
+    "  fog          11.0  I might manage, close to home. (Limit 9.)",
+    "  navigation    8.0  I can't really do it.",
+  ]
+  expect game.respond("why fog").lines.last_items(5) == [
+    "       +15.1  after flight 1 you said skill, and she believed it 55%",
+    "      The limit that you set on 1.2:",
+    "        -5.0  after flight 1 you said fog limit 9, and she believed it 72%",
+    "      = 11.0  in all. Lessons from navigation count by half.",
+    "",
+  ]
+  question = each("navigation", "skill", "luck", "storms", "drilling")
+  expect not game.say(["why {question}"]).contains("limit")
+}
+
+test "a limit of 0 is marked too" {
+  expect transcript(1, "fly; the crosswinds were luck; Limit Fog 0.; beliefs")
+    .contains("fog 0.8 I can't really do it. (Limit 0.) navigation 0.4")
+}
+
+test "'why' shows only the limit that counts, which may be the similar situation's" {
+  var game = after(0, "fly; {praise}; limit engine 18; fly; {praise}; limit ice 7")
+  expect game.say(["why engine"]).contains(
+    "71% The limit that you set on 1.1: -5.9 after flight 1 you said engine limit 18, and she believed it 74% = 20.1 in all."
+  )
+  expect game.say(["fly", "fly", "limit engine 12"]).contains("ice -1.0, engine -4.5.")
+  expect game.say(["why engine"]).contains(
+    "skill The limit that you set on 3.1: -15.9 after flight 3 you said engine limit 12, and she believed it 74% = 17.6 in all."
+  )
+  expect game.say(["why ice"]).contains(
+    "skill The limit that you set on 3.1: -5.2 after flight 3 you said engine limit 12, and she believed it 74% = 21.1 in all."
+  )
+  expect game.say(["limit engine 25"]).contains("ice +1.0, engine +13.0. She trusts you less.")
+  expect game.say(["beliefs"])
+    .contains("ice 22.1 I can do it. (Limit 7.) engine 30.6 I'm good at it. skill")
+}
+
+test "'log' and 'why trust' give a limit and its contradiction after the rest of its moment" {
+  var game = after(1, "fly; limit fog 15; 2 skill; limit fog 15; fly; limit fog 18; limit fog 15")
+  expect game.say(["log"]).contains(
+    "she put it down to luck after flight 1 you said skill, and she believed it 56% "
+      + "after flight 1 you said fog limit 15, and she believed it 72% "
+      + "after flight 2 you said fog limit 18, and she threw both out 1.3 Crosswind"
+  )
+  expect game.say(["why trust"]).ends_with(
+    "now 67. It can't go above 100 or below 0. "
+      + "0 Of 1.2, after flight 1, you said skill, which she couldn't check. "
+      + "+2 Of 1.2, after flight 1, you said fog limit 15, which her evidence backed. "
+      + "-15 Of 1.2, after flight 2, you said fog limit 18, having said 15."
+  )
+  expect not game.say(["why fog"]).contains("limit")
+}
+
+test "'log' says when she outgrew a limit, and 'beliefs' drops it" {
+  var game = after(1, "{two_limits}; fly")
+  log = game.say(["log"])
+  expect log.contains("engine limit 11, and she believed it 72% 1.2 Fog")
+  expect log.contains(
+    "crosswind limit 12, and she believed it 73% she outgrew that limit at 3.3 2.1"
+  )
+  shown = game.say(["beliefs"])
+  expect shown.contains("crosswind 26.4 I can do it. swell")
+  expect shown.contains("engine 14.9 I might manage, close to home. (Limit 11.)")
+}
