@@ -487,3 +487,25 @@ test "'log' says when she outgrew a limit, and 'beliefs' drops it" {
   expect shown.contains("crosswind 26.4 I can do it. swell")
   expect shown.contains("engine 14.9 I might manage, close to home. (Limit 11.)")
 }
+
+test "a letter tells of the standing limit on the latest moment, whenever it was said" {
+  (talk, told): (Str, Str) = each(
+    (
+      "limit navigation 20; limit swell landings 10; limit ice 100",
+      "10 with swell landings, and no more. I try to remember it.",
+    ),
+    ("limit ice 100; limit engine 18", "100 with ice, and no more. What does a bird know?"),
+    ("limit ice 7; limit ice 8", "9 with fog, and no more. I try to remember it."),
+  )
+
+  var game = after(1, "fly; {praise}; limit fog 9; fly; {talk}")
+  letter = game.say(["fly"])
+  expect letter.count("and no more.") == 1 and not letter.contains("P.S.")
+  expect letter.contains("because I'm no good. The albatross says that I'm good for {told}")
+}
+
+test "a letter doesn't tell of a limit on an earlier letter's flights" {
+  var game = after(1, "fly; fly; fly; limit swell 50; fly; fly")
+  expect game.say(["beliefs"]).contains("(Limit 50.)")
+  expect not game.say(["fly"]).contains("and no more.")
+}

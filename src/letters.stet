@@ -2,6 +2,7 @@
 import ./beliefs
 import ./dialogue
 import ./evidence { Cause, convincing }
+import ./limits
 import ./memory { Memory, MomentId }
 import ./mind { Mind, nervous_cause }
 import ./page { Page }
@@ -117,6 +118,21 @@ fn reflection(creeds: [Text], sent: [Letter]) -> Text {
   if changed.is_empty() { "" } else { " I see it differently now. {changed.join(" ")}" }
 }
 
+// She tells of the standing limit on her latest moment, among those since her last letter.
+fn latest_limit(mind: Mind, after_flight: Int) -> Text {
+  held = Situation.all
+    .filter_map(situation => limits.standing(mind.memories, situation))
+    .filter(each => each.moment.flight > after_flight)
+  latest = held.max_by(each => (each.moment.flight, each.moment.number)) else return ""
+  view = if latest.limit.credence >= convincing {
+    "I try to remember it."
+  } else {
+    "What does a bird know?"
+  }
+
+  " The albatross says that I'm good for {latest.limit.level} with {latest.situation.noun}, and no more. {view}"
+}
+
 fn complaint_about(memory: Memory) -> Text {
   clash = memory.contradiction else panic("she only complains of a contradiction")
   "The albatross put {memory.leg.phrase()} down to {clash.earlier.cause.name}, and afterward to {clash.cause.name}. It can't be both. Do you suppose that it just says things?"
@@ -147,7 +163,7 @@ pub fn write(season: Season, sent: [Letter]) -> Letter {
   paragraphs: List<Text> = [
     "{voices.home_news[sent.size]} My last two trips were {travels(season.flights[since..])}.",
     anecdote(mind, since),
-    stocktaking(mind) + reflection(creeds, sent),
+    stocktaking(mind) + reflection(creeds, sent) + latest_limit(mind, since),
     heart,
   ]
 

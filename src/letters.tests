@@ -1,5 +1,5 @@
 import ./coaches { Coach }
-import ./helpers { explain_latest, live }
+import ./helpers { explain_latest, live, tell_limit }
 import ./sittings { evenings, sample_seeds }
 
 fn correspondence(coach: Coach, seed: Int) -> List<Letter> {
@@ -158,4 +158,18 @@ test "each letter complains of one more contradiction, while there are any" {
       expect text.contains(season.mind.memories[at].leg.phrase())
     }
   }
+}
+
+test "she tries to remember a limit just when she believed it 60% or more" {
+  (backed_remarks, believed, view): (Int, Int, Str) =
+    each((4, 59, "What does a bird know?"), (5, 60, "I try to remember it."))
+  var mind = Mind.new()
+  for _ in 0..backed_remarks {
+    live(edit mind, :fog, :clean, :foul)
+    explain_latest(edit mind, :skill)
+  }
+
+  :weighed(limit) = tell_limit(edit mind, :fog, 50) else panic("it's the first limit")
+  expect limit.credence == believed
+  expect latest_limit(mind, 0).ends_with("for 50 with fog, and no more. {view}")
 }
