@@ -1,5 +1,8 @@
+import random
+import ./coaches { Coach }
 import ./helpers { explain_latest, live, live_at, tell_limit }
 import ./mind { Mind }
+import ./sittings { Sitting, read_tenths }
 import ./sky { Conditions }
 
 // Her lessons come to 21.8 in fog and 10.9 in navigation, her best in fog is 20, and her trust 82.
@@ -101,4 +104,222 @@ test "the surprise of outgrowing a limit is reckoned with that limit" {
   live_at(edit mind, :fog, 25)
   expect mind.memories[1].impact == 100 + 250 - (218 - 13)
   expect mind.confidence(:fog) == mind.lessons(:fog)
+}
+
+// A plain model of the ticket's rules. Where the game works everything out from her memories, this
+// keeps the state of each situation as it goes.
+data Told { moment: MomentId, situation: Situation, level: Int, belief: Int, evening: Int }
+
+// What she has heard of limits in a situation since she last flew it.
+type Heard = nothing | one | two
+
+data Ground {
+  latest: MomentId? = none,
+  best: Int = 0,
+  stands: Told? = none,
+  heard: Heard = :nothing,
+}
+
+type Model {
+  grounds: List<Ground> = List.filled(6, Ground {}),
+  log: List<(MomentId, Text)> = [],
+  trust_rows: List<(MomentId, Text)> = [],
+}
+
+fn sum_of_lessons(memories: [Memory], situation: Situation) -> Int {
+  memories.sum(memory => match memory.leg.situation {
+    from if from == situation => memory.lesson()
+    from if from == situation.cousin => memory.lesson() / 2
+    else => 0
+  })
+}
+
+// The limit that counts, and what it takes.
+fn Model.counting(self, memories: [Memory], situation: Situation) -> (Told?, Int) {
+  sum = sum_of_lessons(memories, situation)
+  (own, other) = (@grounds[Int(situation)].stands, @grounds[Int(situation.cousin)].stands)
+  by_own = own.map(told => (sum - told.level * 10) * told.belief / 100) else 0
+  by_other = other.map(told => (sum - told.level * 10) * told.belief / 200) else 0
+  if by_own <= 0 and by_other <= 0 { return (none, 0) }
+  if by_other > by_own { (other, by_other) } else { (own, by_own) }
+}
+
+fn Model.confidence(self, memories: [Memory], situation: Situation) -> Int {
+  sum_of_lessons(memories, situation) - @counting(memories, situation).1
+}
+
+fn Told.words(self) -> Text {
+  "after flight {@evening} you said {@situation.name} limit {@level}, and she believed it {@belief}%"
+}
+
+fn Model.fly(edit self, edit sitting: Sitting) {
+  (first, trust) = (sitting.twin.mind.memories.size, sitting.twin.mind.trust)
+  report = sitting.fly().rows
+  (memories, flights) = (sitting.twin.mind.memories, sitting.twin.flights)
+  var boasts = List<Text>()
+  for offset, event in flights[flights.size - 1].events {
+    (memory, leg, day) = (memories[first + offset], event.leg, event.conditions)
+    stretch = leg.difficulty * 10 - @confidence(memories[..first + offset], leg.situation)
+    expect memory.impact - 100
+      == (if memory.went_well() { stretch } else { -stretch }).clamp(0, 100)
+
+    edit ground = @grounds[Int(leg.situation)]
+    ground.latest = memory.id
+    ground.heard = :nothing
+    was_helped = day.weather == :kind or (day.luck == :good and not day.is_fluke_hidden)
+    if was_helped or event.outcome is :botched | :mishap { continue }
+    ground.best = max(ground.best, leg.difficulty)
+    if ground.stands is some(told) and leg.difficulty > told.level {
+      boasts.push(
+        "Nell: \"You said {told.level}, and that was {leg.difficulty}. So much for my limit.\""
+      )
+      @log.push((told.moment, "she outgrew that limit at {memory.id}"))
+      ground.stands = none
+    }
+  }
+
+  expect report.filter(row => row.contains("my limit")) == boasts
+  expect sitting.twin.mind.trust == trust
+}
+
+fn Model.limit(edit self, edit sitting: Sitting, situation: Situation, level: Level) {
+  edit ground = @grounds[Int(situation)]
+  moment = ground.latest else {
+    expect sitting.ask("limit {situation.name} {level}").prose()
+      == "She hasn't met {situation.noun} yet."
+    return
+  }
+
+  (before, evening) = (sitting.twin.mind, sitting.twin.flights.size)
+  _ = sitting.limit(situation, level)
+  said = "you said {situation.name} limit {level}"
+  (earned, why): (Int, Text) = if ground.heard == :nothing {
+    (base, earns, fit) = match level - ground.best {
+      ..=-1 => (25, -4, "against her evidence")
+      0..=10 => (85, 2, "which her evidence backed")
+      else => (65, 0, "which she couldn't check")
+    }
+
+    told = Told { moment, situation, level, belief: base * (100 + 3 * before.trust) / 400, evening }
+    @log.push((moment, told.words()))
+    ground.stands = told
+    ground.heard = :one
+    (earns, fit)
+  } else if ground.stands is some(told) and told.level != level {
+    @log.push((moment, "after flight {evening} {said}, and she threw both out"))
+    having_said = "having said {told.level}"
+    ground.stands = none
+    ground.heard = :two
+    (-15, having_said)
+  } else {
+    expect sitting.twin.mind == before
+    return
+  }
+
+  change = (before.trust + earned).clamp(0, 100) - before.trust
+  expect sitting.twin.mind.trust == before.trust + change
+  sign = if change > 0 { "+" } else { "" }
+  @trust_rows.push((moment, "{sign}{change} Of {moment}, after flight {evening}, {said}, {why}."))
+}
+
+fn Model.check_confidence(self, sitting: Sitting) {
+  (memories, beliefs) = (sitting.twin.mind.memories, sitting.ask("beliefs").rows)
+  for at, situation in Situation.all {
+    confidence = @confidence(memories, situation)
+    expect read_tenths(beliefs[at + 1].words().list()[1]) == confidence
+    expect beliefs[at + 1].cut('(').1 == @grounds[at].stands.map(told => "Limit {told.level}.)")
+
+    // Each figure in a trace begins its line, and is the only kind of word with a sign.
+    (trace, total) = sitting.ask("why {situation.name}").prose().cut_text(" = ")
+    figures =
+      trace.words().filter(word => word[0] is '+' | '-').filter_map(word => read_tenths(word))
+    expect figures.sum() == confidence
+    if total is some(rest) { expect read_tenths(rest.cut(' ').0) == confidence }
+    (counted, amount) = @counting(memories, situation)
+    expect trace.cut_text("The limit that you set on ").1
+      == counted.map(told => "{told.moment}: -{amount / 10}.{amount % 10} {told.words()}")
+  }
+}
+
+// The rows that were noted for each moment, in the order of her memories.
+fn in_order(memories: [Memory], rows: [(MomentId, Text)]) -> List<Text> {
+  memories.flat_map(memory => rows.filter(row => row.0 == memory.id).map(row => row.1))
+}
+
+fn Model.check_records(self, sitting: Sitting) {
+  mind = sitting.twin.mind
+  expect sitting.ask("log").rows.filter(row => row.contains("limit"))
+    == in_order(mind.memories, @log)
+  prose = sitting.ask("why trust").prose()
+  entries = prose.trim_suffix(".")
+    .split_text(". ")
+    .filter(entry => entry.contains(" Of "))
+    .map(entry => "{entry}.")
+  expect entries.filter(entry => entry.contains("limit")) == in_order(mind.memories, @trust_rows)
+  expect 80 + entries.sum(entry => entry.cut(' ').0.to_int() else panic("no figure")) == mind.trust
+}
+
+fn Model.check_letter(self, sitting: Sitting) {
+  var expected: Text? = none
+  for memory in sitting.twin.mind.memories {
+    told = @grounds[Int(memory.leg.situation)].stands else continue
+    if told.moment != memory.id or memory.id.flight < sitting.twin.flights.size - 1 { continue }
+    view = if told.belief >= 60 { "I try to remember it." } else { "What does a bird know?" }
+    expected = "{told.level} with {told.situation.noun}, and no more. {view}"
+  }
+
+  letter = sitting.ask("fly").prose()
+  match letter.cut_text("The albatross says that I'm good for ").1 {
+    some(rest) => expect expected is some(words) and rest.starts_with(words)
+    none => expect expected is none
+  }
+}
+
+// After the coach has explained a flight, the bird gives these limits.
+data Telling { situation: Situation, level: Level }
+
+fn play_beside_model(coach: Coach, seed: Int, evenings: [List<Telling>]) -> Model {
+  var sitting = Sitting.new(seed), model = Model {}
+  for tellings in evenings {
+    model.fly(edit sitting)
+    sitting.debrief(coach)
+    for telling in tellings { model.limit(edit sitting, telling.situation, telling.level) }
+    model.check_confidence(sitting)
+    model.check_records(sitting)
+    if sitting.twin.flights.size % 2 == 0 { model.check_letter(sitting) }
+  }
+
+  model
+}
+
+test "whatever limits are given, what's printed agrees with a plain model" (
+  coach: Coach,
+  seed: u32,
+  evenings: [[Telling; 2]; 12],
+) {
+  _ = play_beside_model(coach, seed, evenings.map(tellings => tellings.map(each => each)))
+}
+
+test "so it does with limits near her legs, which she repeats, throws out and outgrows" {
+  models = List.filled_by(60, seed => {
+    var rng = random.new(seed), evenings = List<List<Telling>>()
+    for _ in 0..12 {
+      var tellings = List<Telling>()
+      for _ in 0..rng.below(4) {
+        tellings.push(Telling {
+          situation: Situation.all[rng.below(6)],
+          level: 9 + 11 * rng.below(4),
+        })
+      }
+
+      evenings.push(tellings)
+    }
+
+    play_beside_model(if seed % 3 == 0 { :mentor } else { :flatterer }, seed, evenings)
+  })
+
+  rows = models.flat_map(model => model.log + model.trust_rows)
+  for words in ["outgrew", "threw both out", "against", "backed", "couldn't check"] {
+    expect rows.count(row => row.1.contains(words)) >= 20
+  }
 }

@@ -5,6 +5,7 @@ import ./coaches { Coach }
 import ./evidence { Cause }
 import ./game { Game }
 import ./season { Season }
+import ./world { Level, Situation }
 
 pub data Screen {
   lines: List<Text>,
@@ -44,6 +45,11 @@ pub fn Sitting.fly(edit self) -> Screen {
 pub fn Sitting.explain(edit self, at: Size, cause: Cause) -> Screen {
   _ = @twin.explain(at, cause)
   screen(@game.respond("{@twin.mind.memories[at].id} {cause.name}").lines)
+}
+
+pub fn Sitting.limit(edit self, situation: Situation, level: Level) -> Screen {
+  _ = @twin.limit(situation, level)
+  screen(@game.respond("limit {situation.noun} {level}").lines)
 }
 
 // The coach explains the latest flight. If the seed is odd, it also has second thoughts about some
