@@ -509,3 +509,31 @@ test "a letter doesn't tell of a limit on an earlier letter's flights" {
   expect game.say(["beliefs"]).contains("(Limit 50.)")
   expect not game.say(["fly"]).contains("and no more.")
 }
+
+test "a season of praise and limits ends with a pilot who knows herself" {
+  evenings = [
+    "fly; 1 skill; 2 skill; 3 effort",
+    "fly; 1 skill",
+    "fly; fly; 1 skill; limit engine 22; 2 skill; limit fog 23; 3 effort",
+    "fly; 1 skill; limit navigation 23; 2 skill; limit ice 22; 3 effort",
+    "fly; fly; 1 effort; limit fog 27; 2 skill; limit ice 34; 3 effort",
+    "fly; 1 effort; limit navigation 27",
+    "fly; fly; 1 effort; limit fog 35; 2 effort; limit ice 34; 3 skill; limit crosswind 37",
+    "fly; 1 effort; limit navigation 37; 2 effort; limit engine 26",
+    "fly; fly; 1 effort; limit engine 36; 2 effort; limit fog 47; 3 skill; limit swell 45",
+    "fly; limit navigation 44; 2 effort; limit ice 47; 3 skill; limit crosswind 45",
+    "fly; fly; 1 effort; limit navigation 57; 2 skill; limit ice 53; 3 effort; limit swell 47",
+    "fly; 1 skill; limit navigation 57; 2 skill; limit ice 53; 3 effort; limit swell 55",
+  ]
+
+  var game = after(1, evenings.join("; "))
+  last = game.say(["fly"])
+  expect last.contains("I'm good for 55 with swell landings, and no more. I try to remember it.")
+  expect last.contains("She knows about what she can do, and what she can't.")
+  expect last.contains(
+    "crosswind 58.9 61.0 swell 62.8 58.0 fog 59.6 54.0 navigation 63.8 57.0 ice 70.9 53.0 engine 44.0 45.0"
+  )
+  expect game.say(["why ice"]).contains(
+    "The limit that you set on 12.2: -33.1 after flight 12 you said ice limit 53, and she believed it 65% = 70.9 in all."
+  )
+}

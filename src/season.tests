@@ -86,3 +86,24 @@ test "she remembers each moment that she flew, and no other" (coach: Coach, seed
     expect (memory.leg, memory.evidence.outcome) == (event.leg, event.outcome)
   }
 }
+
+// The flatterer's season, with her real skill given as the limit of each situation that she flies.
+fn praised_within_limits(seed: Int) -> Season {
+  var season = Season.new(seed)
+  while not season.is_over() {
+    Coach.flatterer.fly_and_debrief(edit season)
+    for event in copy season.flights[season.flights.size - 1].events {
+      _ = season.limit(event.leg.situation, season.skills.at(event.leg.situation))
+    }
+  }
+
+  season
+}
+
+test "true limits halve the overconfidence that praise brings, and save flights" {
+  (limited, flattered) =
+    (List.filled_by(40, seed => praised_within_limits(seed)), seasons(:flatterer))
+  expect limited.sum(season => season.overconfidence()) * 2
+    < flattered.sum(season => season.overconfidence())
+  expect mishaps(limited) < mishaps(flattered)
+}

@@ -27,3 +27,23 @@ praise() { for _ in $(seq "$1"); do printf 'fly\n1 skill\n2 skill\n3 skill\n'; d
 expect_text praised "Saying it twice"
 expect_text praised '== Winter =='
 expect_text praised 'in all. Lessons from navigation count by half.'
+
+# The same with a limit on every situation each evening, a limit of 10 MB and 100,000 repetitions.
+limited() {
+  for _ in $(seq "$1"); do
+    praise 1
+    printf 'limit %s 30\n' crosswind swell fog navigation ice engine
+  done
+}
+{
+  limited 9
+  printf 'limit fog '
+  head -c 10000000 /dev/zero | tr '\0' 9
+  echo
+  yes 'limit fog 30' | head -n 100000
+  limited 9
+  echo 'why fog'
+} | "$PROGRAM" --seed 7 > limited
+expect_text limited "After 'limit', give a situation"
+expect_text limited '== Winter =='
+expect_text limited 'The limit that you set on'
