@@ -146,13 +146,17 @@ fn Game.why_not_listening(self) -> Str? {
   none
 }
 
-// She listens from her first landing until her sixth letter. In that time she hears the very cause
-// that was given, of the very moment that was meant, unless a success was called bad or a failure
-// good. Talk changes nothing else.
+// She listens from her first landing until her sixth letter.
+spec fn Game.is_listening(self) -> Bool {
+  evening = @season.flights.size
+  evening >= 1 and (evening < 12 or evening >= (@sent.size + 1) * 2)
+}
+
+// In that time she hears the very cause that was given, of the very moment that was meant, unless
+// a success was called bad or a failure good. Talk changes nothing else.
 spec fn Game.has_heard(self, before: Game, target: Target, cause: Cause, slant: Slant?) -> Bool {
   (then, evening) = (before.season, before.season.flights.size)
-  is_listening = evening >= 1 and (evening < 12 or evening >= (before.sent.size + 1) * 2)
-  if is_listening
+  if before.is_listening()
       and before.find(target) is some(at)
       and slant != (if then.mind.memories[at].went_well() { Slant.bad } else { Slant.good }) {
     @season.mind.has_heard(then.mind, at, cause, evening)
@@ -187,7 +191,24 @@ fn Game.explain(edit self, edit page: Page, target: Target, cause: Cause, slant:
   show_changes(edit page, before, @season.mind)
 }
 
+// While she listens she hears any limit on a situation that she has flown. Nothing else changes.
+spec fn Game.has_heard_limit(self, before: Game, situation: Situation, level: Level) -> Bool {
+  then = before.season
+  has_flown_it = any memory in then.mind.memories { memory.leg.situation == situation }
+  @sent == before.sent
+    and if before.is_listening() and has_flown_it {
+      @season.mind.has_heard_limit(then.mind, situation, level, then.flights.size)
+        and @season.skills == then.skills
+        and @season.flights == then.flights
+        and @season.seed == then.seed
+    } else {
+      @season == then
+    }
+}
+
 fn Game.limit(edit self, edit page: Page, situation: Situation, level: Level) {
+  claim @has_heard_limit(old self, situation, level)
+
   if @why_not_listening() is some(reason) { return page.paragraph(reason) }
   if @season.mind.find_latest(situation) is none {
     return page.paragraph("She hasn't met {situation.noun} yet.")
@@ -216,9 +237,13 @@ fn why(edit page: Page, mind: Mind, topic: Topic?) {
 }
 
 pub fn Game.respond(edit self, line: Str) -> Page {
-  // An explanation reaches her as it was typed, and only that, a limit and a flight can change her.
+  // An explanation or a limit reaches her as it was typed. Only they and a flight can change her.
   claim if not line.is_blank() and command.parse(line) is some(:explain(target, cause, slant)) {
     @has_heard(old self, target, cause, slant)
+  }
+
+  claim if not line.is_blank() and command.parse(line) is some(:limit(situation, level)) {
+    @has_heard_limit(old self, situation, level)
   }
 
   claim if not line.is_blank() and command.parse(line) == :fly { @has_moved_on(old self) }

@@ -1,8 +1,7 @@
 // Which limits stand, and what they take off her confidence. Like her confidence, that's never
 // stored: it's worked out from her memories.
-import ./evidence { Percent }
 import ./memory { Limit, Memory, MomentId }
-import ./world { Level, Likeness, Situation, likeness }
+import ./world { Level, Likeness, Situation }
 
 // A limit that stands, with the moment that it belongs to.
 pub data StandingLimit { moment: MomentId, situation: Situation, limit: Limit }
@@ -13,8 +12,34 @@ fn outgrows(memory: Memory, situation: Situation, level: Level) -> Bool {
     and memory.leg.difficulty > level
 }
 
+// Whether the moment at this position has a limit that hasn't been thrown out, replaced or
+// outgrown. It spells out an unaided success, so that the claims don't rest on `outgrows`.
+pub spec fn stands_at(memories: [Memory], at: Int) -> Bool {
+  memory = memories.get(at) else return false
+  limit = memory.limit else return false
+  limit.contradiction is none and every position in at + 1..memories.size {
+    later = memories[position]
+    is_unaided =
+      later.went_well() and later.evidence.weather != :kind and later.evidence.luck != :good
+    later.leg.situation != memory.leg.situation
+      or (later.limit is none and not (is_unaided and later.leg.difficulty > limit.level))
+  }
+}
+
 // Only the latest limit in a situation can stand, so no older one ever returns.
 pub fn standing(memories: [Memory], situation: Situation) -> StandingLimit? {
+  claim match result {
+    some(held) => held.situation == situation and any at, memory in memories {
+      stands_at(memories, at)
+        and memory.leg.situation == situation
+        and memory.id == held.moment
+        and memory.limit == held.limit
+    }
+    none => every at, memory in memories {
+      memory.leg.situation != situation or not stands_at(memories, at)
+    }
+  }
+
   at = try memories.find_last_where(
     each => each.leg.situation == situation and each.limit is not none
   )
@@ -33,21 +58,36 @@ pub fn outgrown(memories: [Memory], at: Size) -> StandingLimit? {
   if outgrows(memories[at], held.situation, held.limit.level) { held } else { none }
 }
 
-// What a limit takes off a sum of lessons. Both are in tenths of a Level.
-fn taken(lessons: Int, level: Level, credence: Percent, reach: Likeness) -> Int {
-  max(lessons - level * 10, 0) * credence * reach / 200
-}
-
 pub data Deduction { source: StandingLimit, amount: Int }
 
-// The limit that counts in a situation where her lessons add up to this, if it takes anything off.
-pub fn deduction(memories: [Memory], situation: Situation, lessons: Int) -> Deduction? {
-  var largest: Deduction? = none
-  for from in [situation, situation.cousin] {  // Its own comes first, and so wins a tie.
-    source = standing(memories, from) else continue
-    amount = taken(lessons, source.limit.level, source.limit.credence, likeness(from, situation))
-    if amount > (largest?.amount else 0) { largest = Deduction { source, amount } }
+// What a limit takes off a sum of lessons, in tenths of a Level.
+fn taken(held: StandingLimit?, lessons: Int, reach: Likeness) -> Int {
+  limit = held?.limit else return 0
+  max(lessons - limit.level * 10, 0) * limit.credence * reach / 200
+}
+
+// Of a situation's own limit and the similar one's, the one that counts, if it takes anything off.
+pub fn deduction(own: StandingLimit?, similar: StandingLimit?, lessons: Int) -> Deduction? {
+  spec own_share = if own is some(held) {
+    (lessons - held.limit.level * 10) * held.limit.credence / 100
+  } else {
+    0
   }
 
-  largest
+  spec similar_share = if similar is some(held) {
+    (lessons - held.limit.level * 10) * held.limit.credence / 200
+  } else {
+    0
+  }
+
+  claim match result {
+    some(counted) => counted.amount > 0
+      and counted.amount == max(own_share, similar_share)
+      and counted.source == if own_share >= similar_share { own } else { similar }
+    none => own_share <= 0 and similar_share <= 0
+  }
+
+  (by_own, by_similar) = (taken(own, lessons, 2), taken(similar, lessons, 1))
+  (source, amount) = if by_own >= by_similar { (own, by_own) } else { (similar, by_similar) }
+  if amount == 0 { none } else { Deduction { source: try source, amount } }
 }

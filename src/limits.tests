@@ -26,7 +26,11 @@ test "a limit takes its share of the excess, and half that share in the similar 
   expect confidences(mind) == [0, 0, fog, navigation, 0, 0]
 }
 
-test "half of an odd belief isn't rounded" { expect taken(1000, 0, 73, 1) == 365 }
+test "half of an odd belief isn't rounded" {
+  var mind = praised_in_fog()
+  _ = tell_limit(edit mind, :fog, 20)  // She believes it 73%.
+  expect deduction(none, standing(mind.memories, :fog), 1200)?.amount == 365
+}
 
 test "a limit holds back later lessons too, by the belief that she first gave it" {
   var mind = praised_in_fog()
@@ -54,9 +58,10 @@ test "of two limits the one that takes more counts, and its own wins a tie" {
   (lessons, source, amount): (Int, Situation, Int) =
     each((300, :navigation, 27), (398, :navigation, 54), (400, :fog, 55), (500, :fog, 110))
 
-  counted = deduction(mind.memories, :fog, lessons) else panic("neither counts")
+  (own, similar) = (standing(mind.memories, :fog), standing(mind.memories, :navigation))
+  counted = deduction(own, similar, lessons) else panic("neither counts")
   expect (counted.source.situation, counted.amount) == (source, amount)
-  expect deduction(mind.memories, :fog, 203) is none
+  expect deduction(own, similar, 203) is none
 }
 
 test "a new limit replaces the old for good, even when it's thrown out" {

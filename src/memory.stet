@@ -267,16 +267,19 @@ pub spec fn Memory.was_told_otherwise(self, cause: Cause) -> Bool {
   }
 }
 
+spec fn Memory.is_same_moment(self, other: Memory) -> Bool {
+  @id == other.id
+    and @leg == other.leg
+    and @evidence == other.evidence
+    and @impact == other.impact
+    and @first_thought == other.first_thought
+}
+
 // Whether this is `before` with one explanation added to its record, and nothing else changed.
 pub spec fn Memory.has_heard(self, before: Memory, cause: Cause, evening: Int) -> Bool {
   if before.contradiction is not none or before.was_told(cause) { return self == before }
-  is_same_moment = @id == before.id
-    and @leg == before.leg
-    and @evidence == before.evidence
-    and @impact == before.impact
-    and @first_thought == before.first_thought
+  @is_same_moment(before)
     and @limit == before.limit
-  is_same_moment
     and if before.was_told_otherwise(cause) {
       @remarks == before.remarks
         and @contradiction is some(clash)
@@ -352,6 +355,49 @@ pub type LimitResponse =
   | contradicted(Limit, LimitClash)
   | still_in_doubt(Limit, LimitClash)
 
+// Whether this is `before` with one limit heard, and nothing else changed.
+pub spec fn Memory.has_heard_limit(
+  self,
+  before: Memory,
+  level: Level,
+  best: Level,
+  evening: Int,
+  trust: Percent,
+) -> Bool {
+  limit = @limit else return false
+  if not @is_same_moment(before)
+      or @remarks != before.remarks
+      or @contradiction != before.contradiction {
+    return false
+  }
+
+  match before.limit {
+    none => {
+      (fit, earned): (Fit, Int) = if level < best {
+        (:against, -4)
+      } else if level - best <= 10 {
+        (:backed, 2)
+      } else {
+        (:open, 0)
+      }
+
+      limit.evening == evening
+        and limit.level == level
+        and limit.best == best
+        and limit.fit == fit
+        and limit.credence == credence(fit, :new_to_her, trust)
+        and trust + limit.trust_change == (trust + earned).clamp(0, 100)
+        and limit.contradiction is none
+    }
+    some(earlier) if earlier.contradiction is not none or earlier.level == level => limit == earlier
+    some(earlier) => limit.contradiction is some(clash)
+      and limit == Limit { ..earlier, contradiction: clash }
+      and clash.evening == evening
+      and clash.level == level
+      and trust + clash.trust_change == max(trust - 15, 0)
+  }
+}
+
 pub fn Memory.hear_limit(
   edit self,
   level: Level,
@@ -359,6 +405,11 @@ pub fn Memory.hear_limit(
   evening: Int,
   trust: Percent,
 ) -> LimitResponse {
+  claim @has_heard_limit(old self, level, best, evening, trust)
+
+  // She never comes even halfway to believing that she's worse than she has shown.
+  claim if result is :weighed(limit) and level < best { limit.credence < 50 }
+
   if @limit is some(earlier) {
     if earlier.contradiction is some(clash) { return :still_in_doubt(earlier, clash) }
     if earlier.level == level { return :heard_before(earlier) }

@@ -28,15 +28,33 @@ pub fn Mind.lessons(self, situation: Situation) -> Int {
   @memories.sum(memory => carried(memory.lesson(), memory.leg.situation, situation))
 }
 
+fn Mind.deduction_from(self, lessons: Int, situation: Situation) -> Deduction? {
+  own = limits.standing(@memories, situation)
+  limits.deduction(own, limits.standing(@memories, situation.cousin), lessons)
+}
+
 // The limit that holds her back in a situation, if any does.
 pub fn Mind.deduction(self, situation: Situation) -> Deduction? {
-  limits.deduction(@memories, situation, @lessons(situation))
+  spec own = limits.standing(@memories, situation)
+  spec similar = limits.standing(@memories, situation.cousin)
+  claim result == limits.deduction(own, similar, @lessons(situation))
+
+  // It never drags her below its own number, and without one she has the whole of her lessons.
+  claim match result {
+    some(counted) => @confidence(situation) >= counted.source.limit.level * 10
+    none => @confidence(situation) == @lessons(situation)
+  }
+
+  @deduction_from(@lessons(situation), situation)
 }
 
 // How hard a leg she thinks she can manage, in tenths of a Level.
 pub fn Mind.confidence(self, situation: Situation) -> Int {
+  // A limit only holds her back.
+  claim result <= @lessons(situation)
+
   lessons = @lessons(situation)
-  lessons - (limits.deduction(@memories, situation, lessons)?.amount else 0)
+  lessons - (@deduction_from(lessons, situation)?.amount else 0)
 }
 
 // How much of her successes, or of her failures, she puts down to a cause.
@@ -113,6 +131,14 @@ pub fn Mind.remember(edit self, id: MomentId, event: Event, had_practised: Bool)
     and memory.recalls(event, had_practised)
     and memory.remarks.is_empty()
     and memory.contradiction is none
+    and memory.limit is none
+
+  // She outgrows no limit of another situation.
+  claim every other: Situation {
+    if other != event.leg.situation {
+      limits.standing(@memories, other) == limits.standing(old @memories, other)
+    }
+  }
 
   is_pattern = @is_pattern(event.leg.situation, event.outcome.went_well)
   evidence = Evidence.of(event, had_practised, is_pattern)
@@ -158,8 +184,18 @@ pub fn Mind.after_flight(take self, flight: Int, events: [Event], practised: Sit
     }
   }
 
+  spec before = self
   var mind = self
   for at, event in events {
+    invariant every other: Situation {
+      if every each in events { likeness(each.leg.situation, other) == 0 } {
+        mind.lessons(other) == before.lessons(other)
+          and limits.standing(mind.memories, other) == limits.standing(before.memories, other)
+          and limits.standing(mind.memories, other.cousin)
+            == limits.standing(before.memories, other.cousin)
+      }
+    }
+
     mind.remember(MomentId { flight, number: at + 1 }, event, practised == event.leg.situation)
   }
 
@@ -178,6 +214,7 @@ spec fn is_fresh(
     and memory.recalls(event, practised == event.leg.situation)
     and memory.remarks.is_empty()
     and memory.contradiction is none
+    and memory.limit is none
 }
 
 pub fn Mind.find(self, id: MomentId) -> Size? { @memories.find_where(memory => memory.id == id) }
@@ -239,16 +276,61 @@ pub fn Mind.hear(edit self, at: Size, cause: Cause, evening: Int) -> Response {
 
 // The position of her latest memory of this very situation.
 pub fn Mind.find_latest(self, situation: Situation) -> Size? {
+  claim match result {
+    some(at) => at < @memories.size
+      and @memories[at].leg.situation == situation
+      and every later in at + 1..@memories.size { @memories[later].leg.situation != situation }
+    none => every memory in @memories { memory.leg.situation != situation }
+  }
+
   @memories.find_last_where(memory => memory.leg.situation == situation)
+}
+
+spec fn is_unaided_in(memory: Memory, situation: Situation) -> Bool {
+  memory.leg.situation == situation
+    and memory.went_well()
+    and memory.evidence.weather != :kind
+    and memory.evidence.luck != :good
 }
 
 // The difficulty of her hardest unaided success in this very situation, or 0.
 fn Mind.best(self, situation: Situation) -> Level {
+  claim every memory in @memories {
+    if is_unaided_in(memory, situation) { memory.leg.difficulty <= result }
+  }
+
+  claim result == 0 or any memory in @memories {
+    is_unaided_in(memory, situation) and memory.leg.difficulty == result
+  }
+
   unaided = @memories.filter(memory => {
     memory.leg.situation == situation and memory.evidence.is_unaided_success()
   })
 
   unaided.max_by(memory => memory.leg.difficulty)?.leg.difficulty else 0
+}
+
+// Whether this is `before` after one limit, given to her latest moment in a situation and no other.
+pub spec fn Mind.has_heard_limit(
+  self,
+  before: Mind,
+  situation: Situation,
+  level: Level,
+  evening: Int,
+) -> Bool {
+  @memories.size == before.memories.size and every position, memory in @memories {
+    if before.find_latest(situation) == position {
+      memory.has_heard_limit(
+        before.memories[position],
+        level,
+        before.best(situation),
+        evening,
+        before.trust,
+      )
+    } else {
+      memory == before.memories[position]
+    }
+  }
 }
 
 // The bird tells her the hardest leg that she's good for. It belongs to her latest moment there, so
@@ -260,6 +342,21 @@ pub fn Mind.hear_limit(
   evening: Int,
 ) -> LimitResponse {
   require @find_latest(situation) is not none
+
+  claim @has_heard_limit(old self, situation, level, evening)
+
+  // It changes no lesson, feeds no habit or story, and leaves unlike situations as they were.
+  claim every any_situation: Situation {
+    @lessons(any_situation) == (old self).lessons(any_situation)
+  }
+
+  claim every cause: Cause, went_well: Bool {
+    @weight(cause, went_well) == (old self).weight(cause, went_well)
+  }
+
+  claim every other: Situation {
+    if likeness(situation, other) == 0 { @confidence(other) == (old self).confidence(other) }
+  }
 
   at = @find_latest(situation) else panic("she has flown it")
   response = @memories[at].hear_limit(level, @best(situation), evening, @trust)

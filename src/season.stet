@@ -125,6 +125,9 @@ pub fn Season.explain(edit self, at: Size, cause: Cause) -> Response {
 pub fn Season.limit(edit self, situation: Situation, level: Level) -> LimitResponse {
   require @mind.find_latest(situation) is not none
 
+  claim @skills == old @skills and @flights == old @flights and @seed == old @seed
+  claim @mind.has_heard_limit(old @mind, situation, level, @flights.size)
+
   @mind.hear_limit(situation, level, @flights.size)
 }
 
