@@ -18,6 +18,7 @@ Leave out `--seed` for a new pilot and new weather. A season is one sitting, and
 | `fly` | end the evening, and see her next flight or letter |
 | `2 skill`, `the fog was luck`, `engine trouble effort` | explain a moment of the latest flight |
 | `1.2 luck` | go back to moment 2 of flight 1 |
+| `limit fog 20` | tell her the hardest leg that she's good for in a situation, from 0 to 100 |
 | `beliefs` | see what she believes about herself, each belief beside the word that traces it |
 | `why fog`, `why luck`, `why storms`, `why drilling`, `why trust` | trace a belief to its flights and remarks |
 | `routes`, `log`, `letters` | see the routes she dares, every moment so far, or her letters |
@@ -35,6 +36,12 @@ Blaming the weather teaches her to heed the forecast. Luck teaches her next to n
 keep quiet she explains things herself, and in time she does it your way: `why` of a situation ends
 with the remarks that fed those habits. There are six pilots that she can become.
 
+Easy successes pile up without end, so even honest praise can leave her cocky. A limit says "this
+much, and no more". She weighs it against the hardest leg that she has flown there unaided, and as
+far as she believes it, what her lessons add beyond it comes off her confidence. It reaches the
+similar situation at half the belief. It stands until she outgrows it, or you replace it after she
+has flown that situation again. Change the number sooner, and she throws out both.
+
 ## What's proved
 - She takes the grandest route on offer that she dares, or else the duty run. She dares a route just
   when her confidence reaches each leg, with 10 to spare in a storm if she heeds the storm cone.
@@ -46,7 +53,7 @@ with the remarks that fed those habits. There are six pilots that she can become
 - Once a line has been read as an explanation, she hears that cause about that moment and no other,
   from her first landing until her last letter. If it calls a failure's cause "good", or a
   success's "bad", she hears nothing. A remark changes neither her skill nor a past flight, and no
-  command but that and `fly` changes her at all. Reading the line is only tested.
+  command but that, `limit` and `fly` changes her at all. Reading the line is only tested.
 - She has one memory of each moment that she flew, and no others. It's true to the moment, apart
   from a fluke that she missed, and her real skill leaves no mark on it except by the outcome.
 - Whether her evidence backs a cause follows from the outcome, the weather, a fluke that she saw, her
@@ -58,15 +65,25 @@ with the remarks that fed those habits. There are six pilots that she can become
   remark changes her confidence in the others, though a habit that it teaches her can colour any
   later flight. No talk turns a failure into a lesson that raises her confidence, or a success into
   one that lowers it. The size of a lesson is only tested.
-- Her confidence in each situation, and her trust in you, add up exactly from remembered moments and
-  remarks. So do the totals that decide whether she heeds the storm cone, what she thinks worth
-  drilling and, along with her nerves, her story of success and of failure.
+- Her confidence in each situation, and her trust in you, add up exactly from remembered moments,
+  remarks and limits. So do the totals that decide whether she heeds the storm cone, what she thinks
+  worth drilling and, along with her nerves, her story of success and of failure.
 - The moments found behind a habit are just those of its kind that you gave its cause, in a remark
   that she believed at all and didn't throw out that evening, before a flight where the habit showed
   in that situation or the similar one. That `why` prints them, in order and marked, is only tested.
 - She notices every incompatible explanation of a moment, and no compatible one is taken for it. The
   moment's lesson and her account of it then go back to her own, and the first clash costs you
   trust, if any is left. What she has made of other moments stays. Repeating a remark changes nothing.
+- Once a line has been read as a limit, she hears it whenever she'd hear an explanation, if she has
+  flown that situation. It goes on her latest moment there, and she weighs it against her hardest
+  unaided success as she would a new explanation. On the same moment, the same number changes
+  nothing, another costs 15 in trust if that much is left, and after that she ignores them.
+- A limit stands until it's thrown out, replaced, or outgrown by a later unaided success on a harder
+  leg of its situation, and no older one returns. It takes her belief's share of the excess, or half
+  that in the similar situation. Of two, just the one that takes more counts, and its own wins a tie.
+- A limit never lifts her confidence above the sum of her lessons, or drags it below that limit's
+  number. Hearing one changes no lesson, explanation or story, nor her real skill, nor her confidence
+  in unlike situations. An explanation leaves the limits as they were.
 - The keeper's year of letters leaves the harbour once at most, on her first flight to the Last
   Light. That the reports and the ending agree with what became of it is only tested.
 - A letter's last paragraph always boasts when she overrates herself by 25 points in one situation,
@@ -81,15 +98,17 @@ preconditions that the compiler can't prove safe are checked at run time.
 - What's printed. Scripted birds type whole seasons, and the figures in `beliefs`, each `why`,
   `routes`, `log`, the flight reports, the letters and the ending are read back and set beside her
   mind and her real skill. The rest of the prose is tested by samples, or not at all.
+- What's printed of limits, in `beliefs`, `why`, `log`, the reports and the letters, and that her
+  surprise is reckoned with them. Whole seasons are set beside a plain model of the rules.
 - That each line of `beliefs` is traced by `why` and its first word, and that the printed trace adds up.
 - That her real skill leaves no mark on her mind over a whole flight. It's proved for each moment.
 - That your explanations become her own, and lead to practice or to care in storms.
 - Which situations are similar, how weather and flukes are drawn, and what else picks her voice.
 - The balance, by seasons played by scripted birds: flattery makes her overconfident and wrecks
-  flights, silence keeps her in the harbour, and careful coaching does best.
+  flights, true limits temper it, silence keeps her in the harbour, and careful coaching does best.
 
 ## The code
-`world`, `sky` and `flying` are what really happens. `evidence`, `memory`, `mind`, `plans` and
-`tracing` are what she makes of it, and `season` joins the two. `game` answers each line, with words
-from the remaining modules, and only `main` reads or prints. `sittings.tests` plays by typing, for the
-tests that read the screen.
+`world`, `sky` and `flying` are what really happens. `evidence`, `memory`, `limits`, `mind`, `plans`
+and `tracing` are what she makes of it, and `season` joins the two. `game` answers each line, with
+words from the remaining modules, and only `main` reads or prints. `sittings.tests` plays by typing,
+for the tests that read the screen.
