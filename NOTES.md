@@ -1,11 +1,11 @@
 # Notes
 
 ## Open questions about the spec
-- **Is rule 4 about her lessons, or about what's left after a limit?** I took it to be her lessons.
-  With a limit on fog that she believes well, praise in fog can lift her confidence in navigation by
-  more than in fog, since the limit takes more of it back there.
-- **Should `why` say that a limit from the similar situation counts at half the belief?** No case
-  shows one. It's worded like the situation's own, with the whole belief, beside the halved figure.
+- **Should a second apology for the same moment raise her trust again?** The ticket says "whenever I
+  apologise", but rule 6 says that repeating myself gains me nothing. I kept rule 6, so only the
+  first counts. Otherwise one slip and a few `sorry`s would buy her whole trust.
+- **Should an apology give back more than the slip cost?** It gives 10, as the ticket says, even if
+  she had less than 10 to lose. So from a trust of 0, a contradiction and an apology leave me at 10.
 
 ## Rules that must always hold
 1. She picks her route by what she believes about herself, and never by how good she really is.
@@ -15,6 +15,7 @@
    strengthen a view that she still holds.
 4. What she learns from a moment spreads to similar situations, more weakly, and her confidence in
    unlike ones stays as it was. Only her habit of explaining things reaches those, on later flights.
+   What spreads more weakly is her lessons, before any limit.
 5. Every belief adds up exactly from flights that she flew and remarks that I made. In `why`, her
    confidence and her trust do so with limits included.
 6. If I give one moment incompatible explanations, she notices, however long ago the first was.
@@ -27,6 +28,8 @@
    none that came too late to count.
 10. A limit only holds her back. It never lifts her confidence above the sum of her lessons, never
     drags it below that limit's number, and never touches unlike situations or her real skill.
+11. An apology moves only her trust. It changes no lesson, confidence, story or limit, nor how far
+    she believed an earlier remark, nor her real skill.
 
 ## Other rules
 - The similar situations are crosswind and swell, fog and navigation, and ice and engine.
@@ -63,7 +66,7 @@
   oil and the week's post. If the letters were lost and a later flight got through, the ending says
   both, and names the first such flight.
 - She writes after every second flight, once the evening's talk is over. After the last letter,
-  nothing more can be explained, but everything can still be read.
+  nothing more can be explained or apologised for, but everything can still be read.
 - She only knows herself while she's less than 25 points out in each situation, and less than 12 on
   average. If she's that far over in one and under in another, she boasts.
 - A letter only credits a view of her own to the bird if an earlier remark, about the same kind of
@@ -72,8 +75,8 @@
   So is one that calls the cause of a failure "good", or that of a success "bad".
 - "Were" pads an explanation wherever "was" does.
 - "Crosswinds", "swell landings" and "engine trouble" name their situations, in an explanation and
-  after `why` or `limit`, and `why storm` is `why storms`. "Trouble" or "landings" anywhere but
-  straight after its own situation is refused. The printed list of topics has one word for each.
+  after `why`, `limit` or `sorry`, and `why storm` is `why storms`. "Trouble" or "landings" anywhere
+  but straight after its own situation is refused. The printed list of topics has one word for each.
 - `limit` takes a situation and a whole number from 0 to 100, with no padding. It's refused, in this
   order, for any other form (".5" isn't 5), when she wouldn't hear an explanation, and for a
   situation that she hasn't flown. It belongs to her latest moment in that very situation.
@@ -94,11 +97,24 @@
 - A later unaided success in that very situation, on a harder leg, ends a standing limit at no cost
   in trust. That moment's surprise is still reckoned with the limit, and the flight's report says so.
 - `beliefs` marks each standing limit on its own situation. `why` of a situation shows the limit that
-  counts just before the total, if it takes anything off. `log` and `why trust` give each limit that
+  counts just before the total, if it takes anything off. If it's the similar situation's, its
+  heading adds "at half the belief", over her whole belief. `log` and `why trust` give each limit that
   she weighed, and any contradiction, after the other lines for its moment, and `log` says when she
   outgrew one. The other `why` pages list no limits.
 - Of the standing limits on moments of a letter's two flights, the letter tells of the one on the
   latest moment. She tries to remember it if she believed it 60% or more, and otherwise scoffs.
   Limits get no postscript.
+- `sorry` takes one moment, named as in an explanation, with no padding. It's refused, in this order,
+  for any other form, when she wouldn't hear an explanation, for a moment that she doesn't remember,
+  and for one with no explanation thrown out. Limits that she threw out don't count.
+- The first apology for a moment raises her trust by 10, up to 100, however long ago the slip was.
+  What she threw out stays thrown out, she still ignores explanations of that moment, and whatever I
+  say afterward is weighed by her new trust.
+- She answers a second apology for a moment as she does any repetition, and it isn't recorded. That
+  holds even if the first came when her trust was 100, and earned nothing.
+- `log` and `why trust` give an apology after its moment's explanations, and before its limits. The
+  other `why` pages list no apologies.
+- A postscript about a moment that I've already apologised for ends "Still, it has said sorry." in
+  place of its question. Letters already written stay as they were.
 - A season is one sitting. It isn't saved, and the program touches no files.
 - The end of the input ends the program quietly, with exit code 0.
