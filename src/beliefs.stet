@@ -159,7 +159,8 @@ pub fn why_confident(edit page: Page, mind: Mind, situation: Situation) {
   }
 
   if mind.deduction(situation) is some(Deduction { source, amount }) {
-    page.line("      The limit that you set on {source.moment}:")
+    reach = if source.situation == situation { "" } else { ", at half the belief" }
+    page.line("      The limit that you set on {source.moment}{reach}:")
     amount_line(edit page, -amount, describe_limit(source.situation, source.limit))
   }
 

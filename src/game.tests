@@ -453,11 +453,23 @@ test "'why' shows only the limit that counts, which may be the similar situation
     "skill The limit that you set on 3.1: -15.9 after flight 3 you said engine limit 12, and she believed it 74% = 17.6 in all."
   )
   expect game.say(["why ice"]).contains(
-    "skill The limit that you set on 3.1: -5.2 after flight 3 you said engine limit 12, and she believed it 74% = 21.1 in all."
+    "skill The limit that you set on 3.1, at half the belief: -5.2 after flight 3 you said engine limit 12, and she believed it 74% = 21.1 in all."
   )
   expect game.say(["limit engine 25"]).contains("ice +1.0, engine +13.0. She trusts you less.")
   expect game.say(["beliefs"])
     .contains("ice 22.1 I can do it. (Limit 7.) engine 30.6 I'm good at it. skill")
+}
+
+test "'why' says that the similar situation's limit counts at half the belief" {
+  var game = after(0, "fly; 1 skill; limit engine 8")
+  expect game.respond("why engine").lines.last_items(4)[..2] == [
+    "      The limit that you set on 1.1:",
+    "        -8.4  after flight 1 you said engine limit 8, and she believed it 73%",
+  ]
+  expect game.respond("why ice").lines.last_items(4)[..2] == [
+    "      The limit that you set on 1.1, at half the belief:",
+    "        -0.6  after flight 1 you said engine limit 8, and she believed it 73%",
+  ]
 }
 
 test "'log' and 'why trust' give a limit and its contradiction after the rest of its moment" {

@@ -241,8 +241,9 @@ fn Model.check_confidence(self, sitting: Sitting) {
     expect figures.sum() == confidence
     if total is some(rest) { expect read_tenths(rest.cut(' ').0) == confidence }
     (counted, amount) = @counting(memories, situation)
+    reach = if counted?.situation == situation.cousin { ", at half the belief" } else { "" }
     expect trace.cut_text("The limit that you set on ").1
-      == counted.map(told => "{told.moment}: -{amount / 10}.{amount % 10} {told.words()}")
+      == counted.map(told => "{told.moment}{reach}: -{amount / 10}.{amount % 10} {told.words()}")
   }
 }
 
