@@ -43,7 +43,16 @@ pub data Remark {
 }
 
 // A remark that couldn't be true along with an earlier one.
-pub data Contradiction { evening: Int, cause: Cause, earlier: Remark, trust_change: TrustChange }
+pub data Contradiction {
+  evening: Int,
+  cause: Cause,
+  earlier: Remark,
+  trust_change: TrustChange,
+  apology: Apology? = none,
+}
+
+// The first time that the bird said sorry for a contradiction.
+pub data Apology { evening: Int, trust_change: TrustChange }
 
 // The bird's word that she's good for this level in a moment's situation, and no more.
 pub data Limit {
@@ -234,6 +243,7 @@ table trust_earned(fit: Fit) -> TrustChange {
 }
 
 const contradiction_cost = 15
+const apology_gain = 10
 
 // Trust can't rise above the whole of it, or fall below none.
 fn possible_change(trust: Percent, earned: TrustChange) -> TrustChange {
@@ -244,6 +254,7 @@ fn possible_change(trust: Percent, earned: TrustChange) -> TrustChange {
 pub spec fn Memory.trust_change(self) -> Int {
   @remarks.sum(remark => remark.trust_change)
     + (@contradiction?.trust_change else 0)
+    + (@contradiction?.apology?.trust_change else 0)
     + (@limit?.trust_change else 0)
     + (@limit?.contradiction?.trust_change else 0)
 }
@@ -346,6 +357,20 @@ pub fn Memory.hear(edit self, cause: Cause, evening: Int, trust: Percent) -> Res
   remark = Remark { evening, cause, judgment, credence: believed, trust_change }
   @remarks.push(remark)
   :weighed(remark)
+}
+
+// Each case holds the first apology that the moment was given.
+pub type ApologyResponse = accepted(Apology) | heard_before(Apology)
+
+// Only the first apology counts, since repeating itself gains the bird nothing.
+pub fn Memory.hear_apology(edit self, evening: Int, trust: Percent) -> ApologyResponse {
+  require @contradiction is not none
+
+  clash = @contradiction else panic("she has thrown its explanations out")
+  if clash.apology is some(earlier) { return :heard_before(earlier) }
+  apology = Apology { evening, trust_change: possible_change(trust, apology_gain) }
+  @contradiction = Contradiction { ..clash, apology }
+  :accepted(apology)
 }
 
 // Each case holds the first limit that the moment was given.

@@ -3,7 +3,7 @@
 import ./evidence { Cause, Evidence, Fit, Percent, credence }
 import ./flying { Event }
 import ./limits { Deduction }
-import ./memory { Impact, Lesson, LimitResponse, Memory, MomentId, Response }
+import ./memory { ApologyResponse, Impact, Lesson, LimitResponse, Memory, MomentId, Response }
 import ./world { Level, Situation, likeness }
 
 pub const first_trust = 80
@@ -271,6 +271,15 @@ pub fn Mind.hear(edit self, at: Size, cause: Cause, evening: Int) -> Response {
     :heard_before(_) | :still_in_doubt(_) => 0
   }
 
+  response
+}
+
+// The bird says sorry for the explanations that she threw out of the memory at this position.
+pub fn Mind.hear_apology(edit self, at: Size, evening: Int) -> ApologyResponse {
+  require at < @memories.size, @memories[at].contradiction is not none
+
+  response = @memories[at].hear_apology(evening, @trust)
+  if response is :accepted(apology) { @trust += apology.trust_change }
   response
 }
 
