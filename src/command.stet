@@ -37,6 +37,7 @@ pub type Command =
   | explain(Target, Cause, Slant?)
   | limit(Situation, Level)
   | garbled_limit
+  | sorry(Target?)
   | beliefs
   | why(Topic?)
   | routes
@@ -114,6 +115,7 @@ pub fn parse(line: Str) -> Command? {
   match words {
     ["fly" | "next" | "f"] => :fly
     ["limit", ..] => parse_limit(words[1..], try lowered.words().last()) else :garbled_limit
+    ["sorry", ..] => :sorry(parse_target(words[1..].join(" ")))
     ["beliefs"] => :beliefs
     ["why", ..] => :why(parse_topic(words[1..].join(" ").trim_suffix("?")))
     ["why?", ..] => :why(none)
@@ -223,4 +225,32 @@ test "nothing else after 'limit' is a limit" {
   )
 
   expect parse("limit {rest}") == :garbled_limit
+}
+
+test "an apology names a moment just as an explanation does" {
+  name = each("2", "1.2", "12.3", "fog", "crosswinds", "engine trouble", "Swell  Landings")
+  some(:explain(target, _, _)) = parse("{name} luck") else panic("it names a moment")
+  expect parse(each("sorry {name}", " Sorry,  {name}. ")) == :sorry(target)
+}
+
+test "an apology has no other word" {
+  rest = each(
+    "",
+    "luck",
+    "1 2",
+    "1. 2",
+    "the fog",
+    "2 skill",
+    "2 please",
+    "fog ice",
+    "trouble",
+    "fog trouble",
+    "engine trouble 2",
+    "sorry 2",
+    "-1",
+    "1.2.3",
+    "99999999999999999999",
+  )
+
+  expect parse("sorry {rest}") == :sorry(none)
 }

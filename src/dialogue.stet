@@ -1,6 +1,6 @@
 // What the bird says about a moment, and what she says back.
 import ./evidence { Cause, Fit, Ground, convincing }
-import ./memory { LimitResponse, Memory, Remark, Response }
+import ./memory { ApologyResponse, LimitResponse, Memory, Remark, Response }
 
 // Each of these can stand beside one other, so none may say that it's the only cause.
 pub table birds_words(went_well: Bool, cause: Cause) -> Str {
@@ -153,6 +153,13 @@ pub fn reply(memory: Memory, response: Response) -> Text {
     :still_in_doubt(clash) => {
       "You've called that {clash.earlier.cause.name}, and you've called it {clash.cause.name}. I've stopped listening to you about it."
     }
+  }
+}
+
+pub fn apology_reply(response: ApologyResponse) -> Text {
+  match response {
+    :accepted(_) => "So you did. Well, we all get in a muddle."
+    :heard_before(earlier) => said_already(earlier.evening)
   }
 }
 

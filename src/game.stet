@@ -37,6 +37,7 @@ fn help(edit page: Page) {
   page.line("                or luck ('the fog was luck' works too)")
   page.line("  3.1 luck      go back to moment 1 of flight 3")
   page.line("  limit fog 20  tell her the hardest leg that she's good for in a situation")
+  page.line("  sorry 1.2     apologise for explanations of a moment that she threw out")
   page.line("  beliefs       what she believes about herself")
   page.line("  why fog       trace a belief to its flights and remarks: name a situation,")
   page.line("                a cause, storms, drilling or trust")
@@ -131,6 +132,11 @@ fn show_changes(edit page: Page, before: Mind, after: Mind) {
   if not notes.is_empty() { page.hang("      ", "[{notes.join(" ")}]") }
 }
 
+// How the bird brings up a moment.
+fn mention(memory: Memory) -> Text {
+  "{capitalized(memory.leg.situation.word)} {memory.leg.place}?"
+}
+
 fn misfit(memory: Memory, cause: Cause, slant: Slant) -> Text {
   how = if memory.went_well() { "well" } else { "badly" }
   words = dialogue.birds_words(memory.went_well(), cause)
@@ -184,9 +190,8 @@ fn Game.explain(edit self, edit page: Page, target: Target, cause: Cause, slant:
 
   response = @season.explain(at, cause)
   memory = @season.mind.memories[at]
-  moment = "{capitalized(memory.leg.situation.word)} {memory.leg.place}?"
   page.gap()
-  page.hang("You:  ", "\"{moment} {dialogue.birds_words(memory.went_well(), cause)}\"")
+  page.hang("You:  ", "\"{mention(memory)} {dialogue.birds_words(memory.went_well(), cause)}\"")
   page.hang("Nell: ", "\"{dialogue.reply(memory, response)}\"")
   show_changes(edit page, before, @season.mind)
 }
@@ -222,6 +227,26 @@ fn Game.limit(edit self, edit page: Page, situation: Situation, level: Level) {
   show_changes(edit page, before, @season.mind)
 }
 
+fn Game.apologise(edit self, edit page: Page, target: Target) {
+  if @why_not_listening() is some(reason) { return page.paragraph(reason) }
+  at = @find(target)
+    else return page.paragraph("Nell remembers no such moment. 'log' lists them all.")
+
+  before = @season.mind
+  memory = before.memories[at]
+  if memory.contradiction is none {
+    return page.paragraph(
+      "She has thrown out no explanation of {memory.id}, so there's nothing to forgive."
+    )
+  }
+
+  response = @season.apologise(at)
+  page.gap()
+  page.hang("You:  ", "\"{mention(memory)} I told you two different things. I'm sorry.\"")
+  page.hang("Nell: ", "\"{dialogue.apology_reply(response)}\"")
+  show_changes(edit page, before, @season.mind)
+}
+
 fn why(edit page: Page, mind: Mind, topic: Topic?) {
   match topic {
     some(:situation(situation)) => beliefs.why_confident(edit page, mind, situation)
@@ -237,7 +262,7 @@ fn why(edit page: Page, mind: Mind, topic: Topic?) {
 }
 
 pub fn Game.respond(edit self, line: Str) -> Page {
-  // An explanation or a limit reaches her as it was typed. Only they and a flight can change her.
+  // What the bird says reaches her as it was typed. Only that and a flight can change her.
   claim if not line.is_blank() and command.parse(line) is some(:explain(target, cause, slant)) {
     @has_heard(old self, target, cause, slant)
   }
@@ -248,7 +273,8 @@ pub fn Game.respond(edit self, line: Str) -> Page {
 
   claim if not line.is_blank() and command.parse(line) == :fly { @has_moved_on(old self) }
   claim if line.is_blank()
-      or command.parse(line) is not some(:explain(_, _, _) | :limit(_, _) | :fly) {
+      or command.parse(line)
+        is not some(:explain(_, _, _) | :limit(_, _) | :sorry(some(_)) | :fly) {
     @season == old @season and @sent == old @sent
   }
 
@@ -262,6 +288,8 @@ pub fn Game.respond(edit self, line: Str) -> Page {
     some(:garbled_limit) => {
       page.paragraph("After 'limit', give a situation and a whole number from 0 to 100.")
     }
+    some(:sorry(some(target))) => @apologise(edit page, target)
+    some(:sorry(none)) => page.paragraph("After 'sorry', name one moment, as in 'sorry 1.2'.")
     some(:beliefs) => beliefs.summary(edit page, @season.mind)
     some(:why(topic)) => why(edit page, @season.mind, topic)
     some(:routes) => beliefs.routes(edit page, @season.mind)

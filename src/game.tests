@@ -115,6 +115,7 @@ type Move =
   | fly
   | explain(u8, Cause)
   | limit(Situation, Level)
+  | sorry(u8)
   | revisit(u8, u8, Cause)
   | ask(Question)
   | noise(Text)
@@ -126,6 +127,7 @@ fn Move.line(self) -> Text {
     :fly => "fly"
     :explain(number, cause) => "{number % 4} {cause.name}"
     :limit(situation, level) => "limit {situation.noun} {level}"
+    :sorry(number) => "sorry {number % 4}"
     :revisit(flight, number, cause) => "{flight % 13}.{number % 4} {cause.name}"
     :ask(topic) => if topic is :fog | :luck | :storms | :drilling | :trust {
       "why {topic.name}"
@@ -405,7 +407,7 @@ test "a limit puts her off a route that she dared" {
 
 test "'help' has a line for limits" {
   expect answer(["help"]).contains(
-    "flight 3 limit fog 20 tell her the hardest leg that she's good for in a situation beliefs"
+    "flight 3 limit fog 20 tell her the hardest leg that she's good for in a situation sorry"
   )
 }
 
@@ -548,4 +550,76 @@ test "a season of praise and limits ends with a pilot who knows herself" {
   expect game.say(["why ice"]).contains(
     "The limit that you set on 12.2: -33.1 after flight 12 you said ice limit 53, and she believed it 65% = 70.9 in all."
   )
+}
+
+test "'help' has a line for apologies" {
+  var game = Game.new(1)
+  expect game.respond("help").lines[6..8] == [
+    "  sorry 1.2     apologise for explanations of a moment that she threw out",
+    "  beliefs       what she believes about herself",
+  ]
+}
+
+const slip = "1 skill; 1 luck"
+
+test "she accepts an apology, however its moment is named" {
+  var game = after(0, "fly; {slip}")
+  expect game.respond(each("sorry 1", "sorry 1.1", "sorry engine", "Sorry, engine trouble.")).lines
+    == [
+      "",
+      `You:  "Engine over the gasworks? I told you two different things. I'm sorry."`,
+      `Nell: "So you did. Well, we all get in a muddle."`,
+      "      [She trusts you a little more.]",
+      "",
+    ]
+  expect game.season.mind.trust == 77
+}
+
+test "an apology brings nothing back, and what's said next is weighed by her new trust" {
+  var game = after(0, "fly; {slip}")
+  shown = game.say(["beliefs"])
+  expect game.say(["sorry 1", "beliefs"]) == shown
+  expect game.say(["1 skill"]).ends_with(`I've stopped listening to you about it."`)
+  expect game.say(["3 skill"]).contains("[Confidence: crosswind +20.3, swell +10.1. She trusts")
+}
+
+test "saying sorry again gains nothing" {
+  var game = after(0, "fly; {slip}; fly; sorry 1.1; fly; fly")
+  before = game
+  expect game.say(["sorry 1.1"])
+    == `You: "Engine over the gasworks? I told you two different things. I'm sorry." `
+      + `Nell: "You said so after flight 2. Saying it twice doesn't make it truer."`
+  expect game == before
+}
+
+test "an apology is refused for its form, then the time, then its moment, then for want of a slip" {
+  form = "After 'sorry', name one moment, as in 'sorry 1.2'."
+  unknown = "Nell remembers no such moment. 'log' lists them all."
+  over = "The season is over, and she has gone home with what you told her."
+  blameless = "She has thrown out no explanation of 1.2, so there's nothing to forgive."
+  ended = "fly; {slip}" + "; fly".repeat(17)
+  (script, line, refusal): (Str, Str, Str) = each(
+    ("", "sorry", form),
+    ("", "sorry 1", "She hasn't flown yet. Type 'fly'."),
+    ("fly", "sorry luck", form),
+    ("fly", "sorry 1 2", form),
+    ("fly; 2 skill; 2 luck", "sorry the fog", form),
+    ("fly", "sorry 2 skill", form),
+    ("fly", "sorry 4", unknown),
+    ("fly", "sorry 2.1", unknown),
+    ("fly", "sorry ice", unknown),
+    ("fly; 3 skill; 3 luck; fly", "sorry crosswinds", unknown),
+    ("fly; {slip}", "sorry 2", blameless),
+    ("fly; 2 skill; 2 effort", "sorry fog", blameless),
+    ("fly; limit fog 10; limit fog 12", "sorry 2", blameless),
+    (ended, "sorry", form),
+    (ended, "sorry 1.1", over),
+    (ended, "sorry 1.3", over),
+    (ended, "sorry 13.1", over),
+  )
+
+  var game = after(1, script)
+  before = game
+  expect game.say([line]) == refusal
+  expect game == before
 }

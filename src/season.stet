@@ -1,7 +1,7 @@
 // A season of flights. This is the one place where her beliefs and her real skill meet.
 import ./evidence { Cause }
 import ./flying { Event, Skills }
-import ./memory { LimitResponse, Memory, MomentId, Response }
+import ./memory { ApologyResponse, LimitResponse, Memory, MomentId, Response }
 import ./mind { Mind }
 import ./plans
 import ./sky { Forecast }
@@ -119,6 +119,13 @@ pub fn Season.explain(edit self, at: Size, cause: Cause) -> Response {
   claim @mind.has_heard(old @mind, at, cause, @flights.size)
 
   @mind.hear(at, cause, @flights.size)
+}
+
+// The bird says sorry for the explanations that she threw out of the memory at this position.
+pub fn Season.apologise(edit self, at: Size) -> ApologyResponse {
+  require at < @mind.memories.size, @mind.memories[at].contradiction is not none
+
+  @mind.hear_apology(at, @flights.size)
 }
 
 // The bird tells her the hardest leg that she's good for in a situation that she has flown.
