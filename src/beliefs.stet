@@ -267,6 +267,9 @@ pub fn why_trust(edit page: Page, mind: Mind) {
     if memory.contradiction is some(clash) {
       said = "you said {clash.cause.name}, having said {clash.earlier.cause.name}"
       trust_line(edit page, clash.trust_change, memory, clash.evening, said)
+      if clash.apology is some(apology) {
+        trust_line(edit page, apology.trust_change, memory, apology.evening, "you said sorry")
+      }
     }
 
     limit = memory.limit else continue
@@ -309,6 +312,10 @@ pub fn logbook(edit page: Page, mind: Mind) {
   for memory in mind.memories {
     if memory.id.number == 1 { page.gap() }
     history(edit page, memory)
+    if memory.contradiction?.apology is some(apology) {
+      page.line("        after flight {apology.evening} you said sorry")
+    }
+
     limit_history(edit page, mind, memory)
   }
 }

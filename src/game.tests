@@ -623,3 +623,47 @@ test "an apology is refused for its form, then the time, then its moment, then f
   expect game.say([line]) == refusal
   expect game == before
 }
+
+test "'log' and 'why trust' give an apology after its moment's explanations, and before its limits" {
+  var game = after(
+    0,
+    "fly; 1 skill; limit engine 10; 1 weather; limit engine 12; 3 skill; 3 luck; "
+      + "Sorry, engine trouble.; fly; sorry crosswinds; sorry 1.3",
+  )
+
+  expect game.respond("log").lines[5..10] == [
+    "        after flight 1 you said skill, and she believed it 72%",
+    "        after flight 1 you said weather, and she threw it all out",
+    "        after flight 1 you said sorry",
+    "        after flight 1 you said engine limit 10, and she believed it 73%",
+    "        after flight 1 you said engine limit 12, and she threw both out",
+  ]
+  expect game.say(["log"]).contains("threw it all out after flight 2 you said sorry 2.1 Navigation")
+  expect game.say(["why trust"]).ends_with(
+    "now 61. It can't go above 100 or below 0. "
+      + "+2 Of 1.1, after flight 1, you said skill, which her evidence backed. "
+      + "-15 Of 1.1, after flight 1, you said weather, having said skill. "
+      + "+10 Of 1.1, after flight 1, you said sorry. "
+      + "+2 Of 1.1, after flight 1, you said engine limit 10, which her evidence backed. "
+      + "-15 Of 1.1, after flight 1, you said engine limit 12, having said 10. "
+      + "+2 Of 1.3, after flight 1, you said skill, which her evidence backed. "
+      + "-15 Of 1.3, after flight 1, you said luck, having said skill. "
+      + "+10 Of 1.3, after flight 2, you said sorry."
+  )
+  question = each("engine", "ice", "skill", "luck", "storms", "drilling")
+  expect not game.say(["why {question}"]).contains("sorry")
+}
+
+test "an apology on the last evening earns what room is left, and 'why trust' says how much" {
+  var game = after(
+    0,
+    "fly; {slip}; fly; 3 skill; fly; fly; {praise}; fly; {praise}; fly; "
+      + "fly; 1 skill; 2 effort; 3 skill; fly; {praise}"
+      + "; fly".repeat(9),
+  )
+
+  expect game.say(["sorry 1.1"]).ends_with("[She trusts you a little more.]")
+  trust = game.say(["why trust"])
+  expect trust.contains("is now 100.")
+  expect trust.contains("having said skill. +7 Of 1.1, after flight 12, you said sorry. +2 Of 2.3")
+}
