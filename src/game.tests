@@ -667,3 +667,20 @@ test "an apology on the last evening earns what room is left, and 'why trust' sa
   expect trust.contains("is now 100.")
   expect trust.contains("having said skill. +7 Of 1.1, after flight 12, you said sorry. +2 Of 2.3")
 }
+
+test "a postscript owns an apology for its own moment, and a letter that's written stays so" {
+  var game = after(1, "fly; 2 skill; 2 luck; fly; 1 effort; 1 luck; sorry 1.2")
+  expect game.say(["fly"]).contains(
+    "P.S. The albatross put the fog at the harbour mouth down to skill, and afterward to luck. "
+      + "It can't be both. Still, it has said sorry. Type 'fly'"
+  )
+  expect game.say(["fly", "fly", "fly"]).contains(
+    "P.S. The albatross put the navigation across the Inner Firth down to effort, and afterward to luck. "
+      + "It can't be both. Do you suppose that it just says things? Type 'fly'"
+  )
+
+  written = game.say(["letters"])
+  expect game.say(["sorry 2.1"]).contains("we all get in a muddle")
+  expect game.say(["letters"]) == written
+  expect not game.say(["fly", "fly", "fly"]).contains("P.S.")
+}

@@ -135,7 +135,13 @@ fn latest_limit(mind: Mind, after_flight: Int) -> Text {
 
 fn complaint_about(memory: Memory) -> Text {
   clash = memory.contradiction else panic("she only complains of a contradiction")
-  "The albatross put {memory.leg.phrase()} down to {clash.earlier.cause.name}, and afterward to {clash.cause.name}. It can't be both. Do you suppose that it just says things?"
+  close = if clash.apology is none {
+    "Do you suppose that it just says things?"
+  } else {
+    "Still, it has said sorry."
+  }
+
+  "The albatross put {memory.leg.phrase()} down to {clash.earlier.cause.name}, and afterward to {clash.cause.name}. It can't be both. {close}"
 }
 
 spec fn is_in_voice(passage: Str, voice: Portrait) -> Bool {
