@@ -654,14 +654,12 @@ test "'log' and 'why trust' give an apology after its moment's explanations, and
   expect not game.say(["why {question}"]).contains("sorry")
 }
 
-test "an apology on the last evening earns what room is left, and 'why trust' says how much" {
-  var game = after(
-    0,
-    "fly; {slip}; fly; 3 skill; fly; fly; {praise}; fly; {praise}; fly; "
-      + "fly; 1 skill; 2 effort; 3 skill; fly; {praise}"
-      + "; fly".repeat(9),
-  )
+// In season 0 this leaves her trust at 93, after flight 6.
+const slip_lived_down = "fly; {slip}; fly; 3 skill; fly; fly; {praise}; fly; {praise}; fly; "
+  + "fly; 1 skill; 2 effort; 3 skill; fly; {praise}"
 
+test "an apology on the last evening earns what room is left, and 'why trust' says how much" {
+  var game = after(0, slip_lived_down + "; fly".repeat(9))
   expect game.say(["sorry 1.1"]).ends_with("[She trusts you a little more.]")
   trust = game.say(["why trust"])
   expect trust.contains("is now 100.")
@@ -683,4 +681,12 @@ test "a postscript owns an apology for its own moment, and a letter that's writt
   expect game.say(["sorry 2.1"]).contains("we all get in a muddle")
   expect game.say(["letters"]) == written
   expect not game.say(["fly", "fly", "fly"]).contains("P.S.")
+}
+
+test "an apology when she trusts the bird wholly is accepted, and earns nothing" {
+  var game = after(0, slip_lived_down)
+  for name in ["fog", "engine", "swell", "crosswind"] { _ = game.say(["limit {name} 25"]) }
+  expect game.season.mind.trust == 100
+  expect game.say(["sorry 1.1"]).ends_with(`Well, we all get in a muddle."`)
+  expect game.say(["why trust"]).contains("skill. 0 Of 1.1, after flight 6, you said sorry.")
 }

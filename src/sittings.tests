@@ -52,6 +52,11 @@ pub fn Sitting.limit(edit self, situation: Situation, level: Level) -> Screen {
   screen(@game.respond("limit {situation.noun} {level}").lines)
 }
 
+pub fn Sitting.apologise(edit self, at: Size) -> Screen {
+  _ = @twin.apologise(at)
+  screen(@game.respond("sorry {@twin.mind.memories[at].id}").lines)
+}
+
 // The coach explains the latest flight. If the seed is odd, it also has second thoughts about some
 // moment, which may repeat, add to or contradict what it said.
 pub fn Sitting.debrief(edit self, coach: Coach) {

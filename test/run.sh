@@ -47,3 +47,25 @@ limited() {
 expect_text limited "After 'limit', give a situation"
 expect_text limited '== Winter =='
 expect_text limited 'The limit that you set on'
+
+# A slip and an apology for every moment, with an apology of 10 MB and 100,000 repetitions.
+contrite() {
+  for _ in $(seq "$1"); do
+    praise 1
+    printf '%s luck\n' 1 2 3
+    printf 'sorry %s\n' 1 2 3
+  done
+}
+{
+  contrite 9
+  printf 'sorry '
+  yes 'fog' | head -c 10000000 | tr '\n' ' '
+  echo
+  yes 'sorry 1.1' | head -n 100000
+  contrite 9
+  echo 'why trust'
+} | "$PROGRAM" --seed 7 > forgiven
+expect_text forgiven "After 'sorry', name one moment"
+expect_text forgiven 'Still, it has said sorry.'
+expect_text forgiven '== Winter =='
+[ "$(grep -c 'Of 1.1, .* you said sorry' forgiven)" = 1 ] || { echo 'sorry counted twice'; exit 1; }

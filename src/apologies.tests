@@ -1,0 +1,161 @@
+// Plays whole seasons of slips, limits and apologies beside a plain model of the ticket's rules.
+import random
+import ./command
+import ./evidence { Cause }
+import ./page { capitalized }
+import ./sittings { Sitting }
+import ./world { Level }
+
+// Each is about one of her latest few moments, so that the talk often comes back to the same one.
+type Act = explain(Cause) | limit(Level) | sorry
+data Talk { back: u8, act: Act }
+
+// What the bird has typed about one moment.
+data Record {
+  said_it_was_her: Bool = false,
+  said_it_wasnt: Bool = false,
+  apology: (Int, Int)? = none,  // Its evening, and what it earned.
+  was_written_of: Bool = false,
+}
+
+fn Record.is_slip(self) -> Bool { @said_it_was_her and @said_it_wasnt }
+
+type Model { records: List<Record> = [], answers: List<Text> = [] }
+
+// The pages that an apology has to leave as they were.
+fn other_pages(sitting: Sitting) -> List<Text> {
+  topics = command.topics().filter(topic => topic != :trust).map(topic => "why {topic.word()}")
+  beliefs = sitting.ask("beliefs").rows.filter(row => not row.starts_with("trust "))
+  beliefs + (topics + ["routes", "letters"]).map(line => sitting.ask(line).prose())
+}
+
+fn Model.apologise(edit self, edit sitting: Sitting, at: Size) {
+  edit record = @records[at]
+  (before, evening) = (sitting.twin, sitting.twin.flights.size)
+  if not record.is_slip() {
+    id = before.mind.memories[at].id
+    refusal = sitting.ask("sorry {id}").prose()
+    expect refusal == "She has thrown out no explanation of {id}, so there's nothing to forgive."
+    return @answers.push(refusal)
+  }
+
+  pages = other_pages(sitting)
+  answer = sitting.apologise(at).prose()
+  expect other_pages(sitting) == pages
+  if record.apology is some((first, _)) {
+    expect answer.ends_with("after flight {first}. Saying it twice doesn't make it truer.\"")
+    expect sitting.twin == before
+  } else {
+    earned = min(10, 100 - before.mind.trust)
+    note = if earned > 0 { " [She trusts you a little more.]" } else { "" }
+    expect answer.ends_with("Well, we all get in a muddle.\"{note}")
+    expect sitting.twin.mind.trust == before.mind.trust + earned
+    record.apology = (evening, earned)
+  }
+
+  @answers.push(answer)
+}
+
+// Each apology is listed once, straight after the contradiction that it was for.
+fn Model.check_records(self, sitting: Sitting) {
+  (log, trust) = (sitting.ask("log").prose(), sitting.ask("why trust").prose())
+  for at, record in @records {
+    (evening, earned) = record.apology else continue
+    memory = sitting.twin.mind.memories[at]
+    heading = " {memory.id} {capitalized(memory.leg.situation.word)} "
+    (_, some(entry)) = log.cut_text(heading) else panic("it's not in the log")
+    (_, some(rest)) = entry.cut_text("threw it all out ") else panic("nothing follows the slip")
+    expect rest.starts_with("after flight {evening} you said sorry")
+
+    figure = if earned > 0 { "+{earned}" } else { "0" }
+    expect trust.contains(
+      "having said {memory.remarks[0].cause.name}. {figure} Of {memory.id}, after flight {evening}, you said sorry."
+    )
+  }
+
+  count = @records.count(record => record.apology is not none)
+  expect log.count("sorry") == count and trust.count("sorry") == count
+  entries = trust.split_text(". ").filter(entry => entry.contains(" Of "))
+  total = 80 + entries.sum(entry => entry.cut(' ').0.to_int() else panic("no figure"))
+  expect trust.contains("and is now {total}.") and total == sitting.twin.mind.trust
+}
+
+// A letter complains of the first slip that no other has.
+fn Model.check_letter(edit self, sitting: Sitting) {
+  close = sitting.ask("fly").prose().cut_text("It can't be both. ").1
+  at = @records.find_where(record => record.is_slip() and not record.was_written_of) else {
+    expect close is none
+    return
+  }
+
+  expected: Str = if @records[at].apology is none {
+    "Do you suppose that it just says things?"
+  } else {
+    "Still, it has said sorry."
+  }
+
+  expect close is some(rest) and rest.starts_with(expected)
+  @records[at].was_written_of = true
+  @answers.push(expected)
+}
+
+fn play_beside_model(seed: Int, evenings: [List<Talk>]) -> Model {
+  var sitting = Sitting.new(seed), model = Model {}
+  for talks in evenings {
+    _ = sitting.fly()
+    count = sitting.twin.mind.memories.size
+    model.records.grow_to(count, Record {})
+    for Talk { back, act } in talks {
+      at = count - 1 - Int(back) % min(count, 6)
+      match act {
+        :explain(cause) => {
+          _ = sitting.explain(at, cause)
+          edit record = model.records[at]
+          if cause is :skill | :effort {
+            record.said_it_was_her = true
+          } else {
+            record.said_it_wasnt = true
+          }
+        }
+        :limit(level) => _ = sitting.limit(sitting.twin.mind.memories[at].leg.situation, level)
+        :sorry => model.apologise(edit sitting, at)
+      }
+    }
+
+    model.check_records(sitting)
+    if sitting.twin.flights.size % 2 == 0 { model.check_letter(sitting) }
+  }
+
+  model
+}
+
+test "whatever is said, apologies agree with a plain model" (seed: u32, evenings: [[Talk; 6]; 12]) {
+  _ = play_beside_model(seed, evenings.map(talks => talks.map(each => each)))
+}
+
+test "so they do with a bird that often slips, and often says sorry" {
+  models = List.filled_by(20, seed => {
+    var rng = random.new(seed), evenings = List<List<Talk>>()
+    for _ in 0..12 {
+      var talks = List<Talk>()
+      for _ in 0..10 {
+        act: Act = match rng.below(8) {
+          0 => :limit(10 * rng.below(4))
+          1..=3 => :sorry
+          else => :explain(Cause.all[rng.below(4)])
+        }
+
+        talks.push(Talk { back: u8(rng.below(6)), act })
+      }
+
+      evenings.push(talks)
+    }
+
+    play_beside_model(seed, evenings)
+  })
+
+  answers = models.flat_map(model => model.answers)
+  for words in ["nothing to forgive", "muddle", "Saying it twice", "Do you suppose", "Still, it"] {
+    expect answers.count(answer => answer.contains(words)) >= 10
+  }
+}
