@@ -227,7 +227,26 @@ fn Game.limit(edit self, edit page: Page, situation: Situation, level: Level) {
   show_changes(edit page, before, @season.mind)
 }
 
+// While she listens she hears an apology for the very moment that was meant, if she threw out its
+// explanations. Nothing else changes.
+spec fn Game.has_heard_apology(self, before: Game, target: Target) -> Bool {
+  then = before.season
+  @sent == before.sent
+    and if before.is_listening()
+        and before.find(target) is some(at)
+        and then.mind.memories[at].contradiction is not none {
+          @season.mind.has_heard_apology(then.mind, at, then.flights.size)
+            and @season.skills == then.skills
+            and @season.flights == then.flights
+            and @season.seed == then.seed
+        } else {
+          @season == then
+        }
+}
+
 fn Game.apologise(edit self, edit page: Page, target: Target) {
+  claim @has_heard_apology(old self, target)
+
   if @why_not_listening() is some(reason) { return page.paragraph(reason) }
   at = @find(target)
     else return page.paragraph("Nell remembers no such moment. 'log' lists them all.")
@@ -269,6 +288,10 @@ pub fn Game.respond(edit self, line: Str) -> Page {
 
   claim if not line.is_blank() and command.parse(line) is some(:limit(situation, level)) {
     @has_heard_limit(old self, situation, level)
+  }
+
+  claim if not line.is_blank() and command.parse(line) is some(:sorry(some(target))) {
+    @has_heard_apology(old self, target)
   }
 
   claim if not line.is_blank() and command.parse(line) == :fly { @has_moved_on(old self) }

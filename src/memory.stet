@@ -296,6 +296,7 @@ pub spec fn Memory.has_heard(self, before: Memory, cause: Cause, evening: Int) -
         and @contradiction is some(clash)
         and clash.cause == cause
         and clash.evening == evening
+        and clash.apology is none
     } else {
       @contradiction is none
         and @remarks.last() is some(remark)
@@ -362,9 +363,24 @@ pub fn Memory.hear(edit self, cause: Cause, evening: Int, trust: Percent) -> Res
 // Each case holds the first apology that the moment was given.
 pub type ApologyResponse = accepted(Apology) | heard_before(Apology)
 
+// Whether this is `before` with one apology heard, and nothing else changed.
+pub spec fn Memory.has_heard_apology(self, before: Memory, evening: Int, trust: Percent) -> Bool {
+  clash = before.contradiction else return false
+  if clash.apology is not none { return self == before }
+  apology = @contradiction?.apology else return false
+  @is_same_moment(before)
+    and @remarks == before.remarks
+    and @limit == before.limit
+    and @contradiction == Contradiction { ..clash, apology }
+    and apology.evening == evening
+    and trust + apology.trust_change == min(trust + 10, 100)
+}
+
 // Only the first apology counts, since repeating itself gains the bird nothing.
 pub fn Memory.hear_apology(edit self, evening: Int, trust: Percent) -> ApologyResponse {
   require @contradiction is not none
+
+  claim @has_heard_apology(old self, evening, trust)
 
   clash = @contradiction else panic("she has thrown its explanations out")
   if clash.apology is some(earlier) { return :heard_before(earlier) }

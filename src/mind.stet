@@ -274,9 +274,40 @@ pub fn Mind.hear(edit self, at: Size, cause: Cause, evening: Int) -> Response {
   response
 }
 
+// Whether this is `before` after one apology for the memory at this position, and for no other.
+pub spec fn Mind.has_heard_apology(self, before: Mind, at: Int, evening: Int) -> Bool {
+  @memories.size == before.memories.size and every position, memory in @memories {
+    was = before.memories[position]
+    if position == at {
+      gain = if was.contradiction?.apology is none { 10 } else { 0 }
+      memory.has_heard_apology(was, evening, before.trust)
+        and @trust == min(before.trust + gain, 100)
+    } else {
+      memory == was
+    }
+  }
+}
+
 // The bird says sorry for the explanations that she threw out of the memory at this position.
 pub fn Mind.hear_apology(edit self, at: Size, evening: Int) -> ApologyResponse {
   require at < @memories.size, @memories[at].contradiction is not none
+
+  claim @has_heard_apology(old self, at, evening)
+
+  // It changes no lesson, confidence or standing limit, and feeds no habit or story.
+  claim every situation: Situation {
+    @lessons(situation) == (old self).lessons(situation)
+      and limits.standing(@memories, situation) == limits.standing(old @memories, situation)
+      and @confidence(situation) == (old self).confidence(situation)
+  }
+
+  claim every cause: Cause, went_well: Bool {
+    @weight(cause, went_well) == (old self).weight(cause, went_well)
+  }
+
+  // It never costs trust, and a repetition gains nothing.
+  claim @trust >= old @trust and @memories[at].contradiction?.apology is not none
+  claim if (old @memories)[at].contradiction?.apology is not none { self == old self }
 
   response = @memories[at].hear_apology(evening, @trust)
   if response is :accepted(apology) { @trust += apology.trust_change }

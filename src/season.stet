@@ -125,6 +125,9 @@ pub fn Season.explain(edit self, at: Size, cause: Cause) -> Response {
 pub fn Season.apologise(edit self, at: Size) -> ApologyResponse {
   require at < @mind.memories.size, @mind.memories[at].contradiction is not none
 
+  claim @skills == old @skills and @flights == old @flights and @seed == old @seed
+  claim @mind.has_heard_apology(old @mind, at, @flights.size)
+
   @mind.hear_apology(at, @flights.size)
 }
 
