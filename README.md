@@ -19,6 +19,7 @@ Leave out `--seed` for a new pilot and new weather. A season is one sitting, and
 | `2 skill`, `the fog was luck`, `engine trouble effort` | explain a moment of the latest flight |
 | `1.2 luck` | go back to moment 2 of flight 1 |
 | `limit fog 20` | tell her the hardest leg that she's good for in a situation, from 0 to 100 |
+| `sorry 1.2`, `sorry fog` | apologise for a moment whose explanations she threw out |
 | `beliefs` | see what she believes about herself, each belief beside the word that traces it |
 | `why fog`, `why luck`, `why storms`, `why drilling`, `why trust` | trace a belief to its flights and remarks |
 | `routes`, `log`, `letters` | see the routes she dares, every moment so far, or her letters |
@@ -42,6 +43,10 @@ far as she believes it, what her lessons add beyond it comes off her confidence.
 similar situation at half the belief. It stands until she outgrows it, or you replace it after she
 has flown that situation again. Change the number sooner, and she throws out both.
 
+Tell her that a moment was her doing and also that it wasn't, and she throws out your explanations
+of it and trusts you 15 less. Saying `sorry` for it wins back 10, up to 100, however long afterward,
+but only the first time. What she threw out stays thrown out.
+
 ## What's proved
 - She takes the grandest route on offer that she dares, or else the duty run. She dares a route just
   when her confidence reaches each leg, with 10 to spare in a storm if she heeds the storm cone.
@@ -53,7 +58,7 @@ has flown that situation again. Change the number sooner, and she throws out bot
 - Once a line has been read as an explanation, she hears that cause about that moment and no other,
   from her first landing until her last letter. If it calls a failure's cause "good", or a
   success's "bad", she hears nothing. A remark changes neither her skill nor a past flight, and no
-  command but that, `limit` and `fly` changes her at all. Reading the line is only tested.
+  command but that, `limit`, `sorry` and `fly` changes her at all. Reading the line is only tested.
 - She has one memory of each moment that she flew, and no others. It's true to the moment, apart
   from a fluke that she missed, and her real skill leaves no mark on it except by the outcome.
 - Whether her evidence backs a cause follows from the outcome, the weather, a fluke that she saw, her
@@ -66,8 +71,8 @@ has flown that situation again. Change the number sooner, and she throws out bot
   later flight. No talk turns a failure into a lesson that raises her confidence, or a success into
   one that lowers it. The size of a lesson is only tested.
 - Her confidence in each situation, and her trust in you, add up exactly from remembered moments,
-  remarks and limits. So do the totals that decide whether she heeds the storm cone, what she thinks
-  worth drilling and, along with her nerves, her story of success and of failure.
+  remarks, limits and apologies. So do the totals that decide whether she heeds the storm cone, what
+  she thinks worth drilling and, along with her nerves, her story of success and of failure.
 - The moments found behind a habit are just those of its kind that you gave its cause, in a remark
   that she believed at all and didn't throw out that evening, before a flight where the habit showed
   in that situation or the similar one. That `why` prints them, in order and marked, is only tested.
@@ -84,6 +89,12 @@ has flown that situation again. Change the number sooner, and she throws out bot
 - A limit never lifts her confidence above the sum of her lessons, or drags it below that limit's
   number. Hearing one changes no lesson, explanation or story, nor her real skill, nor her confidence
   in unlike situations. An explanation leaves the limits as they were.
+- Once a line has been read as an apology, she hears it whenever she'd hear an explanation, if she
+  threw out that moment's explanations, and otherwise nothing changes. The first for a moment raises
+  her trust by 10, up to 100, and any more change nothing. Reading the line is only tested.
+- An apology changes no lesson, confidence, story or limit, nor how far she believed an earlier
+  remark, nor her real skill, nor a letter already written. She still ignores explanations of that
+  moment, and weighs later remarks and limits by her new trust.
 - The keeper's year of letters leaves the harbour once at most, on her first flight to the Last
   Light. That the reports and the ending agree with what became of it is only tested.
 - A letter's last paragraph always boasts when she overrates herself by 25 points in one situation,
@@ -100,6 +111,9 @@ preconditions that the compiler can't prove safe are checked at run time.
   mind and her real skill. The rest of the prose is tested by samples, or not at all.
 - What's printed of limits, in `beliefs`, `why`, `log`, the reports and the letters, and that her
   surprise is reckoned with them. Whole seasons are set beside a plain model of the rules.
+- What's printed of apologies: her answers, the order of the refusals, `log`, `why trust` and the
+  postscript, and that the other `why` pages stay as they were. Whole seasons are set beside a plain
+  model here too.
 - That each line of `beliefs` is traced by `why` and its first word, and that the printed trace adds up.
 - That her real skill leaves no mark on her mind over a whole flight. It's proved for each moment.
 - That your explanations become her own, and lead to practice or to care in storms.
