@@ -48,6 +48,11 @@ of it and trusts you 15 less. Saying `sorry` for it wins back 10, up to 100, how
 but only the first time. What she threw out stays thrown out.
 
 ## What's proved
+The proofs begin once your line has been read as a command, and stop short of the screen. They cover
+only calls that return. Indexes, arithmetic and preconditions that the compiler can't prove safe are
+checked at run time.
+
+**Flying**
 - She takes the grandest route on offer that she dares, or else the duty run. She dares a route just
   when her confidence reaches each leg, with 10 to spare in a storm if she heeds the storm cone.
 - She practises the leg that she's least sure of, among those that she thinks worth drilling. Her
@@ -55,57 +60,75 @@ but only the first time. What she threw out stays thrown out.
 - Each leg goes by her real skill, its difficulty, the weather and luck, and more skill never makes
   it go worse. Her skill changes only by practice and by legs that go well, and never falls.
   That such a leg does improve it is only tested.
-- Once a line has been read as an explanation, she hears that cause about that moment and no other,
-  from her first landing until her last letter. If it calls a failure's cause "good", or a
-  success's "bad", she hears nothing. A remark changes neither her skill nor a past flight, and no
-  command but that, `limit`, `sorry` and `fly` changes her at all. Reading the line is only tested.
 - She has one memory of each moment that she flew, and no others. It's true to the moment, apart
   from a fluke that she missed, and her real skill leaves no mark on it except by the outcome.
-- Whether her evidence backs a cause follows from the outcome, the weather, a fluke that she saw, her
-  practice and any run of like results. Spotting such a run is only tested.
-- Other things being equal, she believes an explanation more when her evidence backs it, and less
-  than halfway when it's against. Telling her such an explanation never makes it her account of the
-  moment. She can still hold one as her own first thought, and how she comes by that is only tested.
-- A lesson counts fully in its own situation and by half in the similar one. Neither a flight nor a
-  remark changes her confidence in the others, though a habit that it teaches her can colour any
-  later flight. No talk turns a failure into a lesson that raises her confidence, or a success into
-  one that lowers it. The size of a lesson is only tested.
-- Her confidence in each situation, and her trust in you, add up exactly from remembered moments,
-  remarks, limits and apologies. So do the totals that decide whether she heeds the storm cone, what
-  she thinks worth drilling and, along with her nerves, her story of success and of failure.
-- The moments found behind a habit are just those of its kind that you gave its cause, in a remark
-  that she believed at all and didn't throw out that evening, before a flight where the habit showed
-  in that situation or the similar one. That `why` prints them, in order and marked, is only tested.
-- She notices every incompatible explanation of a moment, and no compatible one is taken for it. The
-  moment's lesson and her account of it then go back to her own, and the first clash costs you
-  trust, if any is left. What she has made of other moments stays. Repeating a remark changes nothing.
-- Once a line has been read as a limit, she hears it whenever she'd hear an explanation, if she has
-  flown that situation. It goes on her latest moment there, and she weighs it against her hardest
-  unaided success as she would a new explanation. On the same moment, the same number changes
-  nothing, another costs 15 in trust if that much is left, and after that she ignores them.
-- A limit stands until it's thrown out, replaced, or outgrown by a later unaided success on a harder
-  leg of its situation, and no older one returns. It takes her belief's share of the excess, or half
-  that in the similar situation. Of two, just the one that takes more counts, and its own wins a tie.
-- A limit never lifts her confidence above the sum of her lessons, or drags it below that limit's
-  number. Hearing one changes no lesson, explanation or story, nor her real skill, nor her confidence
-  in unlike situations. An explanation leaves the limits as they were.
-- Once a line has been read as an apology, she hears it whenever she'd hear an explanation, if she
-  threw out that moment's explanations, and otherwise nothing changes. The first for a moment raises
-  her trust by 10, up to 100, and any more change nothing. Reading the line is only tested.
-- An apology changes no lesson, confidence, story or limit, nor how far she believed an earlier
-  remark, nor her real skill, nor a letter already written. She still ignores explanations of that
-  moment, and weighs later remarks and limits by her new trust.
 - The keeper's year of letters leaves the harbour once at most, on her first flight to the Last
   Light. That the reports and the ending agree with what became of it is only tested.
-- A letter's last paragraph always boasts when she overrates herself by 25 points in one situation,
-  or by 12 on average. Otherwise it can only boast at an average of 8 or more.
-- That paragraph only has the steady voice, of a pilot who knows herself, while she's less than 25
-  points out in every situation, and less than 12 on average.
 
-The proofs stop short of the screen, and they cover only calls that return. Indexes, arithmetic and
-preconditions that the compiler can't prove safe are checked at run time.
+**Talking to her**
+- She hears explanations, limits and apologies from her first landing until her last letter. That
+  the letters come when they should is only tested.
+- Only those three and `fly` change her. No talk changes her real skill, a past flight or a letter
+  already written.
+
+**Explanations**
+- She hears the cause that you gave, about the moment that you named and no other. If you call a
+  failure's cause "good", or a success's "bad", she hears nothing.
+- Whether her evidence backs a cause follows from the outcome, the weather, a fluke that she saw, her
+  practice and any run of like results. Spotting such a run is only tested.
+- Other things being equal, she believes an explanation more when her evidence backs it.
+- If her evidence is against an explanation, she believes it less than halfway, and you can't talk
+  her into it. But it can be her own first thought, and how she comes by that is only tested.
+- She notices whenever your explanations of a moment contradict each other, and never imagines that
+  they do. She then goes back to her first thought and its lesson, even against her evidence, and
+  ignores more explanations of that moment. What she has made of other moments stays.
+- The first contradiction about a moment costs you trust, if any is left. Repeating an explanation
+  changes nothing.
+
+**Her beliefs**
+- A moment's lesson counts fully in its own situation, and by half in the similar one. It leaves her
+  confidence in the others as it was, though a habit that she learns can colour any later flight.
+- No talk turns a failure into a lesson that raises her confidence, or a success into one that lowers
+  it. The size of a lesson is only tested.
+- Her confidence in each situation, and her trust in you, add up exactly from remembered moments,
+  explanations, limits and apologies. So do the totals behind heeding the storm cone, what she thinks
+  worth drilling and, along with her nerves, her story of success and of failure.
+- A habit is traced to just the remarks that could have fed it. They gave the same cause for the same
+  kind of result, she believed them at least a little and kept them overnight, and the habit showed
+  on a later flight, in the situation that you ask about or the similar one.
+
+**Limits**
+- She hears a limit on any situation that she has flown, and weighs it against her hardest unaided
+  success there.
+- Until she flies that situation again, the same number changes nothing. A different one costs 15 in
+  trust, down to 0, and she throws out both and ignores any more.
+- A limit stands until it's thrown out, replaced, or outgrown by a later unaided success on a harder
+  leg of its situation. No older one returns.
+- As far as she believes a limit, what her lessons add beyond it comes off her confidence. In the
+  similar situation it counts at half the belief. Where two reach a situation, only the one that
+  takes more counts, and the situation's own wins a tie.
+- A limit never lifts her confidence above the sum of her lessons, or drags it below that limit's
+  number. But it changes what surprises her later, so she can end up more confident than without it.
+- Hearing a limit changes no lesson, explanation or story, nor her confidence in unlike situations.
+  An explanation leaves the limits as they were.
+
+**Apologies**
+- The first apology for a moment whose explanations she threw out raises her trust by 10, up to 100.
+  Any other apology changes nothing.
+- An apology changes no lesson, confidence, story or limit, nor how far she believed an earlier
+  remark. She still ignores explanations of that moment. That her new trust makes her believe your
+  later remarks and limits more is only tested.
+
+**Her letters**
+- A letter is always given the boastful voice when she overrates herself by 25 points in one
+  situation, or by 12 on average. Otherwise that takes an average of at least 8.
+- It's only given the steady voice, of a pilot who knows herself, while she's less than 25 points out
+  in every situation, and less than 12 on average. The words of each voice aren't proved.
 
 ## What's only tested
+- Reading what you type.
+- Exactly how far she believes you, and that it rises and falls with her trust. How much trust an
+  explanation or its contradiction wins or loses.
 - What's printed. Scripted birds type whole seasons, and the figures in `beliefs`, each `why`,
   `routes`, `log`, the flight reports, the letters and the ending are read back and set beside her
   mind and her real skill. The rest of the prose is tested by samples, or not at all.
