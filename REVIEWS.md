@@ -1,5 +1,38 @@
 # Reviews
 
+## 2027-01-09, a second look (d9c9191)
+No new bug. The one in the review below is still there. Commas separate the lines that were typed.
+
+### What I tried
+- I played 5,500 whole seasons beside a separate model of what the last review's left out, with silent,
+  flattering and random birds, 1,500 of them with limits and apologies. These all agreed with it:
+  - her first thoughts, her story (with ties in 30 seasons), and the cause that each letter gives;
+  - her route, balking at a storm, heeding the cone, and what she drills, given her printed confidence;
+  - her objecting to an explanation just when her evidence is against it;
+  - each outcome, the bird's view of her skill, and the ending's true figures;
+  - the keeper's letters in the reports and in all four endings, and the count of deliveries.
+- All six pilots turned up, silence always kept her on the duty runs, and no line ran past 78 columns.
+- Playing live on a terminal and through pipes: half a line, Ctrl-D, Ctrl-C, and being suspended. A full
+  output device, a closed input and a folder as input each end with a message and a failing exit code.
+- Replaying 30 unseeded seasons from the number that they print, and more near misses of commands.
+
+### For the owner to decide
+None breaks a rule as NOTES.md spells it out, so I don't count them as bugs.
+- **She can be said to know herself while far out both ways.** The "12 on average" lets errors cancel.
+  With `--seed 172`, answer every success with `skill`, and say nothing else. She ends believing 55.0 of
+  ice (truly 35), 48.4 of swell (29) and 0.6 of fog (25), and the ending says "She knows about what she
+  can do, and what she can't." No letter of that season boasts, despite rule 7. That was so in 2 of
+  500 such seasons.
+- **She promises to practise, and never does.** With `--seed 2078`, type `fly` ten times and then
+  `2 effort`. She says "I'll work at fog, and at navigation while I'm about it", but all that she has
+  put down to luck outweighs it. Left alone, she drills nothing that season. Only `why drilling` shows why.
+- **A letter's voice can go against her story.** With `--seed 685`: `fly` four times, `3.1 skill`, `fly`
+  three times, `5.1 skill, 1.1 skill`, `fly` four times, `8.2 skill, 8.3 skill, 1.3 skill, fly, beliefs`.
+  She writes "I believe that I have a gift", while `beliefs` says "When it goes right, it's a fluke."
+  And in 17 seasons she wrote "I've given up reading the manual" on a day when she'd drilled since five.
+- **A dropped digit explains another moment.** With `--seed 7`: `fly, fly, .2 luck`, a slip for
+  `1.2 luck`, is heard as `2.2 luck`, and can't be taken back. `limit` does refuse ".5".
+
 ## 2027-01-09, after apologies (53bc607)
 One small bug, in a letter's wording. Below, commas separate the lines that were typed.
 
