@@ -690,3 +690,30 @@ test "an apology when she trusts the bird wholly is accepted, and earns nothing"
   expect game.say(["sorry 1.1"]).ends_with(`Well, we all get in a muddle."`)
   expect game.say(["why trust"]).contains("skill. 0 Of 1.1, after flight 6, you said sorry.")
 }
+
+test "errors in opposite directions don't pass for knowing herself" {
+  evenings = [
+    "fly; 1 skill; fly; {praise}; fly",
+    "fly; 3 skill; fly; {praise}; fly",
+    "fly; 1 skill; 3 skill; fly; {praise}; fly",
+    "fly; 1 skill; 2 skill; fly; 1 skill; 3 skill; fly",
+    "fly; {praise}; fly; 2 skill; fly",
+    "fly; {praise}; fly",
+  ]
+
+  var game = after(172, evenings.join("; "))
+  last = game.say(["fly"])
+  expect last.contains("swell 48.4 29.0 fog 0.6 25.0") and last.contains("ice 55.0 35.0")
+  expect last.contains("She believes every kind thing that you ever said")
+  shown = game.say(["letters"])
+  expect shown.count("My dear little Dot,") == 2
+  expect shown.contains("after flight 10 == My dear little Dot,")
+  expect shown.contains("after flight 12 == My dear little Dot,")
+}
+
+test "she's timid when she's far out both ways, and under on the whole" {
+  var game = after(9, "fly; {praise}; fly; 2 skill; 3 skill")
+  letter = game.say(["fly"])
+  expect letter.contains("after flight 2 == Dear Dot,")
+  expect letter.contains("ask for the licence back") and letter.contains("Sorry to go on so.")
+}
