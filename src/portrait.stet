@@ -49,6 +49,15 @@ spec fn error_in(season: Season, situation: Situation) -> Int {
   season.mind.confidence(situation) - season.skills.levels[Int(situation)] * 10
 }
 
+spec fn total_distance(season: Season) -> Int {
+  error_in(season, :crosswind).abs()
+    + error_in(season, :swell).abs()
+    + error_in(season, :fog).abs()
+    + error_in(season, :navigation).abs()
+    + error_in(season, :ice).abs()
+    + error_in(season, :engine).abs()
+}
+
 pub fn of(season: Season) -> Portrait {
   // She boasts when she overrates herself, and only then. It shows sooner if she's vain.
   spec is_over_on_average = season.overconfidence() >= if is_vain(season.mind) { 8 } else { 12 }
@@ -59,8 +68,10 @@ pub fn of(season: Season) -> Portrait {
 
   claim if result == :steady { -12 < season.overconfidence() < 12 }
 
-  // Her errors can't hide behind each other. She's never said to know herself while she's far out
-  // in any one situation, and it always shows if she far overrates herself in one.
+  // Her errors can't hide behind each other. She's never said to know herself while she's 12 out on
+  // average, whichever way each error goes, or far out in any one situation. It always shows if she
+  // far overrates herself in one.
+  claim if result == :steady { total_distance(season) < 720 }
   claim every situation: Situation {
     if result == :steady { -250 < error_in(season, situation) < 250 }
   }
