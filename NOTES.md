@@ -30,6 +30,7 @@
     drags it below that limit's number, and never touches unlike situations or her real skill.
 11. An apology moves only her trust. It changes no lesson, confidence, story or limit, nor how far
     she believed an earlier remark, nor her real skill.
+12. She's never said to know herself while 12 or more out on average, whichever way each error goes.
 
 ## Other rules
 - The similar situations are crosswind and swell, fog and navigation, and ice and engine.
@@ -67,8 +68,11 @@
   both, and names the first such flight.
 - She writes after every second flight, once the evening's talk is over. After the last letter,
   nothing more can be explained or apologised for, but everything can still be read.
-- She only knows herself while she's less than 25 points out in each situation, and less than 12 on
-  average. If she's that far over in one and under in another, she boasts.
+- She only knows herself while she's less than 25 points out in each situation. If she's that far
+  over in one and under in another, she boasts.
+- Her six errors, each counted as a distance, must also total under 72.0. Where that alone stops her
+  being the steady pilot, she boasts if her confidences total more than her real skills, and is
+  otherwise timid.
 - A letter only credits a view of her own to the bird if an earlier remark, about the same kind of
   result and not thrown out, could have taught it to her.
 - An explanation with a word that the game doesn't know, such as "not", is refused and not guessed at.

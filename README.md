@@ -121,9 +121,13 @@ checked at run time.
 
 **Her letters**
 - A letter is always given the boastful voice when she overrates herself by 25 points in one
-  situation, or by 12 on average. Otherwise that takes an average of at least 8.
+  situation, or by 12 on average. Otherwise she has to overrate herself by 8 on average, or be 12
+  out on average, counting each error as a distance, and over on the whole.
+- It's only given the timid voice when she underrates herself by 25 in one situation, or is 12 out
+  on average and not over on the whole.
 - It's only given the steady voice, of a pilot who knows herself, while she's less than 25 points out
-  in every situation, and less than 12 on average. The words of each voice aren't proved.
+  in every situation, and less than 12 on average, whichever way each error goes. The words of each
+  voice aren't proved.
 
 ## What's only tested
 - Reading what you type.

@@ -44,6 +44,21 @@ fn underrates_herself(season: Season) -> Bool {
     or Situation.all.any(situation => season.gap(situation) <= -single_blind_spot * 10)
 }
 
+// Whether she's far out on average, with each error counted as a distance so that none can cancel.
+fn misjudges_herself(season: Season) -> Bool {
+  claim result == (total_distance(season) >= 720)
+
+  distance = Situation.all.sum(situation => season.gap(situation).abs())
+  distance >= blind_spot * 10 * Situation.all.size
+}
+
+// This is exact, where `Season.overconfidence` rounds a small excess down to 0.
+fn is_over_on_the_whole(season: Season) -> Bool {
+  claim result == (net_error(season) > 0)
+
+  Situation.all.sum(situation => season.gap(situation)) > 0
+}
+
 // The claims below use this, so that they don't rest on `Season.gap`.
 spec fn error_in(season: Season, situation: Situation) -> Int {
   season.mind.confidence(situation) - season.skills.levels[Int(situation)] * 10
@@ -58,12 +73,31 @@ spec fn total_distance(season: Season) -> Int {
     + error_in(season, :engine).abs()
 }
 
+spec fn net_error(season: Season) -> Int {
+  error_in(season, :crosswind)
+    + error_in(season, :swell)
+    + error_in(season, :fog)
+    + error_in(season, :navigation)
+    + error_in(season, :ice)
+    + error_in(season, :engine)
+}
+
 pub fn of(season: Season) -> Portrait {
+  spec is_far_out = total_distance(season) >= 720
+  spec is_under_somewhere = any situation: Situation { error_in(season, situation) <= -250 }
+
   // She boasts when she overrates herself, and only then. It shows sooner if she's vain.
   spec is_over_on_average = season.overconfidence() >= if is_vain(season.mind) { 8 } else { 12 }
   claim if is_over_on_average { result == :cocky }
   claim if result == :cocky {
-    is_over_on_average or any situation: Situation { error_in(season, situation) >= 250 }
+    is_over_on_average
+      or (is_far_out and net_error(season) > 0 and not is_under_somewhere)
+      or any situation: Situation { error_in(season, situation) >= 250 }
+  }
+
+  // She's only timid when she's far under in one situation, or far out and not over on the whole.
+  claim if result == :timid {
+    is_under_somewhere or (is_far_out and net_error(season) <= 0)
   }
 
   claim if result == :steady { -12 < season.overconfidence() < 12 }
@@ -87,6 +121,12 @@ pub fn of(season: Season) -> Portrait {
     :luck if is_taught_luck(mind) => :superstitious
     :weather => :weather_bound
     :effort if credits_only_work => :driven
-    else => if underrates_herself(season) { :timid } else { :steady }
+    else => if underrates_herself(season) {
+      :timid
+    } else if misjudges_herself(season) {
+      if is_over_on_the_whole(season) { :cocky } else { :timid }
+    } else {
+      :steady
+    }
   }
 }
