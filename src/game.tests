@@ -717,3 +717,35 @@ test "she's timid when she's far out both ways, and under on the whole" {
   expect letter.contains("after flight 2 == Dear Dot,")
   expect letter.contains("ask for the licence back") and letter.contains("Sorry to go on so.")
 }
+
+test "her boast goes by her story of success" {
+  (seed, script, boast, creed): (Int, Str, Str, Str) = each(
+    (
+      685,
+      "fly; fly; fly; fly; 3.1 skill; fly; fly; fly; 5.1 skill; 1.1 skill; fly; fly; fly; fly; "
+        + "8.2 skill; 8.3 skill; 1.3 skill",
+      "I was born lucky.",
+      "it's a fluke.",
+    ),
+    (
+      45,
+      "fly; 2 effort; 3 effort; fly; 1 effort; 2 skill; fly; fly; 1 skill; 2 skill; 3 effort; fly; "
+        + "1 skill; 2 effort; 3 effort; fly; fly; 1 effort; 2 effort; 3 effort; fly; 1 skill; 2 effort",
+      "I have nothing left to learn.",
+      "it's because I worked.",
+    ),
+  )
+
+  var game = after(seed, script)
+  expect game.say(["fly"]).contains("Between ourselves, I believe that {boast} The older pilots")
+  expect game.say(["beliefs"]).contains("When it goes right, {creed}")
+}
+
+test "she doesn't say that she has given up the manual when she has just been drilling" {
+  evening = "fly; 1 luck; 2 luck; 3 effort; "
+  var game = after(0, "{evening}{evening}fly; ".repeat(3) + evening)
+  expect game.say(["fly"]).contains("She has been up since five, drilling for swell landings.")
+  expect game.say(["1 luck", "2 luck", "3 effort", "fly"]).contains(
+    "do it. I still get up to drill, but only as one touches wood. If your number is up it's up. Fingers crossed"
+  )
+}
