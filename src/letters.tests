@@ -173,3 +173,73 @@ test "she tries to remember a limit just when she believed it 60% or more" {
   expect limit.credence == believed
   expect latest_limit(mind, 0).ends_with("for 50 with fog, and no more. {view}")
 }
+
+// The facts behind a confession that speaks of her story or her drilling.
+type Footing = story(Cause) | mornings(first: Bool, second: Bool)
+
+// Sets each confession beside what's so as she writes it. The bird gives the first moment of every
+// flight the first of these causes, and so on, and only speaks of successes unless it's `frank`.
+fn check_confessions(seed: Int, causes: [Cause; 3], is_frank: Bool) -> List<Footing> {
+  var season = Season.new(seed), sent = List<Letter>(), met = List<Footing>()
+  while not season.is_over() {
+    first = season.mind.memories.size
+    _ = season.fly()
+    for at in first..season.mind.memories.size {
+      if is_frank or season.mind.memories[at].went_well() {
+        _ = season.explain(at, causes[at - first])
+      }
+    }
+
+    if not is_due(season, sent) { continue }
+    letter = write(season, sent)
+    heart = letter.paragraphs[3]
+    if heart.cut_text("I believe that ").1 is some(belief) {
+      story = season.mind.story(true)
+      expect belief.starts_with(match story {
+        :skill => "I have a gift. "
+        :effort => "I have nothing left to learn. "
+        :weather => "the sky is fond of me. "
+        :luck => "I was born lucky. "
+      })
+
+      met.push(:story(story))
+    }
+
+    if heart.contains("If your number is up") {
+      drilled = season.flights.last_items(2).map(flight => flight.practised is not none)
+      expect heart
+        == if drilled.has(true) {
+          "I still get up to drill, but only as one touches wood. If your number is up it's up."
+        } else {
+          "I've given up reading the manual. If your number is up it's up, and if it isn't, why spoil your eyes?"
+        }
+
+      met.push(:mornings(drilled[0], drilled[1]))
+    }
+
+    sent.push(letter)
+  }
+
+  met
+}
+
+test "whatever the bird says, her confessions are true to her story and her drilling" (
+  seed: u32,
+  causes: [Cause; 3],
+  is_frank: Bool,
+) {
+  _ = check_confessions(seed, causes, is_frank)
+}
+
+test "so they are for each story, and whichever of the two mornings she drilled" {
+  var met = List<Footing>()
+  for seed in 0..640 {
+    causes = [Cause.all[seed % 4], Cause.all[seed / 4 % 4], Cause.all[seed / 16 % 4]]
+    met.extend(check_confessions(seed, causes, is_frank: seed / 64 % 2 == 0))
+  }
+
+  for cause in Cause.all { expect met.has(:story(cause)) }
+  for first in [true, false] {
+    for second in [true, false] { expect met.has(:mornings(first, second)) }
+  }
+}
