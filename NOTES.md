@@ -73,6 +73,11 @@
 - Her six errors, each counted as a distance, must also total under 72.0. Where that alone stops her
   being the steady pilot, she boasts if her confidences total more than her real skills, and is
   otherwise timid.
+- In her first boastful letter, unless it's the season's last, what follows "I believe that" goes by
+  her story of success as she writes: "I have a gift" for skill, "I have nothing left to learn" for
+  effort, "the sky is fond of me" for weather, and "I was born lucky" for luck.
+- If she drilled before either of a letter's two flights, she doesn't write that she has given up
+  the manual. That paragraph says that she still gets up to drill, as one touches wood.
 - A letter only credits a view of her own to the bird if an earlier remark, about the same kind of
   result and not thrown out, could have taught it to her.
 - An explanation with a word that the game doesn't know, such as "not", is refused and not guessed at.

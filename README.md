@@ -141,6 +141,8 @@ checked at run time.
 - What's printed of apologies: her answers, the order of the refusals, `log`, `why trust` and the
   postscript, and that the other `why` pages stay as they were. Whole seasons are set beside a plain
   model here too.
+- That what a boastful letter believes is her own story of success, and that she never says that she
+  has given up the manual when she drilled before one of that letter's flights.
 - That each line of `beliefs` is traced by `why` and its first word, and that the printed trace adds up.
 - That her real skill leaves no mark on her mind over a whole flight. It's proved for each moment.
 - That your explanations become her own, and lead to practice or to care in storms.

@@ -144,25 +144,30 @@ fn complaint_about(memory: Memory) -> Text {
   "The albatross put {memory.leg.phrase()} down to {clash.earlier.cause.name}, and afterward to {clash.cause.name}. It can't be both. {close}"
 }
 
-spec fn is_in_voice(passage: Str, voice: Portrait) -> Bool {
-  passage == voices.farewell(voice)
-    or any earlier in 0..5 { passage == voices.confession(voice, earlier) }
+spec fn is_in_voice(passage: Str, voice: Portrait, story: Cause, has_drilled: Bool) -> Bool {
+  passage == voices.farewell(voice) or any earlier in 0..5 {
+    passage == voices.confession(voice, earlier, story, has_drilled)
+  }
 }
 
 pub fn write(season: Season, sent: [Letter]) -> Letter {
   require is_due(season, sent)
 
-  // The voice is that of who she has become.
+  // The voice is that of who she has become, and goes by her story and her latest mornings.
+  spec drilled = season.flights[sent.size * 2..].any(flight => flight.practised is not none)
   claim result.portrait == portrait.of(season)
-  claim result.paragraphs.last() is some(heart) and is_in_voice(heart, result.portrait)
+  claim result.paragraphs.last() is some(heart)
+    and is_in_voice(heart, result.portrait, season.mind.story(true), drilled)
 
   mind = season.mind
   voice = portrait.of(season)
   since = sent.size * flights_per_letter
-  heart = if season.is_over() {
+  heart: Text = if season.is_over() {
     voices.farewell(voice)
   } else {
-    voices.confession(voice, sent.count(letter => letter.portrait == voice))
+    earlier = sent.count(letter => letter.portrait == voice)
+    has_drilled = season.flights[since..].any(flight => flight.practised is not none)
+    voices.confession(voice, earlier, mind.story(true), has_drilled)
   }
 
   creeds = [true, false].map(went_well => "{beliefs.creed(went_well, mind.story(went_well))}")

@@ -1,4 +1,5 @@
 // The passages of her letters that depend on who she has become.
+import ./evidence { Cause }
 import ./portrait { Portrait }
 
 pub table salutation(portrait: Portrait) -> Str {
@@ -19,11 +20,29 @@ pub table signature(portrait: Portrait) -> Str {
   :cocky         => "Yours from on high, E. M. Tarrant (Pilot)"
 }
 
-// Each voice goes a little further with every letter that she writes in it.
-pub fn confession(portrait: Portrait, earlier_letters: Size) -> Str {
+table boast(story: Cause) -> Str {
+  :skill   => "I have a gift."
+  :effort  => "I have nothing left to learn."
+  :weather => "the sky is fond of me."
+  :luck    => "I was born lucky."
+}
+
+table fatalism(has_drilled: Bool) -> Str {
+  true  => "I still get up to drill, but only as one touches wood. If your number is up it's up."
+  false => "I've given up reading the manual. If your number is up it's up, and if it isn't, why spoil your eyes?"
+}
+
+// Each voice goes a little further with every letter that she writes in it. `story` is her story of
+// success, and `has_drilled` says whether she drilled before either of the letter's flights.
+pub fn confession(
+  portrait: Portrait,
+  earlier_letters: Size,
+  story: Cause,
+  has_drilled: Bool,
+) -> Text {
   require earlier_letters < 5
 
-  passages: [Str; 5] = match portrait {
+  passages: [Text; 5] = match portrait {
     :timid => [
       "I keep expecting a man from the Ministry to come and ask for the licence back. I have it ready in an envelope, to save him waiting.",
       "The other pilots go off south in the mornings, and I hold their ropes. They're very nice to me. It's how one is nice to an invalid.",
@@ -35,7 +54,7 @@ pub fn confession(portrait: Portrait, earlier_letters: Size) -> Str {
       "I've been wearing the same left stocking for every flight, and I don't see how I can stop now. Please send another exactly like it.",
       "I walk round the Petrel three times before I get in. The mechanic thinks that I'm inspecting her.",
       "I've worked out that a person is given only so much luck, like sugar, and I lie awake wondering how near I am to the bottom of the tin.",
-      "I've given up reading the manual. If your number is up it's up, and if it isn't, why spoil your eyes?",
+      fatalism(has_drilled),
       "I tossed a penny to see whether I should write tonight. You had heads. I let it settle most things now, and it's very restful.",
     ]
     :weather_bound => [
@@ -60,7 +79,7 @@ pub fn confession(portrait: Portrait, earlier_letters: Size) -> Str {
       "I looked down today, just for pleasure. There were whales. I suppose that they've been there all along.",
     ]
     :cocky => [
-      "I can't think why I made such a fuss. Between ourselves, I believe that I have a gift. The older pilots do go on about caution, but then I expect that they need it.",
+      "I can't think why I made such a fuss. Between ourselves, I believe that {boast(story)} The older pilots do go on about caution, but then I expect that they need it.",
       "I've stopped bothering with the checklist, which is really meant for people who can't feel an aeroplane. The mechanic said something about it, and I was very gracious.",
       "I have bought a white silk scarf, and had my photograph taken looking at the horizon. I enclose six. You might let the Gazette have one.",
       "The superintendent had me in for a 'little talk'. Jealousy is so sad in a man of his age. I told him that the Petrel can't always keep up with me.",
