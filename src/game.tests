@@ -749,3 +749,22 @@ test "she doesn't say that she has given up the manual when she has just been dr
     "do it. I still get up to drill, but only as one touches wood. If your number is up it's up. Fingers crossed"
   )
 }
+
+const unreadable = "Nell doesn't follow. Type 'help' for what you can say."
+
+test "a dropped digit explains no moment, and apologises for none" {
+  expect transcript(1, ".2 luck") == unreadable
+
+  var game = after(1, "fly; fly")
+  untold = game
+  expect game.say([each(".2 luck", "luck .2", ".1.2 luck", "'.2' luck")]) == unreadable
+  expect game == untold
+  expect game.say(["1. skill"]).starts_with(`You: "Navigation across the Inner Firth?`)
+  expect game.say(["1.2 luck."]).starts_with(`You: "Fog at the harbour mouth? That was luck.`)
+
+  _ = game.say(["2 skill", "2 luck"])
+  slighted = game
+  expect game.say(["sorry .2"]) == "After 'sorry', name one moment, as in 'sorry 1.2'."
+  expect game == slighted
+  expect game.say(["sorry 2."]).ends_with(`in a muddle." [She trusts you a little more.]`)
+}
