@@ -171,6 +171,34 @@ test "anything doubtful isn't an explanation" {
   expect parse("2 was good, just bad luck") is none
 }
 
+test "in any command, punctuation round a number only matters if a full stop is straight before" {
+  (form, number, refusal): (Str, Str, Command?) = each(
+    ("N luck", "2", none),
+    ("N luck", "1.2", none),
+    ("skill N", "2", none),
+    ("N was bad luck", "12.3", none),
+    ("sorry N", "2", :sorry(none)),
+    ("sorry N", "2.2", :sorry(none)),
+    ("limit fog N", "5", :garbled_limit),
+  )
+
+  plain = parse(form.replace("N", number))
+  expect plain != refusal
+  marks = ["", ".", ",", ":", "!", "'", "\""]
+  pairs = marks.flat_map(first => marks.map(second => "{first}{second}"))
+  for before in pairs {
+    for after in pairs {
+      expect parse(form.replace("N", "{before}{number}{after}"))
+        == if before.ends_with(".") { refusal } else { plain }
+    }
+  }
+}
+
+test "a full stop before a word is only punctuation" {
+  expect parse(each(".fog luck", "fog ...luck")) == :explain(:situation(:fog), :luck, none)
+  expect parse("sorry ...fog") == :sorry(:situation(:fog))
+}
+
 test "the second word of a name counts only straight after its first" {
   (first, second) = each(("engine", "trouble"), ("swell", "landings"))
   other =
