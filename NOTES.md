@@ -82,12 +82,14 @@
   result and not thrown out, could have taught it to her.
 - An explanation with a word that the game doesn't know, such as "not", is refused and not guessed at.
   So is one that calls the cause of a failure "good", or that of a success "bad".
+- A number with a full stop straight before it, such as `.2`, `'.2'` or `.1.2`, can't be read, so its
+  explanation, apology or limit is refused for its form. A full stop after a number is fine.
 - "Were" pads an explanation wherever "was" does.
 - "Crosswinds", "swell landings" and "engine trouble" name their situations, in an explanation and
   after `why`, `limit` or `sorry`, and `why storm` is `why storms`. "Trouble" or "landings" anywhere
   but straight after its own situation is refused. The printed list of topics has one word for each.
 - `limit` takes a situation and a whole number from 0 to 100, with no padding. It's refused, in this
-  order, for any other form (".5" isn't 5), when she wouldn't hear an explanation, and for a
+  order, for any other form, when she wouldn't hear an explanation, and for a
   situation that she hasn't flown. It belongs to her latest moment in that very situation.
 - A success is unaided if it had neither kind weather nor a good fluke that she saw. Her best is the
   hardest such leg in that very situation, or 0. Her evidence is against a limit below her best,

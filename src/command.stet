@@ -100,21 +100,27 @@ fn parse_topic(name: Str) -> Topic? {
   topics().first_where(topic => topic.word() == name)
 }
 
-// Reads what follows "limit". `typed` is the last word with its punctuation, since ".5" isn't 5.
-fn parse_limit(words: [Str], typed: Str) -> Command? {
+// Reads what follows "limit".
+fn parse_limit(words: [Str]) -> Command? {
   number = try words.last()
-  if typed.contains(".{number}") { return none }
   situation = try parse_situation(words[..words.size - 1].join(" "))
   :limit(situation, try Level.of(try parse_number(number)))
+}
+
+// Drops the punctuation round a word. A number with a full stop straight before it keeps its
+// punctuation, and so can't be read, since ".2" isn't 2.
+fn unpunctuated(word: Str) -> Str {
+  bare = word.trim_chars(punctuation)
+  if bare.get(0) is some('0'..='9') and word.contains(".{bare}") { word } else { bare }
 }
 
 // Returns none if the line isn't a command.
 pub fn parse(line: Str) -> Command? {
   lowered = line.lower_ascii()
-  words = lowered.words().map(word => word.trim_chars(punctuation))
+  words = lowered.words().map(word => unpunctuated(word))
   match words {
     ["fly" | "next" | "f"] => :fly
-    ["limit", ..] => parse_limit(words[1..], try lowered.words().last()) else :garbled_limit
+    ["limit", ..] => parse_limit(words[1..]) else :garbled_limit
     ["sorry", ..] => :sorry(parse_target(words[1..].join(" ")))
     ["beliefs"] => :beliefs
     ["why", ..] => :why(parse_topic(words[1..].join(" ").trim_suffix("?")))
