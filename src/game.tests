@@ -768,3 +768,25 @@ test "a dropped digit explains no moment, and apologises for none" {
   expect game == slighted
   expect game.say(["sorry 2."]).ends_with(`in a muddle." [She trusts you a little more.]`)
 }
+
+test "a slip and an apology can't earn trust" {
+  slips = "fly; 1 skill; 1 luck; 2 skill; 2 luck; 3 skill; 3 luck"
+  var game = after(1, "{slips}; {slips}")
+  expect game.say(["sorry 3"]).ends_with(`Well, we all get in a muddle."`)
+  expect game.season.mind.trust == 0
+  expect game.say(["sorry 3"]).ends_with(`Saying it twice doesn't make it truer."`)
+
+  _ = game.say(["sorry 2", "fly", "fly", "1 effort", "1 weather"])
+  expect game.say(["sorry 1"]).ends_with("[She trusts you a little more.]")
+  trust = game.say(["why trust"])
+  expect trust.contains("and is now 6.")
+  expect trust.ends_with(
+    "+10 Of 2.2, after flight 2, you said sorry. "
+      + "-1 Of 2.3, after flight 2, you said skill, against her evidence. "
+      + "0 Of 2.3, after flight 2, you said luck, having said skill. "
+      + "0 Of 2.3, after flight 2, you said sorry. "
+      + "-4 Of 3.1, after flight 3, you said effort, against her evidence. "
+      + "-6 Of 3.1, after flight 3, you said weather, having said effort. "
+      + "+6 Of 3.1, after flight 3, you said sorry."
+  )
+}

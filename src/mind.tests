@@ -243,12 +243,12 @@ test "an apology raises her trust by 10, up to 100, however long ago the slip wa
   expect (apology.evening, apology.trust_change, mind.trust) == (20, after - before, after)
 }
 
-test "an apology earns its 10 even when the slip found less than that to lose" {
+test "an apology gives back only what its slip cost, when that was less than 10" {
   var mind = Mind.new()
   for _ in 0..7 { slip(edit mind) }
   expect mind.memories[6].contradiction?.trust_change == -2 and mind.trust == 0
   _ = mind.hear_apology(6, 7)
-  expect mind.trust == 10
+  expect mind.trust == 2
 }
 
 test "a second apology for a moment gains nothing, even if the first had no room to" {
