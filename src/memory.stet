@@ -96,6 +96,11 @@ pub type Memory {
     }
   }
 
+  // A contradiction never leaves her trusting the bird more, even once it has said sorry.
+  claim if @contradiction is some(clash) {
+    clash.trust_change <= 0 and clash.trust_change + (clash.apology?.trust_change else 0) <= 0
+  }
+
 pub fn Memory.new(
   id: MomentId,
   leg: Leg,
