@@ -1,11 +1,7 @@
 # Notes
 
 ## Open questions about the spec
-- **Should a second apology for the same moment raise her trust again?** The ticket says "whenever I
-  apologise", but rule 6 says that repeating myself gains me nothing. I kept rule 6, so only the
-  first counts. Otherwise one slip and a few `sorry`s would buy her whole trust.
-- **Should an apology give back more than the slip cost?** It gives 10, as the ticket says, even if
-  she had less than 10 to lose. So from a trust of 0, a contradiction and an apology leave me at 10.
+None.
 
 ## Rules that must always hold
 1. She picks her route by what she believes about herself, and never by how good she really is.
@@ -29,7 +25,8 @@
 10. A limit only holds her back. It never lifts her confidence above the sum of her lessons, never
     drags it below that limit's number, and never touches unlike situations or her real skill.
 11. An apology moves only her trust. It changes no lesson, confidence, story or limit, nor how far
-    she believed an earlier remark, nor her real skill.
+    she believed an earlier remark, nor her real skill. It never gives back more than its
+    contradiction cost.
 12. She's never said to know herself while 12 or more out on average, whichever way each error goes.
 
 ## Other rules
@@ -118,11 +115,12 @@
 - `sorry` takes one moment, named as in an explanation, with no padding. It's refused, in this order,
   for any other form, when she wouldn't hear an explanation, for a moment that she doesn't remember,
   and for one with no explanation thrown out. Limits that she threw out don't count.
-- The first apology for a moment raises her trust by 10, up to 100, however long ago the slip was.
-  What she threw out stays thrown out, she still ignores explanations of that moment, and whatever I
-  say afterward is weighed by her new trust.
-- She answers a second apology for a moment as she does any repetition, and it isn't recorded. That
-  holds even if the first came when her trust was 100, and earned nothing.
+- An apology gives back 10, or what that moment's contradiction really cost if that's less, up to
+  100, however long ago the slip was. One that gives back nothing is still accepted and listed, with
+  no note that she trusts me more. What she threw out stays thrown out, she still ignores
+  explanations of that moment, and whatever I say afterward is weighed by her new trust.
+- Only a moment's first apology counts, even if it earned nothing. She answers a second as she does
+  any repetition, and it isn't recorded.
 - `log` and `why trust` give an apology after its moment's explanations, and before its limits. The
   other `why` pages list no apologies.
 - A postscript about a moment that I've already apologised for ends "Still, it has said sorry." in

@@ -44,8 +44,9 @@ similar situation at half the belief. It stands until she outgrows it, or you re
 has flown that situation again. Change the number sooner, and she throws out both.
 
 Tell her that a moment was her doing and also that it wasn't, and she throws out your explanations
-of it and trusts you 15 less. Saying `sorry` for it wins back 10, up to 100, however long afterward,
-but only the first time. What she threw out stays thrown out.
+of it and trusts you 15 less. Saying `sorry` for it wins back 10, or what it really cost if that's
+less, up to 100. That works however long afterward, but only the first time. What she threw out
+stays thrown out.
 
 ## What's proved
 The proofs begin once your line has been read as a command, and stop short of the screen. They cover
@@ -113,8 +114,9 @@ checked at run time.
   An explanation leaves the limits as they were.
 
 **Apologies**
-- The first apology for a moment whose explanations she threw out raises her trust by 10, up to 100.
-  Any other apology changes nothing.
+- The first apology for a moment whose explanations she threw out raises her trust by 10, or by what
+  that contradiction really cost if that's less, up to 100. Any other apology changes nothing.
+- An apology never gives back more than its contradiction cost.
 - An apology changes no lesson, confidence, story or limit, nor how far she believed an earlier
   remark. She still ignores explanations of that moment. That her new trust makes her believe your
   later remarks and limits more is only tested.

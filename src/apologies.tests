@@ -14,6 +14,7 @@ data Talk { back: u8, act: Act }
 data Record {
   said_it_was_her: Bool = false,
   said_it_wasnt: Bool = false,
+  cost: Int = 0,                // The trust that its explanations lost when they first clashed.
   apology: (Int, Int)? = none,  // Its evening, and what it earned.
   was_written_of: Bool = false,
 }
@@ -46,7 +47,7 @@ fn Model.apologise(edit self, edit sitting: Sitting, at: Size) {
     expect answer.ends_with("after flight {first}. Saying it twice doesn't make it truer.\"")
     expect sitting.twin == before
   } else {
-    earned = min(10, 100 - before.mind.trust)
+    earned = min(min(10, record.cost), 100 - before.mind.trust)
     note = if earned > 0 { " [She trusts you a little more.]" } else { "" }
     expect answer.ends_with("Well, we all get in a muddle.\"{note}")
     expect sitting.twin.mind.trust == before.mind.trust + earned
@@ -109,13 +110,16 @@ fn play_beside_model(seed: Int, evenings: [List<Talk>]) -> Model {
       at = count - 1 - Int(back) % min(count, 6)
       match act {
         :explain(cause) => {
-          _ = sitting.explain(at, cause)
           edit record = model.records[at]
+          (was_slip, trust) = (record.is_slip(), sitting.twin.mind.trust)
+          _ = sitting.explain(at, cause)
           if cause is :skill | :effort {
             record.said_it_was_her = true
           } else {
             record.said_it_wasnt = true
           }
+
+          if record.is_slip() and not was_slip { record.cost = trust - sitting.twin.mind.trust }
         }
         :limit(level) => _ = sitting.limit(sitting.twin.mind.memories[at].leg.situation, level)
         :sorry => model.apologise(edit sitting, at)

@@ -378,7 +378,7 @@ pub spec fn Memory.has_heard_apology(self, before: Memory, evening: Int, trust: 
     and @limit == before.limit
     and @contradiction == Contradiction { ..clash, apology }
     and apology.evening == evening
-    and trust + apology.trust_change == min(trust + 10, 100)
+    and trust + apology.trust_change == min(trust + min(10, -clash.trust_change), 100)
 }
 
 // Only the first apology counts, since repeating itself gains the bird nothing.
@@ -389,7 +389,8 @@ pub fn Memory.hear_apology(edit self, evening: Int, trust: Percent) -> ApologyRe
 
   clash = @contradiction else panic("she has thrown its explanations out")
   if clash.apology is some(earlier) { return :heard_before(earlier) }
-  apology = Apology { evening, trust_change: possible_change(trust, apology_gain) }
+  owed = min(apology_gain, -clash.trust_change)
+  apology = Apology { evening, trust_change: possible_change(trust, owed) }
   @contradiction = Contradiction { ..clash, apology }
   :accepted(apology)
 }

@@ -262,6 +262,12 @@ pub fn Mind.hear(edit self, at: Size, cause: Cause, evening: Int) -> Response {
     == (old @memories)[at].was_told_otherwise(cause)
   claim (result is :still_in_doubt(_)) == ((old @memories)[at].contradiction is not none)
   claim if result is :contradicted(_) { @trust < old @trust or @trust == 0 }
+
+  // What's on record as a contradiction's cost, and so caps an apology, is what it really cost.
+  claim if result is :contradicted(_) {
+    @memories[at].contradiction is some(clash) and @trust == old @trust + clash.trust_change
+  }
+
   claim if (old @memories)[at].was_told(cause) { self == old self }
 
   response = @memories[at].hear(cause, evening, @trust)
@@ -279,7 +285,8 @@ pub spec fn Mind.has_heard_apology(self, before: Mind, at: Int, evening: Int) ->
   @memories.size == before.memories.size and every position, memory in @memories {
     was = before.memories[position]
     if position == at {
-      gain = if was.contradiction?.apology is none { 10 } else { 0 }
+      cost = -(was.contradiction?.trust_change else 0)
+      gain = if was.contradiction?.apology is none { min(10, cost) } else { 0 }
       memory.has_heard_apology(was, evening, before.trust)
         and @trust == min(before.trust + gain, 100)
     } else {
