@@ -790,3 +790,13 @@ test "a slip and an apology can't earn trust" {
       + "+6 Of 3.1, after flight 3, you said sorry."
   )
 }
+
+test "a letter doesn't credit the bird with a remark that she believed 0%" {
+  var game = after(
+    774,
+    "fly; 1 skill; 3 skill; fly; fly; fly; fly; 2 effort; 2 skill; 1.1 luck; 1.3 luck; fly; fly; fly",
+  )
+
+  expect game.say(["log"]).contains("after flight 4 you said skill, and she believed it 0%")
+  expect game.say(["fly"]).contains("It was my own two hands. The albatross said nothing about it.")
+}
