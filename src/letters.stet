@@ -8,6 +8,7 @@ import ./mind { Mind, nervous_cause }
 import ./page { Page }
 import ./portrait { Portrait }
 import ./season { Flight, Season }
+import ./tracing
 import ./voices
 import ./world { Situation }
 
@@ -45,6 +46,22 @@ table retelling(went_well: Bool, cause: Cause) -> Str {
   false | :luck    => "It was just bad luck, and might have happened to anyone."
 }
 
+// Whether she has her view of a moment from what the bird said of earlier ones.
+fn is_learned(mind: Mind, memory: Memory) -> Bool {
+  // A letter never credits the bird with a habit that `why` can't trace to it.
+  spec habit = tracing.Habit { went_well: memory.went_well(), cause: memory.first_thought }
+  claim if result and mind.memories.has(memory) and memory.remarks.is_empty() {
+    not tracing.habit_roots(mind, memory.leg.situation, habit).is_empty()
+  }
+
+  account = memory.account()
+  account != nervous_cause(memory.went_well()) and mind.memories.any(other => {
+    other.contradiction is none
+      and other.went_well() == memory.went_well()
+      and other.remarks.any(remark => remark.cause == account and remark.evening < memory.id.flight)
+  })
+}
+
 // Says where her account of a moment came from.
 fn provenance(mind: Mind, memory: Memory) -> Text {
   if memory.contradiction is not none { return "I had to work that out for myself." }
@@ -64,13 +81,7 @@ fn provenance(mind: Mind, memory: Memory) -> Text {
     return "The albatross puts it down to {remark.cause.name}, but I was there."
   }
 
-  is_learned = account != nervous_cause(memory.went_well()) and mind.memories.any(other => {
-    other.contradiction is none
-      and other.went_well() == memory.went_well()
-      and other.remarks.any(remark => remark.cause == account and remark.evening < memory.id.flight)
-  })
-
-  if is_learned {
+  if is_learned(mind, memory) {
     "The albatross didn't need to say so. I can do its voice myself now."
   } else {
     "The albatross said nothing about it."
