@@ -76,7 +76,7 @@ None.
 - If she drilled before either of a letter's two flights, she doesn't write that she has given up
   the manual. That paragraph says that she still gets up to drill, as one touches wood.
 - A letter only credits a view of her own to the bird if an earlier remark, about the same kind of
-  result and not thrown out, could have taught it to her.
+  result and not thrown out, could have taught it to her. One that she believed 0% couldn't.
 - An explanation with a word that the game doesn't know, such as "not", is refused and not guessed at.
   So is one that calls the cause of a failure "good", or that of a success "bad".
 - A number with a full stop straight before it, such as `.2`, `'.2'` or `.1.2`, can't be read, so its

@@ -130,6 +130,8 @@ checked at run time.
 - It's only given the steady voice, of a pilot who knows herself, while she's less than 25 points out
   in every situation, and less than 12 on average, whichever way each error goes. The words of each
   voice aren't proved.
+- She's only judged to have learned a view of her own from your earlier remarks when its habit can be
+  traced to one that she believed at least a little. That the letter's words follow is only tested.
 
 ## What's only tested
 - Reading what you type.

@@ -58,7 +58,9 @@ fn is_learned(mind: Mind, memory: Memory) -> Bool {
   account != nervous_cause(memory.went_well()) and mind.memories.any(other => {
     other.contradiction is none
       and other.went_well() == memory.went_well()
-      and other.remarks.any(remark => remark.cause == account and remark.evening < memory.id.flight)
+      and other.remarks.any(remark => {
+        remark.cause == account and remark.evening < memory.id.flight and remark.credence > 0
+      })
   })
 }
 

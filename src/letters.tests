@@ -65,6 +65,12 @@ test "she only says that she learned a view from a remark that could have taught
   ) else panic("praise didn't take")
   expect provenance(season.mind, learned).contains("I can do its voice myself now.")
 
+  var barely_believed = Mind.new()
+  live(edit barely_believed, :fog, :clean, :kind)
+  explain_latest(edit barely_believed, :skill)
+  expect barely_believed.memories[0].remarks[0].credence == 21
+  expect provenance(barely_believed, learned).contains("I can do its voice myself now.")
+
   var thrown_out = copy season
   for at in 0..3 { _ = thrown_out.explain(at, :luck) }
   var said_later = Season.new(7)
