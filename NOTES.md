@@ -8,7 +8,8 @@ None.
 2. A flight goes by her real skill and the day's conditions. Nothing I say can fly the plane.
 3. She takes an explanation more to heart when her own evidence backs it, and I can never convince
    her of one that goes against it. A remark that she objects to still moves her a little, and can
-   strengthen a view that she still holds.
+   strengthen a view that she still holds. A contradiction returns her to her first thought, even
+   against her evidence.
 4. What she learns from a moment spreads to similar situations, more weakly, and her confidence in
    unlike ones stays as it was. Only her habit of explaining things reaches those, on later flights.
    What spreads more weakly is her lessons, before any limit.
@@ -23,7 +24,8 @@ None.
 9. If a remark of mine fed a habit behind her confidence in a situation, `why` names it, and names
    none that came too late to count.
 10. A limit only holds her back. It never lifts her confidence above the sum of her lessons, never
-    drags it below that limit's number, and never touches unlike situations or her real skill.
+    drags it below that limit's number, and never touches unlike situations or her real skill. But it
+    may change what surprises her later, and so leave her more confident in the end.
 11. An apology moves only her trust. It changes no lesson, confidence, story or limit, nor how far
     she believed an earlier remark, nor her real skill. It never gives back more than its
     contradiction cost.
@@ -57,6 +59,8 @@ None.
 - She heeds the storm cone while she blames the weather for one whole failure in all. She thinks a
   situation worth drilling while she puts half a moment there down to effort, unless she puts twice
   as much or more down to luck. Moments in the similar situation count by half toward drilling.
+- A promise to practise doesn't bind her. She drills only by the rule above, which `why drilling`
+  gives.
 - She practises at most one leg before a flight. She also improves on a leg that goes well, unless
   it's far too easy for her.
 - A mishap ends the flight and loses the mail, but never ends the season. A botched leg does neither.
