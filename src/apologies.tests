@@ -32,7 +32,7 @@ fn other_pages(sitting: Sitting) -> List<Text> {
 
 fn Model.apologise(edit self, edit sitting: Sitting, at: Size) {
   edit record = @records[at]
-  (before, evening) = (sitting.twin, sitting.twin.flights.size)
+  (before, evening) = (sitting.game.season, sitting.game.season.flights.size)
   if not record.is_slip() {
     id = before.mind.memories[at].id
     refusal = sitting.ask("sorry {id}").prose()
@@ -45,12 +45,12 @@ fn Model.apologise(edit self, edit sitting: Sitting, at: Size) {
   expect other_pages(sitting) == pages
   if record.apology is some((first, _)) {
     expect answer.ends_with("after flight {first}. Saying it twice doesn't make it truer.\"")
-    expect sitting.twin == before
+    expect sitting.game.season == before
   } else {
     earned = min(min(10, record.cost), 100 - before.mind.trust)
     note = if earned > 0 { " [She trusts you a little more.]" } else { "" }
     expect answer.ends_with("Well, we all get in a muddle.\"{note}")
-    expect sitting.twin.mind.trust == before.mind.trust + earned
+    expect sitting.game.season.mind.trust == before.mind.trust + earned
     record.apology = (evening, earned)
   }
 
@@ -62,7 +62,7 @@ fn Model.check_records(self, sitting: Sitting) {
   (log, trust) = (sitting.ask("log").prose(), sitting.ask("why trust").prose())
   for at, record in @records {
     (evening, earned) = record.apology else continue
-    memory = sitting.twin.mind.memories[at]
+    memory = sitting.game.season.mind.memories[at]
     heading = " {memory.id} {capitalized(memory.leg.situation.word)} "
     (_, some(entry)) = log.cut_text(heading) else panic("it's not in the log")
     (_, some(rest)) = entry.cut_text("threw it all out ") else panic("nothing follows the slip")
@@ -78,7 +78,7 @@ fn Model.check_records(self, sitting: Sitting) {
   expect log.count("sorry") == count and trust.count("sorry") == count
   entries = trust.split_text(". ").filter(entry => entry.contains(" Of "))
   total = 80 + entries.sum(entry => entry.cut(' ').0.to_int() else panic("no figure"))
-  expect trust.contains("and is now {total}.") and total == sitting.twin.mind.trust
+  expect trust.contains("and is now {total}.") and total == sitting.game.season.mind.trust
 }
 
 // A letter complains of the first slip that no other has.
@@ -101,17 +101,17 @@ fn Model.check_letter(edit self, sitting: Sitting) {
 }
 
 fn play_beside_model(seed: Int, evenings: [List<Talk>]) -> Model {
-  var sitting = Sitting.new(seed), model = Model {}
+  var sitting = Sitting(seed), model = Model {}
   for talks in evenings {
     _ = sitting.fly()
-    count = sitting.twin.mind.memories.size
+    count = sitting.game.season.mind.memories.size
     model.records.grow_to(count, Record {})
     for Talk { back, act } in talks {
       at = count - 1 - Int(back) % min(count, 6)
       match act {
         :explain(cause) => {
           edit record = model.records[at]
-          (was_slip, trust) = (record.is_slip(), sitting.twin.mind.trust)
+          (was_slip, trust) = (record.is_slip(), sitting.game.season.mind.trust)
           _ = sitting.explain(at, cause)
           if cause is :skill | :effort {
             record.said_it_was_her = true
@@ -119,15 +119,18 @@ fn play_beside_model(seed: Int, evenings: [List<Talk>]) -> Model {
             record.said_it_wasnt = true
           }
 
-          if record.is_slip() and not was_slip { record.cost = trust - sitting.twin.mind.trust }
+          if record.is_slip() and not was_slip {
+            record.cost = trust - sitting.game.season.mind.trust
+          }
         }
-        :limit(level) => _ = sitting.limit(sitting.twin.mind.memories[at].leg.situation, level)
+        :limit(level) =>
+          _ = sitting.limit(sitting.game.season.mind.memories[at].leg.situation, level)
         :sorry => model.apologise(edit sitting, at)
       }
     }
 
     model.check_records(sitting)
-    if sitting.twin.flights.size % 2 == 0 { model.check_letter(sitting) }
+    if sitting.game.season.flights.size % 2 == 0 { model.check_letter(sitting) }
   }
 
   model

@@ -7,7 +7,7 @@ fn a_season() -> List<Sitting> { evenings(each(Coach.all), each(sample_seeds)) }
 test "those seasons reach every state that changes what's printed" {
   minds = Coach.all
     .flat_map(coach => sample_seeds.map(seed => evenings(coach, seed)))
-    .flat_map(season => season.map(sitting => sitting.twin.mind))
+    .flat_map(season => season.map(sitting => sitting.game.season.mind))
   expect minds.any(mind => Situation.all.any(situation => mind.confidence(situation) < 0))
   expect minds.any(mind => Route.all.any(route => {
     route.rank > 0 and plans.dares(mind, route, :fair) != plans.dares(mind, route, :stormy)
@@ -73,7 +73,7 @@ test "'beliefs' shows each situation's own confidence" {
   for sitting in a_season() {
     rows = sitting.ask("beliefs").rows
     for at, situation in Situation.all {
-      confidence = sitting.twin.mind.confidence(situation)
+      confidence = sitting.game.season.mind.confidence(situation)
       words = rows[at + 1].words().list()
       expect words[0] == situation.name and read_tenths(words[1]) == confidence
       expect words[2..].join(" ") == self_image(confidence)
@@ -82,7 +82,7 @@ test "'beliefs' shows each situation's own confidence" {
 }
 
 test "'beliefs' keeps its figures in a column" {
-  var sitting = Sitting.new(7)
+  var sitting = Sitting(7)
   _ = sitting.fly()
   _ = sitting.explain(1, :skill)
   lines = sitting.ask("beliefs").lines
@@ -120,7 +120,7 @@ test "every belief that's shown is traced by 'why' and its first word" {
 
 test "'beliefs' shows her story of success, her story of failure and her view of the bird" {
   for sitting in a_season() {
-    mind = sitting.twin.mind
+    mind = sitting.game.season.mind
     shown = shown_beliefs(sitting).map(pair => "{pair.0}: {pair.1}")
     expect shown[6] == "{mind.story(true).name}: {creed(true, mind.story(true))}"
     expect shown[7] == "{mind.story(false).name}: {creed(false, mind.story(false))}"
@@ -131,7 +131,7 @@ test "'beliefs' shows her story of success, her story of failure and her view of
 // Whether, at the end of some evening, she was giving weight to the bird's word that this moment
 // was down to this cause.
 fn is_heeded(night: Sitting, at: Size, cause: Cause) -> Bool {
-  memory = night.twin.mind.memories.get(at) else return false
+  memory = night.game.season.mind.memories.get(at) else return false
   memory.contradiction is none
     and memory.remarks.any(remark => remark.cause == cause and remark.credence > 0)
 }
@@ -140,7 +140,7 @@ fn is_heeded(night: Sitting, at: Size, cause: Cause) -> Bool {
 // never looks at a remark's date: a remark fed a habit if she took it with her on a flight, no
 // later than the last where that habit showed.
 fn habits_behind(nights: [Sitting], situation: Situation) -> List<Text> {
-  memories = nights[nights.size - 1].twin.mind.memories
+  memories = nights[nights.size - 1].game.season.mind.memories
   var paragraphs = List<Text>()
   for (went_well, kind) in [(true, "successes"), (false, "failures")] {
     for cause in [Cause.skill, Cause.effort, Cause.weather, Cause.luck] {
@@ -181,11 +181,11 @@ test "whatever is said, a trace names just the remarks that fed its habits in ti
   seed: u32,
   talks: [[Aside; 3]; 12],
 ) {
-  var sitting = Sitting.new(seed)
+  var sitting = Sitting(seed)
   var nights: List<Sitting> = [sitting]
   for asides in talks {
     _ = sitting.fly()
-    count = sitting.twin.mind.memories.size
+    count = sitting.game.season.mind.memories.size
     for aside in asides {
       _ = sitting.explain(count - 1 - Int(aside.back) % min(count, 6), aside.cause)
     }
@@ -200,7 +200,7 @@ test "whatever is said, a trace names just the remarks that fed its habits in ti
 test "'why fog' lists every moment and remark that counts, and its figures add up" {
   nights = a_season()
   for evening, sitting in nights {
-    mind = sitting.twin.mind
+    mind = sitting.game.season.mind
     for situation in Situation.all {
       confidence = mind.confidence(situation)
       rows = sitting.ask("why {situation.name}").rows
@@ -241,7 +241,7 @@ test "'why fog' lists every moment and remark that counts, and its figures add u
 
 test "'why trust' lists every remark, and its figures add up" {
   for sitting in a_season() {
-    mind = sitting.twin.mind
+    mind = sitting.game.season.mind
     rows = sitting.ask("why trust").rows
     expect rows[0] == "== \"{opinion_of_bird(mind.trust)}\" =="
     expect rows[1].starts_with("Her trust began at 80, and is now {mind.trust}.")
@@ -273,7 +273,7 @@ test "'why trust' lists every remark, and its figures add up" {
 
 test "'routes' says that she dares just those that her confidence reaches" {
   for sitting in a_season() {
-    mind = sitting.twin.mind
+    mind = sitting.game.season.mind
     screen = sitting.ask("routes")
     for at, route in Route.all {
       is_reached = route.legs().all(leg => mind.confidence(leg.situation) >= leg.difficulty * 10)
@@ -290,7 +290,7 @@ test "'routes' says that she dares just those that her confidence reaches" {
 test "'log' has every moment and remark, in order" {
   for sitting in a_season()[1..] {
     expect sitting.ask("log").rows[1..]
-      == sitting.twin.mind.memories.flat_map(memory => record_of(memory))
+      == sitting.game.season.mind.memories.flat_map(memory => record_of(memory))
   }
 }
 
@@ -309,7 +309,7 @@ fn shares_of(mind: Mind, cause: Cause, went_well: Bool) -> (List<Text>, Int) {
 
 test "'why luck' lists what she puts down to it, and her story is the largest total" {
   for sitting in a_season() {
-    mind = sitting.twin.mind
+    mind = sitting.game.season.mind
     for cause in Cause.all {
       var expected: List<Text> = ["== What she puts down to {cause.name} =="]
       for (went_well, kind, leaning) in [
@@ -339,7 +339,7 @@ test "'why luck' lists what she puts down to it, and her story is the largest to
 
 test "'why storms' lists the failures that she blames on the weather, and they add up" {
   for sitting in a_season() {
-    (shares, total) = shares_of(sitting.twin.mind, :weather, false)
+    (shares, total) = shares_of(sitting.game.season.mind, :weather, false)
     rows = sitting.ask("why storms").rows
     expect rows[2..2 + shares.size] == shares
     verdict = if total >= 100 { ` So she says: "A storm cone means what it says."` } else { "" }
@@ -352,7 +352,7 @@ test "'why storms' lists the failures that she blames on the weather, and they a
 test "'why drilling' lists what she puts down to effort and luck, and it adds up" {
   for sitting in a_season() {
     var expected = List<Text>(), efforts = [0; 6], lucks = [0; 6]
-    for memory in sitting.twin.mind.memories {
+    for memory in sitting.game.season.mind.memories {
       (effort, luck) = (memory.weight(:effort), memory.weight(:luck))
       if effort + luck == 0 { continue }
       expected += record_of(memory)

@@ -21,7 +21,7 @@ fn birds_verdict(event: Event) -> Str {
 test "a report tells the flight that was flown" {
   var sitting = an_evening()
   prose = sitting.fly().prose()
-  season = sitting.twin
+  season = sitting.game.season
   flight = season.flights[season.flights.size - 1]
   expect prose.starts_with("== Flight {season.flights.size} of 12: {flight.route.title} ==")
   expect prose.contains(
@@ -64,9 +64,9 @@ test "the note under her answer gives just what the remark changed" {
   var sitting = an_evening()
   _ = sitting.fly()
   for cause in Cause.all {
-    before = sitting.twin.mind
+    before = sitting.game.season.mind
     prose = sitting.explain(before.memories.size - 1, cause).prose()
-    after = sitting.twin.mind
+    after = sitting.game.season.mind
     went_well = after.memories[after.memories.size - 1].went_well()
     expect prose.contains(dialogue.birds_words(went_well, cause) + "\" Nell:")
     words = (prose.cut('[').1 else "").words().list()

@@ -3,7 +3,7 @@ import ./sittings { Sitting, evenings, read_tenths }
 
 test "the ending sets each belief beside her real skill in the same situation" {
   sitting = evenings(each(Coach.all), each(0..8))[12]
-  (season, rows) = (sitting.twin, sitting.ask("fly").rows)
+  (season, rows) = (sitting.game.season, sitting.ask("fly").rows)
   header = rows.find("she believes the truth") else panic("no table")
   for at, situation in Situation.all {
     [name, believed, truth] = rows[header + 1 + at].words().list() else panic("not three columns")
@@ -15,11 +15,11 @@ test "the ending sets each belief beside her real skill in the same situation" {
 
 test "the ending tells what became of the mail, and of her" {
   sitting = evenings(each(Coach.all), each(0..8))[12]
-  (flights, prose) = (sitting.twin.flights, sitting.ask("fly").prose())
+  (flights, prose) = (sitting.game.season.flights, sitting.ask("fly").prose())
   delivered =
     flights.filter(flight => flight.events.size == 3 and flight.events[2].outcome != :mishap)
   expect prose.contains("The mail got through on {delivered.size} of 12 flights.")
-  expect prose.contains(epilogue(portrait.of(sitting.twin)))
+  expect prose.contains(epilogue(portrait.of(sitting.game.season)))
 }
 
 // What a reader of the flight reports knows of the keeper's year of letters.
@@ -27,7 +27,7 @@ type Bag = in_harbour | delivered(flight: Int) | sunk(light_reached_on: Int?)
 
 // Follows the bag through a season's reports, and checks that they and the ending agree about it.
 fn follow_bag(coach: Coach, seed: Int) -> Bag {
-  var sitting = Sitting.new(seed), bag = Bag.in_harbour
+  var sitting = Sitting(seed), bag = Bag.in_harbour
   for number in 1..=12 {
     report = sitting.fly().prose()
     sitting.debrief(coach)
@@ -72,12 +72,12 @@ test "the keeper's letters are followed to each of their fates" {
 }
 
 test "praise for fog alone doesn't pass for knowing herself" {
-  var sitting = Sitting.new(42)
-  while not sitting.twin.is_over() {
-    first = sitting.twin.mind.memories.size
+  var sitting = Sitting(42)
+  while not sitting.game.season.is_over() {
+    first = sitting.game.season.mind.memories.size
     _ = sitting.fly()
-    for at in first..sitting.twin.mind.memories.size {
-      memory = sitting.twin.mind.memories[at]
+    for at in first..sitting.game.season.mind.memories.size {
+      memory = sitting.game.season.mind.memories[at]
       if memory.went_well() and memory.leg.situation is :fog | :navigation {
         _ = sitting.explain(at, :skill)
       }

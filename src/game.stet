@@ -12,7 +12,11 @@ import ./page { Page, capitalized, signed_tenths }
 import ./season { Season }
 import ./world { Level, Situation }
 
-pub type Game { season: Season, sent: List<Letter> = [], pub readonly has_quit: Bool = false }
+pub type Game {
+  pub readonly season: Season,
+  sent: List<Letter> = [],
+  pub readonly has_quit: Bool = false,
+}
 
 pub fn Game.new(seed: Int) -> Game { Game { season: Season.new(seed) } }
 

@@ -1,20 +1,9 @@
+import ./sittings { Sitting }
 import ./world { Leg }
 
-// Types the lines, and returns the answer to the last of them with its wrapping undone.
-fn Game.say(edit self, lines: [Str]) -> Text {
-  var answer = ""
-  for line in lines { answer = @respond(line).lines.join(" ") }
-  answer.words().list().join(" ")
-}
-
 // Season 7 opens with three legs that she scrapes through in foul weather.
-fn answer(lines: [Str]) -> Text {
-  var game = Game.new(7)
-  game.say(lines)
-}
-
 test "she accepts what her evidence backs, and carries it over" {
-  expect answer(["fly", each("2 skill", "the fog was skill", "1.2 skill")])
+  expect Sitting(7, "fly").ask(each("2 skill", "the fog was skill", "1.2 skill")).prose()
     == [
       `You: "Fog at the harbour mouth? That was skill. You're good at this."`,
       `Nell: "The weather was doing its best to stop me. So it was me.`,
@@ -24,50 +13,53 @@ test "she accepts what her evidence backs, and carries it over" {
 }
 
 test "she objects to what her evidence is against" {
-  reply = answer(["fly", "2 weather"])
+  reply = Sitting(7, "fly").ask("2 weather").prose()
   expect reply.contains("You can hardly thank the weather.")
   expect reply.contains("She trusts you less.")
 }
 
 test "she quotes the earlier remark when it's contradicted" {
-  expect answer(["fly", "2 skill", "2 luck"])
-    .contains("Only just now you told me, 'That was skill.")
-  late = answer(["fly", "2 skill", "fly", "fly", "fly", "1.2 luck"])
+  told = Sitting(7, "fly; 2 skill")
+  expect told.ask("2 luck").prose().contains("Only just now you told me, 'That was skill.")
+  late = Sitting(7, "fly; 2 skill; fly; fly; fly").ask("1.2 luck").prose()
   expect late.contains("After flight 1 you told me, 'That was skill.")
   expect late.contains("fog -19.8, navigation -9.9. She trusts you less.")
-  expect answer(["fly", "2 skill", "2 luck", "2 skill"]).contains("I've stopped listening")
-  expect answer(["fly", "2 skill", "2 effort"]).contains("As well as skill? It could be both.")
+  doubting = Sitting(7, "fly; 2 skill; 2 luck")
+  expect doubting.ask("2 skill").prose().contains("I've stopped listening")
+  expect told.ask("2 effort").prose().contains("As well as skill? It could be both.")
 }
 
 test "she doesn't say that it could be both, when she won't have one of them" {
   (first, second) = each(("2 luck", "2 weather"), ("2 weather", "2 luck"))
-  expect answer(["fly", "2 weather"]).contains("You can hardly thank the weather.")
-  expect not answer(["fly", first, second]).contains("It could be both.")
+  expect Sitting(7, "fly").ask("2 weather").prose().contains("You can hardly thank the weather.")
+  expect not Sitting(7, "fly; {first}").ask(second).prose().contains("It could be both.")
 }
 
 test "she doesn't let 'nothing else' stand beside something else" {
-  talk = answer(["fly", "fly", "3 luck"]) + answer(["fly", "fly", "3 luck", "3 weather"])
+  talk = Sitting(7, "fly; fly").ask("3 luck; 3 weather").prose()
   expect not (talk.contains("nothing else") and talk.contains("It could be both."))
 }
 
 test "a moment that didn't happen can't be explained" {
-  expect answer(["1 skill"]).contains("hasn't flown yet")
-  expect answer(["fly", each("4 luck", "0 luck", "2.1 luck", "ice luck")])
+  expect Sitting(7).ask("1 skill").prose().contains("hasn't flown yet")
+  expect Sitting(7, "fly")
+    .ask(each("4 luck", "0 luck", "2.1 luck", "ice luck"))
+    .prose()
     .contains("no such moment")
 }
 
 test "'good effort' for a botched leg isn't taken as a scolding" {
-  var game = Game.new(7)
-  expect game.say(["fly", "fly"]).contains("3. Swell off the shearing shed: botched.")
-  before = game.season
-  expect game.say(["3 good effort"])
+  var sitting = Sitting(7, "fly")
+  expect sitting.say("fly").prose().contains("3. Swell off the shearing shed: botched.")
+  before = sitting.game.season
+  expect sitting.say("3 good effort").prose()
     == "Moment 2.3 went badly, so you can't put it down to good effort. "
       + `If you mean "That was want of effort. You weren't prepared.", type '2.3 effort'.`
-  expect game.season == before
+  expect sitting.game.season == before
 }
 
 test "a belief is traced to its flights and remarks" {
-  traced = answer(["fly", "2 skill", "fly", "why navigation"])
+  traced = Sitting(7, "fly; 2 skill; fly").ask("why navigation").prose()
   expect traced.contains(
     "1.2 Fog at the harbour mouth: scraped through. +0.4 she put it down to luck"
   )
@@ -77,36 +69,39 @@ test "a belief is traced to its flights and remarks" {
 }
 
 test "her story and her trust are traced too" {
-  expect answer(["fly", "1 skill", "2 skill", "3 skill", "beliefs"]).contains("because I'm good.")
-  expect answer(["fly", "2 skill", "why skill"]).contains("so it's 72% skill to her")
-  trust = answer(["fly", "2 skill", "fly", "1.2 luck", "why trust"])
+  expect Sitting(7, "fly; 1 skill; 2 skill; 3 skill")
+    .ask("beliefs")
+    .prose()
+    .contains("because I'm good.")
+  expect Sitting(7, "fly; 2 skill").ask("why skill").prose().contains("so it's 72% skill to her")
+  trust = Sitting(7, "fly; 2 skill; fly; 1.2 luck").ask("why trust").prose()
   expect trust.contains("began at 80, and is now 67")
   expect trust.contains("+2 Of 1.2, after flight 1, you said skill")
   expect trust.contains("-15 Of 1.2, after flight 2, you said luck, having said skill.")
 }
 
 test "there's an answer before the first flight" {
-  expect answer(["why fog"]).contains("never met anything like it")
-  expect answer(["log"]).contains("blank")
-  expect answer(["routes"]).contains("fears The Last Light")
-  expect answer([each("why", "why me", "why not fog")]).contains("name one of these")
+  expect Sitting(7).ask("why fog").prose().contains("never met anything like it")
+  expect Sitting(7).ask("log").prose().contains("blank")
+  expect Sitting(7).ask("routes").prose().contains("fears The Last Light")
+  expect Sitting(7).ask(each("why", "why me", "why not fog")).prose().contains("name one of these")
 }
 
 test "the last flight can be explained, and then the season ends" {
-  var game = Game.new(7)
-  expect game.say(List.filled(17, "fly"[..])).contains("That was her last flight.")
-  expect game.say(["1 skill"]).contains("Nell: ")
-  last = game.say(["fly"])
+  var sitting = Sitting(7, "fly;".repeat(16))
+  expect sitting.say("fly").prose().contains("That was her last flight.")
+  expect sitting.say("1 skill").prose().contains("Nell: ")
+  last = sitting.say("fly").prose()
   expect last.contains("A letter home, after flight 12") and last.contains("== Winter ==")
   expect last.contains(
     "The mail got through on 12 of 12 flights. She never tried for the Last Light"
   )
 
-  ended = game.season
-  expect game.say([each("fly", "2 skill")]).contains("The season is over")
-  expect game.season == ended
-  expect game.say(["letters"]).count("A letter home") == 6
-  headings = game.respond("letters").lines.filter(line => line.starts_with("=="))
+  ended = sitting.game.season
+  expect sitting.say(each("fly", "2 skill")).prose().contains("The season is over")
+  expect sitting.game.season == ended
+  expect sitting.say("letters").prose().count("A letter home") == 6
+  headings = sitting.say("letters").lines.filter(line => line.starts_with("=="))
   expect headings
     == [2, 4, 6, 8, 10, 12].map(flight => "== A letter home, after flight {flight} ==")
 }
@@ -159,10 +154,10 @@ test "she hears the cause that was typed, about the moment that was meant" (
   seed: u32,
   evenings: [[Saying; 3]; 12],
 ) {
-  var game = Game.new(seed), twin = Season.new(seed)
+  var sitting = Sitting(seed), twin = Season.new(seed)
   for sayings in evenings {
-    if letters.is_due(twin, game.sent) { _ = game.say(["fly"]) }
-    _ = game.say(["fly"])
+    if letters.is_due(twin, sitting.game.sent) { _ = sitting.say("fly") }
+    _ = sitting.say("fly")
     flight = twin.fly()
     for Saying { pick, cause, wording } in sayings {
       reach = if wording is :by_id | :cause_first {
@@ -173,17 +168,16 @@ test "she hears the cause that was typed, about the moment that was meant" (
 
       at = twin.mind.memories.size - 1 - Int(pick) % reach
       (id, leg) = (twin.mind.memories[at].id, twin.mind.memories[at].leg)
-      reply = game.say([
-        match wording {
-          :by_id => "{id.flight}.{id.number} {cause.name}"
-          :cause_first => "{cause.name.upper_ascii()}: {id.flight}.{id.number}"
-          :by_number => "{id.number} {cause.name}"
-          :by_situation => "The {leg.situation.word} was down to {cause.name}."
-        },
-      ])
+      line = match wording {
+        :by_id => "{id.flight}.{id.number} {cause.name}"
+        :cause_first => "{cause.name.upper_ascii()}: {id.flight}.{id.number}"
+        :by_number => "{id.number} {cause.name}"
+        :by_situation => "The {leg.situation.word} was down to {cause.name}."
+      }
 
+      reply = sitting.say(line).prose()
       _ = twin.explain(at, cause)
-      expect game.season == twin
+      expect sitting.game.season == twin
       (birds_part, some(_)) = reply.cut_text("Nell: ") else panic("she didn't answer")
       expect birds_part.contains("{leg.place}?")
       expect Cause.all.filter(each_cause => birds_part.contains(each_cause.name)) == [cause]
@@ -200,39 +194,31 @@ test "however it's padded, she hears what was meant or nothing" (
   padding: [Padding; 3],
   is_cause_first: Bool,
 ) {
-  var game = Game.new(seed)
-  _ = game.say(List.filled(5, "fly"[..]))
-  var twin = copy game.season
+  var sitting = Sitting(seed, "fly;".repeat(5))
+  var twin = copy sitting.game.season
   at = Int(pick) % twin.mind.memories.size
   (id, went_well) = (twin.mind.memories[at].id, twin.mind.memories[at].went_well())
   (a, b, c) = (padding[0].name, padding[1].name, padding[2].name)
-  reply = game.say([
-    if is_cause_first { "{a} {cause.name} {b} {id} {c}" } else { "{a} {id} {b} {c} {cause.name}" },
-  ])
+  line = if is_cause_first {
+    "{a} {cause.name} {b} {id} {c}"
+  } else {
+    "{a} {id} {b} {c} {cause.name}"
+  }
+
+  reply = sitting.say(line).prose()
 
   // The bird can only speak well of a success, and ill of a failure.
   can_be_said = not padding.has(if went_well { :bad } else { :good })
   if can_be_said { _ = twin.explain(at, cause) }
-  expect game.season == twin
+  expect sitting.game.season == twin
   expect reply.contains("Nell: ") == can_be_said
-}
-
-// Types the lines, which are separated by semicolons, and returns every answer with its wrapping
-// undone.
-fn transcript(seed: Int, script: Str) -> Text {
-  var game = Game.new(seed), answers = List<Text>()
-  for line in script.split(';') { answers.push(game.say([line])) }
-  answers.join(" ")
 }
 
 const praise = "1 skill; 2 skill; 3 skill"
 
 test "the keeper's letters don't come back from the sea" {
-  told = transcript(
-    226,
-    "fly; 1 skill; 3 skill; fly; {praise}; fly; fly; {praise}; fly; {praise}" + "; fly".repeat(13),
-  )
-
+  talk = "fly; 1 skill; 3 skill; fly; {praise}; fly; fly; {praise}; fly; {praise}"
+  told = Sitting(226).ask(talk + "; fly".repeat(13)).prose()
   (until_seventh, some(later)) = told.cut_text("== Flight 7 of 12") else panic("no seventh flight")
   expect until_seventh.contains("the Last Light: a year of letters for the lighthouse keeper.")
   expect not later.contains("in both arms") and not later.contains("a year of letters")
@@ -246,12 +232,9 @@ test "the keeper's letters don't come back from the sea" {
 }
 
 test "the keeper's letters aren't delivered twice" {
-  told = transcript(
-    12,
+  talk =
     "fly; {praise}; fly; {praise}; fly; fly; 1 skill; 2 skill; fly; {praise}; fly; fly; {praise}"
-      + "; fly".repeat(6),
-  )
-
+  told = Sitting(12).ask(talk + "; fly".repeat(6)).prose()
   (_, some(later)) = told.cut_text("in both arms") else panic("he never got his letters")
   expect not later.contains("year of letters")
   expect later.contains("She signs for the Last Light: lamp oil and the week's post.")
@@ -261,30 +244,39 @@ test "the keeper's letters aren't delivered twice" {
 }
 
 test "a trace names the praise in fog that taught her a habit in ice" {
-  expect transcript(7, "fly; 2 skill; fly; 1 skill; fly; fly; why ice").ends_with(
-    "= 7.4 in all. Lessons from engine trouble count by half. "
-      + "Her habit of putting successes down to skill was fed by what you said of 1.2, 2.1."
-  )
+  expect Sitting(7, "fly; 2 skill; fly; 1 skill; fly; fly")
+    .ask("why ice")
+    .prose()
+    .ends_with(
+      "= 7.4 in all. Lessons from engine trouble count by half. "
+        + "Her habit of putting successes down to skill was fed by what you said of 1.2, 2.1."
+    )
 }
 
 test "a trace marks what she threw out later, and leaves out what came too late" {
-  script = "fly; 2 skill; 3 skill; 3 luck; fly; 1 skill; fly; fly; 2 skill; 1.2 luck; why ice"
-  expect transcript(7, script).ends_with(
-    "= 7.4 in all. Lessons from engine trouble count by half. "
-      + "Her habit of putting successes down to skill was fed by what you said of 1.2 (since thrown out), 2.1."
-  )
+  script = "fly; 2 skill; 3 skill; 3 luck; fly; 1 skill; fly; fly; 2 skill; 1.2 luck"
+  expect Sitting(7, script)
+    .ask("why ice")
+    .prose()
+    .ends_with(
+      "= 7.4 in all. Lessons from engine trouble count by half. "
+        + "Her habit of putting successes down to skill was fed by what you said of 1.2 (since thrown out), 2.1."
+    )
 }
 
 test "a trace names a habit of failures, and none that has nothing to name" {
-  script = "fly; 2 skill; 3 skill; 3 luck; fly; 1 skill; 3 weather; fly; fly; fly; why swell"
-  expect transcript(7, script).ends_with(
-    "= -1.8 in all. Lessons from crosswinds count by half. "
-      + "Her habit of putting failures down to weather was fed by what you said of 2.3."
-  )
+  script = "fly; 2 skill; 3 skill; 3 luck; fly; 1 skill; 3 weather; fly; fly; fly"
+  expect Sitting(7, script)
+    .ask("why swell")
+    .prose()
+    .ends_with(
+      "= -1.8 in all. Lessons from crosswinds count by half. "
+        + "Her habit of putting failures down to weather was fed by what you said of 2.3."
+    )
 }
 
 test "a trace leaves out a remark that she didn't believe at all" {
-  told = transcript(3, "fly; 3 weather; 3 luck; 1 luck; fly; why swell")
+  told = Sitting(3).ask("fly; 3 weather; 3 luck; 1 luck; fly; why swell").prose()
   expect told.contains("you said luck, and she believed it 0%")
   expect told.ends_with(
     "Her habit of putting successes down to luck was fed by what you said of 1.1."
@@ -292,33 +284,40 @@ test "a trace leaves out a remark that she didn't believe at all" {
 }
 
 test "a trace leaves out a second remark that she threw out at once, along with an older one" {
-  script = "fly; 1 effort; 2 skill; fly; 1 skill; 1.1 skill; 1.1 luck; fly; fly; why ice"
-  expect transcript(7, script)
+  script = "fly; 1 effort; 2 skill; fly; 1 skill; 1.1 skill; 1.1 luck; fly; fly"
+  expect Sitting(7, script)
+    .ask("why ice")
+    .prose()
     .ends_with("Her habit of putting successes down to skill was fed by what you said of 1.2, 2.1.")
 }
 
 test "she follows 'engine trouble' and 'crosswinds', but not 'trouble' alone" {
-  var game = Game.new(7)
-  _ = game.say(["fly"])
-  expect game.say(["the engine trouble was skill"])
+  var sitting = Sitting(7, "fly")
+  expect sitting.say("the engine trouble was skill")
+    .prose()
     .ends_with("[Confidence: ice +9.4, engine +18.7. She trusts you a little more.]")
-  expect game.say(["crosswinds effort"]).ends_with("[Confidence: crosswind +11.7, swell +5.8.]")
-  expect game.say(["the trouble was skill"]).starts_with("Nell doesn't follow.")
-  expect game.say(["why crosswinds"]).contains("= 12.7 in all. Lessons from swell landings")
-  expect game.say(["why engine trouble"]).contains("= 19.6 in all. Lessons from ice")
-  expect game.say(["why swell landings"]).contains("= 6.3 in all. Lessons from crosswinds")
+  expect sitting.say("crosswinds effort")
+    .prose()
+    .ends_with("[Confidence: crosswind +11.7, swell +5.8.]")
+  expect sitting.say("the trouble was skill").prose().starts_with("Nell doesn't follow.")
+  expect sitting.say("why crosswinds")
+    .prose()
+    .contains("= 12.7 in all. Lessons from swell landings")
+  expect sitting.say("why engine trouble").prose().contains("= 19.6 in all. Lessons from ice")
+  expect sitting.say("why swell landings").prose().contains("= 6.3 in all. Lessons from crosswinds")
 }
 
 test "'why storm' is 'why storms', and the list of topics has each just once" {
-  expect answer(["fly", each("why storm", "Why storm?")]) == answer(["fly", "why storms"])
-  expect answer(["why"])
+  sitting = Sitting(7, "fly")
+  expect sitting.ask(each("why storm", "Why storm?")) == sitting.ask("why storms")
+  expect Sitting(7).ask("why").prose()
     == "After 'why', name one of these: crosswind, swell, fog, navigation, ice, engine, skill, effort, weather, luck, storms, drilling, trust."
 }
 
 // What the game calls a situation when it prints it: in the heading of its trace, and in a sentence
 // about one of its legs.
 fn printed_names(situation: Situation) -> List<Text> {
-  heading = answer(["why {situation.word}"]).trim_prefix("== ").cut(':').0
+  heading = Sitting(7).ask("why {situation.word}").prose().trim_prefix("== ").cut(':').0
   [heading, Leg { situation, difficulty: 0, place: "" }.phrase().trim_prefix("the ").trim()]
 }
 
@@ -326,56 +325,60 @@ test "whatever the game calls a situation, the player can call it too" {
   (situation, cause) = (each(Situation.all), each(Cause.all))
 
   // Her first two flights meet every situation.
-  var game = Game.new(7)
-  while game.find(:situation(situation)) is none { _ = game.say(["fly"]) }
+  var sitting = Sitting(7)
+  while sitting.game.find(:situation(situation)) is none { _ = sitting.say("fly") }
   form = each("NAME CAUSE", "CAUSE: NAME.", "The NAME was down to CAUSE!", "why NAME", "Why  NAME?")
   line = form.replace("CAUSE", cause.name)
-  var plain = copy game
-  expected = plain.say([line.replace("NAME", situation.word)])
+  var plain = copy sitting
+  expected = plain.say(line.replace("NAME", situation.word)).prose()
   expect expected.starts_with("You: ") or expected.starts_with("== ")
   for name in printed_names(situation) {
-    var named = copy game
-    expect named.say([line.replace("NAME", name)]) == expected
-    expect named.season == plain.season
+    var named = copy sitting
+    expect named.say(line.replace("NAME", name)).prose() == expected
+    expect named.game.season == plain.game.season
   }
 }
 
-fn after(seed: Int, script: Str) -> Game {
-  var game = Game.new(seed)
-  _ = game.say(script.split(';').list())
-  game
-}
-
 test "she answers a limit with her best, and says whether it fits" {
-  var game = after(1, "fly; {praise}")
-  expect game.say(["limit fog 9"])
+  var sitting = Sitting(1, "fly; {praise}")
+  expect sitting.say("limit fog 9").prose()
     == `You: "Fog? You're good for 9, and no more." `
       + `Nell: "The best I've done unaided is 9. That sounds about right." `
       + "[Confidence: fog -5.0. She trusts you a little more.]"
-  expect game.say(["limit engine trouble 7"])
+  expect sitting.say("limit engine trouble 7").prose()
     == `You: "Engine trouble? You're good for 7, and no more." `
       + `Nell: "The best I've done unaided is 8. I'm better than you think." `
       + "[Confidence: engine -1.7. She trusts you less.]"
-  expect game.say(["limit crosswinds 20"])
+  expect sitting.say("limit crosswinds 20")
+    .prose()
     .ends_with(`is 10. That sounds about right." [She trusts you a little more.]`)
-  expect game.say(["fly", "limit navigation 20"]).ends_with(`is 9. You may be right."`)
-  expect game.say(["limit swell landings 10"]).ends_with(
-    `"I've done nothing there unaided. That sounds about right." `
-      + "[Confidence: crosswind -2.5. She trusts you a little more.]"
-  )
-  expect game.say(["limit ice 100"])
+  _ = sitting.say("fly")
+  expect sitting.say("limit navigation 20").prose().ends_with(`is 9. You may be right."`)
+  expect sitting.say("limit swell landings 10")
+    .prose()
+    .ends_with(
+      `"I've done nothing there unaided. That sounds about right." `
+        + "[Confidence: crosswind -2.5. She trusts you a little more.]"
+    )
+  expect sitting.say("limit ice 100")
+    .prose()
     .ends_with(`"I've done nothing there unaided. You may be right."`)
 }
 
 test "she points out a repeated limit, and throws out two that differ" {
-  var game = after(1, "fly; 2 skill; limit fog 15")
-  expect game.say(["limit fog 15"])
+  var sitting = Sitting(1, "fly; 2 skill; limit fog 15")
+  expect sitting.say("limit fog 15")
+    .prose()
     .ends_with(`Nell: "You said so after flight 1. Saying it twice doesn't make it truer."`)
-  expect game.say(["fly", "limit fog 18"]).ends_with(
-    `Nell: "Wait. You said 15, and I haven't flown it since. I'll make up my own mind." `
-      + "[Confidence: fog +0.8. She trusts you less.]"
-  )
-  expect game.say(["limit fog 15"])
+  _ = sitting.say("fly")
+  expect sitting.say("limit fog 18")
+    .prose()
+    .ends_with(
+      `Nell: "Wait. You said 15, and I haven't flown it since. I'll make up my own mind." `
+        + "[Confidence: fog +0.8. She trusts you less.]"
+    )
+  expect sitting.say("limit fog 15")
+    .prose()
     .ends_with(`Nell: "You've said 15, and you've said 18. Wait until I've flown it again."`)
 }
 
@@ -391,31 +394,37 @@ test "a limit is refused for its form, then for the time, then for its situation
     (18, "limit fog 20", "The season is over, and she has gone home with what you told her."),
   )
 
-  var game = after(1, "fly;".repeat(flies))
-  before = game
-  expect game.say([line]) == refusal
-  expect game == before
+  var sitting = Sitting(1, "fly;".repeat(flies))
+  before = sitting
+  expect sitting.say(line).prose() == refusal
+  expect sitting == before
 }
 
 test "a limit puts her off a route that she dared" {
-  var game = after(0, "fly; {praise}; fly; {praise}")
-  expect game.say(["routes"]).contains("dares The Three Widows")
-  expect game.say(["limit fog 12"]).contains("[Confidence: fog -8.5, navigation -3.7. She trusts")
-  expect game.say(["routes"]).contains("fears The Three Widows")
-  expect game.say(["fly", "fly"]).starts_with("== Flight 3 of 12: the Cannery ==")
+  var sitting = Sitting(0, "fly; {praise}; fly; {praise}")
+  expect sitting.say("routes").prose().contains("dares The Three Widows")
+  expect sitting.say("limit fog 12")
+    .prose()
+    .contains("[Confidence: fog -8.5, navigation -3.7. She trusts")
+  expect sitting.say("routes").prose().contains("fears The Three Widows")
+  _ = sitting.say("fly")
+  expect sitting.say("fly").prose().starts_with("== Flight 3 of 12: the Cannery ==")
 }
 
 test "'help' has a line for limits" {
-  expect answer(["help"]).contains(
-    "flight 3 limit fog 20 tell her the hardest leg that she's good for in a situation sorry"
-  )
+  expect Sitting(7)
+    .ask("help")
+    .prose()
+    .contains(
+      "flight 3 limit fog 20 tell her the hardest leg that she's good for in a situation sorry"
+    )
 }
 
 const two_limits = "fly; {praise}; limit engine 11; limit crosswind 12; fly; {praise}; fly"
 
 test "the report says when she outgrows a limit, but not when kind weather did it" {
-  var game = after(1, two_limits)
-  report = game.say(["fly"])
+  var sitting = Sitting(1, two_limits)
+  report = sitting.say("fly").prose()
   expect report.contains("1. Engine over the kelp beds: cleanly flown. The air is dry")
   expect report.count("So much for my limit.") == 1
   expect report.contains(
@@ -424,12 +433,12 @@ test "the report says when she outgrows a limit, but not when kind weather did i
 }
 
 test "'beliefs' marks a standing limit on its own situation, and 'why' shows what it takes" {
-  var game = after(1, "fly; {praise}; limit fog 9")
-  expect game.respond("beliefs").lines[5..7] == [
+  var sitting = Sitting(1, "fly; {praise}; limit fog 9")
+  expect sitting.say("beliefs").lines[5..7] == [
     "  fog          11.0  I might manage, close to home. (Limit 9.)",
     "  navigation    8.0  I can't really do it.",
   ]
-  expect game.respond("why fog").lines.last_items(5) == [
+  expect sitting.say("why fog").lines.last_items(5) == [
     "       +15.1  after flight 1 you said skill, and she believed it 55%",
     "      The limit that you set on 1.2:",
     "        -5.0  after flight 1 you said fog limit 9, and she believed it 72%",
@@ -437,67 +446,84 @@ test "'beliefs' marks a standing limit on its own situation, and 'why' shows wha
     "",
   ]
   question = each("navigation", "skill", "luck", "storms", "drilling")
-  expect not game.say(["why {question}"]).contains("limit")
+  expect not sitting.say("why {question}").prose().contains("limit")
 }
 
 test "a limit of 0 is marked too" {
-  expect transcript(1, "fly; the crosswinds were luck; Limit Fog 0.; beliefs")
+  sitting = Sitting(1, "fly; the crosswinds were luck; Limit Fog 0.")
+  expect sitting.ask("beliefs")
+    .prose()
     .contains("fog 0.8 I can't really do it. (Limit 0.) navigation 0.4")
 }
 
 test "'why' shows only the limit that counts, which may be the similar situation's" {
-  var game = after(0, "fly; {praise}; limit engine 18; fly; {praise}; limit ice 7")
-  expect game.say(["why engine"]).contains(
-    "71% The limit that you set on 1.1: -5.9 after flight 1 you said engine limit 18, and she believed it 74% = 20.1 in all."
-  )
-  expect game.say(["fly", "fly", "limit engine 12"]).contains("ice -1.0, engine -4.5.")
-  expect game.say(["why engine"]).contains(
-    "skill The limit that you set on 3.1: -15.9 after flight 3 you said engine limit 12, and she believed it 74% = 17.6 in all."
-  )
-  expect game.say(["why ice"]).contains(
-    "skill The limit that you set on 3.1, at half the belief: -5.2 after flight 3 you said engine limit 12, and she believed it 74% = 21.1 in all."
-  )
-  expect game.say(["limit engine 25"]).contains("ice +1.0, engine +13.0. She trusts you less.")
-  expect game.say(["beliefs"])
+  var sitting = Sitting(0, "fly; {praise}; limit engine 18; fly; {praise}; limit ice 7")
+  expect sitting.say("why engine")
+    .prose()
+    .contains(
+      "71% The limit that you set on 1.1: -5.9 after flight 1 you said engine limit 18, and she believed it 74% = 20.1 in all."
+    )
+  _ = sitting.say("fly; fly")
+  expect sitting.say("limit engine 12").prose().contains("ice -1.0, engine -4.5.")
+  expect sitting.say("why engine")
+    .prose()
+    .contains(
+      "skill The limit that you set on 3.1: -15.9 after flight 3 you said engine limit 12, and she believed it 74% = 17.6 in all."
+    )
+  expect sitting.say("why ice")
+    .prose()
+    .contains(
+      "skill The limit that you set on 3.1, at half the belief: -5.2 after flight 3 you said engine limit 12, and she believed it 74% = 21.1 in all."
+    )
+  expect sitting.say("limit engine 25")
+    .prose()
+    .contains("ice +1.0, engine +13.0. She trusts you less.")
+  expect sitting.say("beliefs")
+    .prose()
     .contains("ice 22.1 I can do it. (Limit 7.) engine 30.6 I'm good at it. skill")
 }
 
 test "'why' says that the similar situation's limit counts at half the belief" {
-  var game = after(0, "fly; 1 skill; limit engine 8")
-  expect game.respond("why engine").lines.last_items(4)[..2] == [
+  var sitting = Sitting(0, "fly; 1 skill; limit engine 8")
+  expect sitting.say("why engine").lines.last_items(4)[..2] == [
     "      The limit that you set on 1.1:",
     "        -8.4  after flight 1 you said engine limit 8, and she believed it 73%",
   ]
-  expect game.respond("why ice").lines.last_items(4)[..2] == [
+  expect sitting.say("why ice").lines.last_items(4)[..2] == [
     "      The limit that you set on 1.1, at half the belief:",
     "        -0.6  after flight 1 you said engine limit 8, and she believed it 73%",
   ]
 }
 
 test "'log' and 'why trust' give a limit and its contradiction after the rest of its moment" {
-  var game = after(1, "fly; limit fog 15; 2 skill; limit fog 15; fly; limit fog 18; limit fog 15")
-  expect game.say(["log"]).contains(
-    "she put it down to luck after flight 1 you said skill, and she believed it 56% "
-      + "after flight 1 you said fog limit 15, and she believed it 72% "
-      + "after flight 2 you said fog limit 18, and she threw both out 1.3 Crosswind"
-  )
-  expect game.say(["why trust"]).ends_with(
-    "now 67. It can't go above 100 or below 0. "
-      + "0 Of 1.2, after flight 1, you said skill, which she couldn't check. "
-      + "+2 Of 1.2, after flight 1, you said fog limit 15, which her evidence backed. "
-      + "-15 Of 1.2, after flight 2, you said fog limit 18, having said 15."
-  )
-  expect not game.say(["why fog"]).contains("limit")
+  var sitting =
+    Sitting(1, "fly; limit fog 15; 2 skill; limit fog 15; fly; limit fog 18; limit fog 15")
+  expect sitting.say("log")
+    .prose()
+    .contains(
+      "she put it down to luck after flight 1 you said skill, and she believed it 56% "
+        + "after flight 1 you said fog limit 15, and she believed it 72% "
+        + "after flight 2 you said fog limit 18, and she threw both out 1.3 Crosswind"
+    )
+  expect sitting.say("why trust")
+    .prose()
+    .ends_with(
+      "now 67. It can't go above 100 or below 0. "
+        + "0 Of 1.2, after flight 1, you said skill, which she couldn't check. "
+        + "+2 Of 1.2, after flight 1, you said fog limit 15, which her evidence backed. "
+        + "-15 Of 1.2, after flight 2, you said fog limit 18, having said 15."
+    )
+  expect not sitting.say("why fog").prose().contains("limit")
 }
 
 test "'log' says when she outgrew a limit, and 'beliefs' drops it" {
-  var game = after(1, "{two_limits}; fly")
-  log = game.say(["log"])
+  var sitting = Sitting(1, "{two_limits}; fly")
+  log = sitting.say("log").prose()
   expect log.contains("engine limit 11, and she believed it 72% 1.2 Fog")
   expect log.contains(
     "crosswind limit 12, and she believed it 73% she outgrew that limit at 3.3 2.1"
   )
-  shown = game.say(["beliefs"])
+  shown = sitting.say("beliefs").prose()
   expect shown.contains("crosswind 26.4 I can do it. swell")
   expect shown.contains("engine 14.9 I might manage, close to home. (Limit 11.)")
 }
@@ -512,16 +538,16 @@ test "a letter tells of the standing limit on the latest moment, whenever it was
     ("limit ice 7; limit ice 8", "9 with fog, and no more. I try to remember it."),
   )
 
-  var game = after(1, "fly; {praise}; limit fog 9; fly; {talk}")
-  letter = game.say(["fly"])
+  var sitting = Sitting(1, "fly; {praise}; limit fog 9; fly; {talk}")
+  letter = sitting.say("fly").prose()
   expect letter.count("and no more.") == 1 and not letter.contains("P.S.")
   expect letter.contains("because I'm no good. The albatross says that I'm good for {told}")
 }
 
 test "a letter doesn't tell of a limit on an earlier letter's flights" {
-  var game = after(1, "fly; fly; fly; limit swell 50; fly; fly")
-  expect game.say(["beliefs"]).contains("(Limit 50.)")
-  expect not game.say(["fly"]).contains("and no more.")
+  var sitting = Sitting(1, "fly; fly; fly; limit swell 50; fly; fly")
+  expect sitting.say("beliefs").prose().contains("(Limit 50.)")
+  expect not sitting.say("fly").prose().contains("and no more.")
 }
 
 test "a season of praise and limits ends with a pilot who knows herself" {
@@ -540,21 +566,23 @@ test "a season of praise and limits ends with a pilot who knows herself" {
     "fly; 1 skill; limit navigation 57; 2 skill; limit ice 53; 3 effort; limit swell 55",
   ]
 
-  var game = after(1, evenings.join("; "))
-  last = game.say(["fly"])
+  var sitting = Sitting(1, evenings.join("; "))
+  last = sitting.say("fly").prose()
   expect last.contains("I'm good for 55 with swell landings, and no more. I try to remember it.")
   expect last.contains("She knows about what she can do, and what she can't.")
   expect last.contains(
     "crosswind 58.9 61.0 swell 62.8 58.0 fog 59.6 54.0 navigation 63.8 57.0 ice 70.9 53.0 engine 44.0 45.0"
   )
-  expect game.say(["why ice"]).contains(
-    "The limit that you set on 12.2: -33.1 after flight 12 you said ice limit 53, and she believed it 65% = 70.9 in all."
-  )
+  expect sitting.say("why ice")
+    .prose()
+    .contains(
+      "The limit that you set on 12.2: -33.1 after flight 12 you said ice limit 53, and she believed it 65% = 70.9 in all."
+    )
 }
 
 test "'help' has a line for apologies" {
-  var game = Game.new(1)
-  expect game.respond("help").lines[6..8] == [
+  var sitting = Sitting(1)
+  expect sitting.say("help").lines[6..8] == [
     "  sorry 1.2     apologise for explanations of a moment that she threw out",
     "  beliefs       what she believes about herself",
   ]
@@ -563,8 +591,8 @@ test "'help' has a line for apologies" {
 const slip = "1 skill; 1 luck"
 
 test "she accepts an apology, however its moment is named" {
-  var game = after(0, "fly; {slip}")
-  expect game.respond(each("sorry 1", "sorry 1.1", "sorry engine", "Sorry, engine trouble.")).lines
+  var sitting = Sitting(0, "fly; {slip}")
+  expect sitting.say(each("sorry 1", "sorry 1.1", "sorry engine", "Sorry, engine trouble.")).lines
     == [
       "",
       `You:  "Engine over the gasworks? I told you two different things. I'm sorry."`,
@@ -572,24 +600,27 @@ test "she accepts an apology, however its moment is named" {
       "      [She trusts you a little more.]",
       "",
     ]
-  expect game.season.mind.trust == 77
+  expect sitting.game.season.mind.trust == 77
 }
 
 test "an apology brings nothing back, and what's said next is weighed by her new trust" {
-  var game = after(0, "fly; {slip}")
-  shown = game.say(["beliefs"])
-  expect game.say(["sorry 1", "beliefs"]) == shown
-  expect game.say(["1 skill"]).ends_with(`I've stopped listening to you about it."`)
-  expect game.say(["3 skill"]).contains("[Confidence: crosswind +20.3, swell +10.1. She trusts")
+  var sitting = Sitting(0, "fly; {slip}")
+  shown = sitting.say("beliefs").prose()
+  _ = sitting.say("sorry 1")
+  expect sitting.say("beliefs").prose() == shown
+  expect sitting.say("1 skill").prose().ends_with(`I've stopped listening to you about it."`)
+  expect sitting.say("3 skill")
+    .prose()
+    .contains("[Confidence: crosswind +20.3, swell +10.1. She trusts")
 }
 
 test "saying sorry again gains nothing" {
-  var game = after(0, "fly; {slip}; fly; sorry 1.1; fly; fly")
-  before = game
-  expect game.say(["sorry 1.1"])
+  var sitting = Sitting(0, "fly; {slip}; fly; sorry 1.1; fly; fly")
+  before = sitting
+  expect sitting.say("sorry 1.1").prose()
     == `You: "Engine over the gasworks? I told you two different things. I'm sorry." `
       + `Nell: "You said so after flight 2. Saying it twice doesn't make it truer."`
-  expect game == before
+  expect sitting == before
 }
 
 test "an apology is refused for its form, then the time, then its moment, then for want of a slip" {
@@ -618,40 +649,44 @@ test "an apology is refused for its form, then the time, then its moment, then f
     (ended, "sorry 13.1", over),
   )
 
-  var game = after(1, script)
-  before = game
-  expect game.say([line]) == refusal
-  expect game == before
+  var sitting = Sitting(1, script)
+  before = sitting
+  expect sitting.say(line).prose() == refusal
+  expect sitting == before
 }
 
 test "'log' and 'why trust' give an apology after its moment's explanations, and before its limits" {
-  var game = after(
+  var sitting = Sitting(
     0,
     "fly; 1 skill; limit engine 10; 1 weather; limit engine 12; 3 skill; 3 luck; "
       + "Sorry, engine trouble.; fly; sorry crosswinds; sorry 1.3",
   )
 
-  expect game.respond("log").lines[5..10] == [
+  expect sitting.say("log").lines[5..10] == [
     "        after flight 1 you said skill, and she believed it 72%",
     "        after flight 1 you said weather, and she threw it all out",
     "        after flight 1 you said sorry",
     "        after flight 1 you said engine limit 10, and she believed it 73%",
     "        after flight 1 you said engine limit 12, and she threw both out",
   ]
-  expect game.say(["log"]).contains("threw it all out after flight 2 you said sorry 2.1 Navigation")
-  expect game.say(["why trust"]).ends_with(
-    "now 61. It can't go above 100 or below 0. "
-      + "+2 Of 1.1, after flight 1, you said skill, which her evidence backed. "
-      + "-15 Of 1.1, after flight 1, you said weather, having said skill. "
-      + "+10 Of 1.1, after flight 1, you said sorry. "
-      + "+2 Of 1.1, after flight 1, you said engine limit 10, which her evidence backed. "
-      + "-15 Of 1.1, after flight 1, you said engine limit 12, having said 10. "
-      + "+2 Of 1.3, after flight 1, you said skill, which her evidence backed. "
-      + "-15 Of 1.3, after flight 1, you said luck, having said skill. "
-      + "+10 Of 1.3, after flight 2, you said sorry."
-  )
+  expect sitting.say("log")
+    .prose()
+    .contains("threw it all out after flight 2 you said sorry 2.1 Navigation")
+  expect sitting.say("why trust")
+    .prose()
+    .ends_with(
+      "now 61. It can't go above 100 or below 0. "
+        + "+2 Of 1.1, after flight 1, you said skill, which her evidence backed. "
+        + "-15 Of 1.1, after flight 1, you said weather, having said skill. "
+        + "+10 Of 1.1, after flight 1, you said sorry. "
+        + "+2 Of 1.1, after flight 1, you said engine limit 10, which her evidence backed. "
+        + "-15 Of 1.1, after flight 1, you said engine limit 12, having said 10. "
+        + "+2 Of 1.3, after flight 1, you said skill, which her evidence backed. "
+        + "-15 Of 1.3, after flight 1, you said luck, having said skill. "
+        + "+10 Of 1.3, after flight 2, you said sorry."
+    )
   question = each("engine", "ice", "skill", "luck", "storms", "drilling")
-  expect not game.say(["why {question}"]).contains("sorry")
+  expect not sitting.say("why {question}").prose().contains("sorry")
 }
 
 // In season 0 this leaves her trust at 93, after flight 6.
@@ -659,36 +694,44 @@ const slip_lived_down = "fly; {slip}; fly; 3 skill; fly; fly; {praise}; fly; {pr
   + "fly; 1 skill; 2 effort; 3 skill; fly; {praise}"
 
 test "an apology on the last evening earns what room is left, and 'why trust' says how much" {
-  var game = after(0, slip_lived_down + "; fly".repeat(9))
-  expect game.say(["sorry 1.1"]).ends_with("[She trusts you a little more.]")
-  trust = game.say(["why trust"])
+  var sitting = Sitting(0, slip_lived_down + "; fly".repeat(9))
+  expect sitting.say("sorry 1.1").prose().ends_with("[She trusts you a little more.]")
+  trust = sitting.say("why trust").prose()
   expect trust.contains("is now 100.")
   expect trust.contains("having said skill. +7 Of 1.1, after flight 12, you said sorry. +2 Of 2.3")
 }
 
 test "a postscript owns an apology for its own moment, and a letter that's written stays so" {
-  var game = after(1, "fly; 2 skill; 2 luck; fly; 1 effort; 1 luck; sorry 1.2")
-  expect game.say(["fly"]).contains(
-    "P.S. The albatross put the fog at the harbour mouth down to skill, and afterward to luck. "
-      + "It can't be both. Still, it has said sorry. Type 'fly'"
-  )
-  expect game.say(["fly", "fly", "fly"]).contains(
-    "P.S. The albatross put the navigation across the Inner Firth down to effort, and afterward to luck. "
-      + "It can't be both. Do you suppose that it just says things? Type 'fly'"
-  )
+  var sitting = Sitting(1, "fly; 2 skill; 2 luck; fly; 1 effort; 1 luck; sorry 1.2")
+  expect sitting.say("fly")
+    .prose()
+    .contains(
+      "P.S. The albatross put the fog at the harbour mouth down to skill, and afterward to luck. "
+        + "It can't be both. Still, it has said sorry. Type 'fly'"
+    )
+  _ = sitting.say("fly; fly")
+  expect sitting.say("fly")
+    .prose()
+    .contains(
+      "P.S. The albatross put the navigation across the Inner Firth down to effort, and afterward to luck. "
+        + "It can't be both. Do you suppose that it just says things? Type 'fly'"
+    )
 
-  written = game.say(["letters"])
-  expect game.say(["sorry 2.1"]).contains("we all get in a muddle")
-  expect game.say(["letters"]) == written
-  expect not game.say(["fly", "fly", "fly"]).contains("P.S.")
+  written = sitting.say("letters").prose()
+  expect sitting.say("sorry 2.1").prose().contains("we all get in a muddle")
+  expect sitting.say("letters").prose() == written
+  _ = sitting.say("fly; fly")
+  expect not sitting.say("fly").prose().contains("P.S.")
 }
 
 test "an apology when she trusts the bird wholly is accepted, and earns nothing" {
-  var game = after(0, slip_lived_down)
-  for name in ["fog", "engine", "swell", "crosswind"] { _ = game.say(["limit {name} 25"]) }
-  expect game.season.mind.trust == 100
-  expect game.say(["sorry 1.1"]).ends_with(`Well, we all get in a muddle."`)
-  expect game.say(["why trust"]).contains("skill. 0 Of 1.1, after flight 6, you said sorry.")
+  var sitting = Sitting(0, slip_lived_down)
+  for name in ["fog", "engine", "swell", "crosswind"] { _ = sitting.say("limit {name} 25") }
+  expect sitting.game.season.mind.trust == 100
+  expect sitting.say("sorry 1.1").prose().ends_with(`Well, we all get in a muddle."`)
+  expect sitting.say("why trust")
+    .prose()
+    .contains("skill. 0 Of 1.1, after flight 6, you said sorry.")
 }
 
 test "errors in opposite directions don't pass for knowing herself" {
@@ -701,19 +744,19 @@ test "errors in opposite directions don't pass for knowing herself" {
     "fly; {praise}; fly",
   ]
 
-  var game = after(172, evenings.join("; "))
-  last = game.say(["fly"])
+  var sitting = Sitting(172, evenings.join("; "))
+  last = sitting.say("fly").prose()
   expect last.contains("swell 48.4 29.0 fog 0.6 25.0") and last.contains("ice 55.0 35.0")
   expect last.contains("She believes every kind thing that you ever said")
-  shown = game.say(["letters"])
+  shown = sitting.say("letters").prose()
   expect shown.count("My dear little Dot,") == 2
   expect shown.contains("after flight 10 == My dear little Dot,")
   expect shown.contains("after flight 12 == My dear little Dot,")
 }
 
 test "she's timid when she's far out both ways, and under on the whole" {
-  var game = after(9, "fly; {praise}; fly; 2 skill; 3 skill")
-  letter = game.say(["fly"])
+  var sitting = Sitting(9, "fly; {praise}; fly; 2 skill; 3 skill")
+  letter = sitting.say("fly").prose()
   expect letter.contains("after flight 2 == Dear Dot,")
   expect letter.contains("ask for the licence back") and letter.contains("Sorry to go on so.")
 }
@@ -736,49 +779,58 @@ test "her boast goes by her story of success" {
     ),
   )
 
-  var game = after(seed, script)
-  expect game.say(["fly"]).contains("Between ourselves, I believe that {boast} The older pilots")
-  expect game.say(["beliefs"]).contains("When it goes right, {creed}")
+  var sitting = Sitting(seed, script)
+  expect sitting.say("fly")
+    .prose()
+    .contains("Between ourselves, I believe that {boast} The older pilots")
+  expect sitting.say("beliefs").prose().contains("When it goes right, {creed}")
 }
 
 test "she doesn't say that she has given up the manual when she has just been drilling" {
   evening = "fly; 1 luck; 2 luck; 3 effort; "
-  var game = after(0, "{evening}{evening}fly; ".repeat(3) + evening)
-  expect game.say(["fly"]).contains("She has been up since five, drilling for swell landings.")
-  expect game.say(["1 luck", "2 luck", "3 effort", "fly"]).contains(
-    "do it. I still get up to drill, but only as one touches wood. If your number is up it's up. Fingers crossed"
-  )
+  var sitting = Sitting(0, "{evening}{evening}fly; ".repeat(3) + evening)
+  expect sitting.say("fly")
+    .prose()
+    .contains("She has been up since five, drilling for swell landings.")
+  _ = sitting.say("1 luck; 2 luck; 3 effort")
+  expect sitting.say("fly")
+    .prose()
+    .contains(
+      "do it. I still get up to drill, but only as one touches wood. If your number is up it's up. Fingers crossed"
+    )
 }
 
 const unreadable = "Nell doesn't follow. Type 'help' for what you can say."
 
 test "a dropped digit explains no moment, and apologises for none" {
-  expect transcript(1, ".2 luck") == unreadable
+  expect Sitting(1).ask(".2 luck").prose() == unreadable
 
-  var game = after(1, "fly; fly")
-  untold = game
-  expect game.say([each(".2 luck", "luck .2", ".1.2 luck", "'.2' luck")]) == unreadable
-  expect game == untold
-  expect game.say(["1. skill"]).starts_with(`You: "Navigation across the Inner Firth?`)
-  expect game.say(["1.2 luck."]).starts_with(`You: "Fog at the harbour mouth? That was luck.`)
+  var sitting = Sitting(1, "fly; fly")
+  untold = sitting
+  expect sitting.say(each(".2 luck", "luck .2", ".1.2 luck", "'.2' luck")).prose() == unreadable
+  expect sitting == untold
+  expect sitting.say("1. skill").prose().starts_with(`You: "Navigation across the Inner Firth?`)
+  expect sitting.say("1.2 luck.")
+    .prose()
+    .starts_with(`You: "Fog at the harbour mouth? That was luck.`)
 
-  _ = game.say(["2 skill", "2 luck"])
-  slighted = game
-  expect game.say(["sorry .2"]) == "After 'sorry', name one moment, as in 'sorry 1.2'."
-  expect game == slighted
-  expect game.say(["sorry 2."]).ends_with(`in a muddle." [She trusts you a little more.]`)
+  _ = sitting.say("2 skill; 2 luck")
+  slighted = sitting
+  expect sitting.say("sorry .2").prose() == "After 'sorry', name one moment, as in 'sorry 1.2'."
+  expect sitting == slighted
+  expect sitting.say("sorry 2.").prose().ends_with(`in a muddle." [She trusts you a little more.]`)
 }
 
 test "a slip and an apology can't earn trust" {
   slips = "fly; 1 skill; 1 luck; 2 skill; 2 luck; 3 skill; 3 luck"
-  var game = after(1, "{slips}; {slips}")
-  expect game.say(["sorry 3"]).ends_with(`Well, we all get in a muddle."`)
-  expect game.season.mind.trust == 0
-  expect game.say(["sorry 3"]).ends_with(`Saying it twice doesn't make it truer."`)
+  var sitting = Sitting(1, "{slips}; {slips}")
+  expect sitting.say("sorry 3").prose().ends_with(`Well, we all get in a muddle."`)
+  expect sitting.game.season.mind.trust == 0
+  expect sitting.say("sorry 3").prose().ends_with(`Saying it twice doesn't make it truer."`)
 
-  _ = game.say(["sorry 2", "fly", "fly", "1 effort", "1 weather"])
-  expect game.say(["sorry 1"]).ends_with("[She trusts you a little more.]")
-  trust = game.say(["why trust"])
+  _ = sitting.say("sorry 2; fly; fly; 1 effort; 1 weather")
+  expect sitting.say("sorry 1").prose().ends_with("[She trusts you a little more.]")
+  trust = sitting.say("why trust").prose()
   expect trust.contains("and is now 6.")
   expect trust.ends_with(
     "+10 Of 2.2, after flight 2, you said sorry. "
@@ -792,11 +844,15 @@ test "a slip and an apology can't earn trust" {
 }
 
 test "a letter doesn't credit the bird with a remark that she believed 0%" {
-  var game = after(
+  var sitting = Sitting(
     774,
     "fly; 1 skill; 3 skill; fly; fly; fly; fly; 2 effort; 2 skill; 1.1 luck; 1.3 luck; fly; fly; fly",
   )
 
-  expect game.say(["log"]).contains("after flight 4 you said skill, and she believed it 0%")
-  expect game.say(["fly"]).contains("It was my own two hands. The albatross said nothing about it.")
+  expect sitting.say("log")
+    .prose()
+    .contains("after flight 4 you said skill, and she believed it 0%")
+  expect sitting.say("fly")
+    .prose()
+    .contains("It was my own two hands. The albatross said nothing about it.")
 }

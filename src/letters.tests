@@ -86,7 +86,7 @@ test "she only says that she learned a view from a remark that could have taught
 
 test "each letter that's printed is true to her flights, her beliefs and who she has become" {
   sitting = evenings(each(Coach.all), each(sample_seeds))[each(2, 4, 6, 8, 10, 12)]
-  (season, prose) = (sitting.twin, sitting.ask("fly").prose())
+  (season, prose) = (sitting.game.season, sitting.ask("fly").prose())
   (mind, voice) = (season.mind, portrait.of(season))
   expect prose.contains(
     "== A letter home, after flight {season.flights.size} == {voices.salutation(voice)}"

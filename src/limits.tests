@@ -158,9 +158,9 @@ fn Told.words(self) -> Text {
 }
 
 fn Model.fly(edit self, edit sitting: Sitting) {
-  (first, trust) = (sitting.twin.mind.memories.size, sitting.twin.mind.trust)
+  (first, trust) = (sitting.game.season.mind.memories.size, sitting.game.season.mind.trust)
   report = sitting.fly().rows
-  (memories, flights) = (sitting.twin.mind.memories, sitting.twin.flights)
+  (memories, flights) = (sitting.game.season.mind.memories, sitting.game.season.flights)
   var boasts = List<Text>()
   for offset, event in flights[flights.size - 1].events {
     (memory, leg, day) = (memories[first + offset], event.leg, event.conditions)
@@ -184,7 +184,7 @@ fn Model.fly(edit self, edit sitting: Sitting) {
   }
 
   expect report.filter(row => row.contains("my limit")) == boasts
-  expect sitting.twin.mind.trust == trust
+  expect sitting.game.season.mind.trust == trust
 }
 
 fn Model.limit(edit self, edit sitting: Sitting, situation: Situation, level: Level) {
@@ -195,7 +195,7 @@ fn Model.limit(edit self, edit sitting: Sitting, situation: Situation, level: Le
     return
   }
 
-  (before, evening) = (sitting.twin.mind, sitting.twin.flights.size)
+  (before, evening) = (sitting.game.season.mind, sitting.game.season.flights.size)
   _ = sitting.limit(situation, level)
   said = "you said {situation.name} limit {level}"
   (earned, why): (Int, Text) = if ground.heard == :nothing {
@@ -217,18 +217,18 @@ fn Model.limit(edit self, edit sitting: Sitting, situation: Situation, level: Le
     ground.heard = :two
     (-15, having_said)
   } else {
-    expect sitting.twin.mind == before
+    expect sitting.game.season.mind == before
     return
   }
 
   change = (before.trust + earned).clamp(0, 100) - before.trust
-  expect sitting.twin.mind.trust == before.trust + change
+  expect sitting.game.season.mind.trust == before.trust + change
   sign = if change > 0 { "+" } else { "" }
   @trust_rows.push((moment, "{sign}{change} Of {moment}, after flight {evening}, {said}, {why}."))
 }
 
 fn Model.check_confidence(self, sitting: Sitting) {
-  (memories, beliefs) = (sitting.twin.mind.memories, sitting.ask("beliefs").rows)
+  (memories, beliefs) = (sitting.game.season.mind.memories, sitting.ask("beliefs").rows)
   for at, situation in Situation.all {
     confidence = @confidence(memories, situation)
     expect read_tenths(beliefs[at + 1].words().list()[1]) == confidence
@@ -253,7 +253,7 @@ fn in_order(memories: [Memory], rows: [(MomentId, Text)]) -> List<Text> {
 }
 
 fn Model.check_records(self, sitting: Sitting) {
-  mind = sitting.twin.mind
+  mind = sitting.game.season.mind
   expect sitting.ask("log").rows.filter(row => row.contains("limit"))
     == in_order(mind.memories, @log)
   prose = sitting.ask("why trust").prose()
@@ -267,9 +267,12 @@ fn Model.check_records(self, sitting: Sitting) {
 
 fn Model.check_letter(self, sitting: Sitting) {
   var expected: Text? = none
-  for memory in sitting.twin.mind.memories {
+  for memory in sitting.game.season.mind.memories {
     told = @grounds[Int(memory.leg.situation)].stands else continue
-    if told.moment != memory.id or memory.id.flight < sitting.twin.flights.size - 1 { continue }
+    if told.moment != memory.id or memory.id.flight < sitting.game.season.flights.size - 1 {
+      continue
+    }
+
     view = if told.belief >= 60 { "I try to remember it." } else { "What does a bird know?" }
     expected = "{told.level} with {told.situation.noun}, and no more. {view}"
   }
@@ -285,14 +288,14 @@ fn Model.check_letter(self, sitting: Sitting) {
 data Telling { situation: Situation, level: Level }
 
 fn play_beside_model(coach: Coach, seed: Int, evenings: [List<Telling>]) -> Model {
-  var sitting = Sitting.new(seed), model = Model {}
+  var sitting = Sitting(seed), model = Model {}
   for tellings in evenings {
     model.fly(edit sitting)
     sitting.debrief(coach)
     for telling in tellings { model.limit(edit sitting, telling.situation, telling.level) }
     model.check_confidence(sitting)
     model.check_records(sitting)
-    if sitting.twin.flights.size % 2 == 0 { model.check_letter(sitting) }
+    if sitting.game.season.flights.size % 2 == 0 { model.check_letter(sitting) }
   }
 
   model

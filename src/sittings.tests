@@ -1,5 +1,4 @@
-// Plays the game by typing, beside a twin season that's told the same things directly. A test can
-// then set what's printed beside what's so.
+// The one way that tests type at the game. A script is its lines, separated by semicolons.
 import random
 import ./coaches { Coach }
 import ./evidence { Cause }
@@ -15,59 +14,76 @@ pub data Screen {
 // All of it, with its wrapping undone.
 pub fn Screen.prose(self) -> Text { @rows.join(" ") }
 
-pub type Sitting { game: Game, pub readonly twin: Season }
+pub type Sitting { pub readonly game: Game }
 
-pub fn Sitting.new(seed: Int) -> Sitting {
-  Sitting { game: Game.new(seed), twin: Season.new(seed) }
+// A new game, with the script already typed.
+pub fn Sitting.new(seed: Int, script: Str = "") -> Sitting {
+  var sitting = Sitting { game: Game.new(seed) }
+  expect sitting.game.season == Season.new(seed)
+  _ = sitting.say(script)
+  sitting
 }
 
-// The answer to a line, which is then forgotten.
-pub fn Sitting.ask(self, line: Str) -> Screen {
-  var game = copy @game
-  screen(game.respond(line).lines)
-}
-
-fn screen(lines: [Text]) -> Screen {
+// Types the script, and returns all that's printed in answer.
+pub fn Sitting.say(edit self, script: Str) -> Screen {
+  var lines = List<Text>()
+  for line in script.split(';') { lines.extend(@game.respond(line).lines) }
   Screen {
     lines,
     rows: lines.filter(line => not line.is_blank()).map(line => line.words().list().join(" ")),
   }
 }
 
-// Returns the report of the next flight.
+// The same, but the game then forgets it.
+pub fn Sitting.ask(self, script: Str) -> Screen {
+  var trial = copy self
+  trial.say(script)
+}
+
+// Types the script, and checks that it does just what `directly` does to a twin of the season.
+fn Sitting.say_beside(edit self, script: Str, directly: fn(edit Season)) -> Screen {
+  var twin = copy @game.season
+  directly(edit twin)
+  screen = @say(script)
+  expect @game.season == twin
+  screen
+}
+
+// Returns the report of the next flight. After every second one, her letter has to be still unsent.
 pub fn Sitting.fly(edit self) -> Screen {
-  flown = @twin.flights.size
-  if flown > 0 and flown % 2 == 0 { _ = @game.respond("fly") }  // This is her letter.
-  _ = @twin.fly()
-  screen(@game.respond("fly").lines)
+  flown = @game.season.flights.size
+  if flown > 0 and flown % 2 == 0 {
+    _ = @say_beside("fly", (edit _twin) => {})
+  }
+
+  @say_beside("fly", (edit twin) => { _ = twin.fly() })
 }
 
 pub fn Sitting.explain(edit self, at: Size, cause: Cause) -> Screen {
-  _ = @twin.explain(at, cause)
-  screen(@game.respond("{@twin.mind.memories[at].id} {cause.name}").lines)
+  id = @game.season.mind.memories[at].id
+  @say_beside("{id} {cause.name}", (edit twin) => { _ = twin.explain(at, cause) })
 }
 
 pub fn Sitting.limit(edit self, situation: Situation, level: Level) -> Screen {
-  _ = @twin.limit(situation, level)
-  screen(@game.respond("limit {situation.noun} {level}").lines)
+  @say_beside("limit {situation.noun} {level}", (edit twin) => { _ = twin.limit(situation, level) })
 }
 
 pub fn Sitting.apologise(edit self, at: Size) -> Screen {
-  _ = @twin.apologise(at)
-  screen(@game.respond("sorry {@twin.mind.memories[at].id}").lines)
+  id = @game.season.mind.memories[at].id
+  @say_beside("sorry {id}", (edit twin) => { _ = twin.apologise(at) })
 }
 
 // The coach explains the latest flight. If the seed is odd, it also has second thoughts about some
 // moment, which may repeat, add to or contradict what it said.
 pub fn Sitting.debrief(edit self, coach: Coach) {
-  (evening, count) = (@twin.flights.size, @twin.mind.memories.size)
-  for at in count - @twin.flights[evening - 1].events.size..count {
-    cause = coach.explanation(@twin, @twin.mind.memories[at]) else continue
+  (evening, count) = (@game.season.flights.size, @game.season.mind.memories.size)
+  for at in count - @game.season.flights[evening - 1].events.size..count {
+    cause = coach.explanation(@game.season, @game.season.mind.memories[at]) else continue
     _ = @explain(at, cause)
   }
 
-  if @twin.seed % 2 == 1 {
-    var rng = random.stream(@twin.seed, 100 + evening)
+  if @game.season.seed % 2 == 1 {
+    var rng = random.stream(@game.season.seed, 100 + evening)
     _ = @explain(rng.below(count), Cause.all[rng.below(4)])
   }
 }
@@ -77,9 +93,9 @@ pub const sample_seeds: List<Int> = [2, 3, 4, 7]
 
 // The sitting as it stands before the first flight, and at the end of each evening's talk.
 pub fn evenings(coach: Coach, seed: Int) -> List<Sitting> {
-  var sitting = Sitting.new(seed)
+  var sitting = Sitting(seed)
   var all: List<Sitting> = [sitting]
-  while not sitting.twin.is_over() {
+  while not sitting.game.season.is_over() {
     _ = sitting.fly()
     sitting.debrief(coach)
     all.push(sitting)
