@@ -267,7 +267,7 @@ test "'why trust' lists every remark, and its figures add up" {
     }
 
     expect rows[2..].map(row => "{row.trim_prefix("+")}") == said
-    expect 80 + rows[2..].sum(row => row.cut(' ').0.to_int() else panic("no figure")) == mind.trust
+    expect rows[2..] == sitting.trust_entries()
   }
 }
 

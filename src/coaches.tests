@@ -42,13 +42,21 @@ fn mentors_explanation(season: Season, memory: Memory) -> Cause? {
   preferences.first_where(cause => memory.evidence.judge(cause).fit != :against)
 }
 
-pub fn Coach.fly_and_debrief(self, edit season: Season) {
-  first = season.mind.memories.size
-  _ = season.fly()
-  for at in first..season.mind.memories.size {
+// The position in her memory of the first moment of her latest flight.
+pub fn start_of_latest_flight(season: Season) -> Size {
+  season.mind.memories.size - season.flights[season.flights.size - 1].events.size
+}
+
+pub fn Coach.debrief(self, edit season: Season) {
+  for at in start_of_latest_flight(season)..season.mind.memories.size {
     cause = @explanation(season, season.mind.memories[at]) else continue
     _ = season.explain(at, cause)
   }
+}
+
+pub fn Coach.fly_and_debrief(self, edit season: Season) {
+  _ = season.fly()
+  @debrief(edit season)
 }
 
 pub fn Coach.play(self, seed: Int) -> Season {

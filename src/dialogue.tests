@@ -1,11 +1,5 @@
 import ./evidence { Evidence, Percent }
-import ./memory { MomentId }
-import ./world { Leg }
-
-fn remembered(evidence: Evidence, first_thought: Cause) -> Memory {
-  leg = Leg { situation: :fog, difficulty: 20, place: "in the Narrows" }
-  Memory.new(MomentId { flight: 1, number: 1 }, leg, evidence, 100, first_thought)
-}
+import ./helpers { remembered }
 
 test "she gives her evidence, and agrees only if she's convinced" {
   evidence = Evidence {

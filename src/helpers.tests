@@ -1,10 +1,16 @@
 // Ways for tests to give her a past.
-import ./evidence { Cause }
+import ./evidence { Cause, Evidence }
 import ./flying { Event, Outcome }
-import ./memory { LimitResponse, MomentId }
+import ./memory { LimitResponse, Memory, MomentId }
 import ./mind { Mind }
 import ./sky { Conditions, Weather }
 import ./world { Leg, Level, Situation }
+
+// An everyday moment in fog, of which nothing has been said.
+pub fn remembered(evidence: Evidence, first_thought: Cause) -> Memory {
+  leg = Leg { situation: :fog, difficulty: 20, place: "in the Narrows" }
+  Memory.new(MomentId { flight: 1, number: 1 }, leg, evidence, 100, first_thought)
+}
 
 // She lives through one more moment, as a flight of its own.
 pub fn live(edit mind: Mind, situation: Situation, outcome: Outcome, weather: Weather = :ordinary) {

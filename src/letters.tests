@@ -1,15 +1,27 @@
-import ./coaches { Coach }
+import ./coaches { Coach, start_of_latest_flight }
 import ./helpers { explain_latest, live, tell_limit }
 import ./sittings { evenings, sample_seeds }
 
-fn correspondence(coach: Coach, seed: Int) -> List<Letter> {
-  var season = Season.new(seed), sent = List<Letter>()
+// Her letters, and the season as it stood when she wrote each of them.
+data Post { sent: List<Letter> = [], seasons: List<Season> = [] }
+
+// Flies a whole season, with `talk` after each landing, and posts each letter when it's due.
+fn post_of(seed: Int, talk: fn(edit Season)) -> Post {
+  var season = Season.new(seed), post = Post {}
   while not season.is_over() {
-    coach.fly_and_debrief(edit season)
-    if is_due(season, sent) { sent.push(write(season, sent)) }
+    _ = season.fly()
+    talk(edit season)
+    if is_due(season, post.sent) {
+      post.sent.push(write(season, post.sent))
+      post.seasons.push(season)
+    }
   }
 
-  sent
+  post
+}
+
+fn correspondence(coach: Coach, seed: Int) -> List<Letter> {
+  post_of(seed, (edit season) => coach.debrief(edit season)).sent
 }
 
 fn all_text(sent: [Letter]) -> Text { sent.map(letter => letter.paragraphs.join(" ")).join(" ") }
@@ -146,22 +158,17 @@ test "she says where her account of a moment came from" {
 }
 
 test "each letter complains of one more contradiction, while there are any" {
-  var season = Season.new(7), sent = List<Letter>()
-  while not season.is_over() {
-    _ = season.fly()
-    if season.flights.size == 2 {
-      for at in 0..4 {
-        for cause in [Cause.skill, Cause.luck] { _ = season.explain(at, cause) }
-      }
+  post = post_of(7, (edit season) => {
+    if season.flights.size != 2 { return }
+    for at in 0..4 {
+      for cause in [Cause.skill, Cause.luck] { _ = season.explain(at, cause) }
     }
+  })
 
-    if is_due(season, sent) { sent.push(write(season, sent)) }
-  }
-
-  for at, letter in sent {
+  for at, letter in post.sent {
     expect (letter.postscript is not none) == (at < 4)
     if letter.postscript is some(text) {
-      expect text.contains(season.mind.memories[at].leg.phrase())
+      expect text.contains(post.seasons[at].mind.memories[at].leg.phrase())
     }
   }
 }
@@ -186,19 +193,18 @@ type Footing = story(Cause) | mornings(first: Bool, second: Bool)
 // Sets each confession beside what's so as she writes it. The bird gives the first moment of every
 // flight the first of these causes, and so on, and only speaks of successes unless it's `frank`.
 fn check_confessions(seed: Int, causes: [Cause; 3], is_frank: Bool) -> List<Footing> {
-  var season = Season.new(seed), sent = List<Letter>(), met = List<Footing>()
-  while not season.is_over() {
-    first = season.mind.memories.size
-    _ = season.fly()
+  post = post_of(seed, (edit season) => {
+    first = start_of_latest_flight(season)
     for at in first..season.mind.memories.size {
       if is_frank or season.mind.memories[at].went_well() {
         _ = season.explain(at, causes[at - first])
       }
     }
+  })
 
-    if not is_due(season, sent) { continue }
-    letter = write(season, sent)
-    heart = letter.paragraphs[3]
+  var met = List<Footing>()
+  for at, season in post.seasons {
+    heart = post.sent[at].paragraphs[3]
     if heart.cut_text("I believe that ").1 is some(belief) {
       story = season.mind.story(true)
       expect belief.starts_with(match story {
@@ -222,8 +228,6 @@ fn check_confessions(seed: Int, causes: [Cause; 3], is_frank: Bool) -> List<Foot
 
       met.push(:mornings(drilled[0], drilled[1]))
     }
-
-    sent.push(letter)
   }
 
   met

@@ -256,13 +256,8 @@ fn Model.check_records(self, sitting: Sitting) {
   mind = sitting.game.season.mind
   expect sitting.ask("log").rows.filter(row => row.contains("limit"))
     == in_order(mind.memories, @log)
-  prose = sitting.ask("why trust").prose()
-  entries = prose.trim_suffix(".")
-    .split_text(". ")
-    .filter(entry => entry.contains(" Of "))
-    .map(entry => "{entry}.")
-  expect entries.filter(entry => entry.contains("limit")) == in_order(mind.memories, @trust_rows)
-  expect 80 + entries.sum(entry => entry.cut(' ').0.to_int() else panic("no figure")) == mind.trust
+  expect sitting.trust_entries().filter(entry => entry.contains("limit"))
+    == in_order(mind.memories, @trust_rows)
 }
 
 fn Model.check_letter(self, sitting: Sitting) {

@@ -1,7 +1,4 @@
-fn remembered(evidence: Evidence, first_thought: Cause) -> Memory {
-  leg = Leg { situation: :fog, difficulty: 20, place: "in the Narrows" }
-  Memory.new(MomentId { flight: 1, number: 1 }, leg, evidence, 100, first_thought)
-}
+import ./helpers { remembered }
 
 test "praise that the evidence backs replaces her own account" {
   var memory = remembered(Evidence { outcome: :clean, weather: :foul }, :luck)

@@ -1,6 +1,6 @@
 // The one way that tests type at the game. A script is its lines, separated by semicolons.
 import random
-import ./coaches { Coach }
+import ./coaches { Coach, start_of_latest_flight }
 import ./evidence { Cause }
 import ./game { Game }
 import ./season { Season }
@@ -77,7 +77,7 @@ pub fn Sitting.apologise(edit self, at: Size) -> Screen {
 // moment, which may repeat, add to or contradict what it said.
 pub fn Sitting.debrief(edit self, coach: Coach) {
   (evening, count) = (@game.season.flights.size, @game.season.mind.memories.size)
-  for at in count - @game.season.flights[evening - 1].events.size..count {
+  for at in start_of_latest_flight(@game.season)..count {
     cause = coach.explanation(@game.season, @game.season.mind.memories[at]) else continue
     _ = @explain(at, cause)
   }
@@ -86,6 +86,18 @@ pub fn Sitting.debrief(edit self, coach: Coach) {
     var rng = random.stream(@game.season.seed, 100 + evening)
     _ = @explain(rng.below(count), Cause.all[rng.below(4)])
   }
+}
+
+// The entries of `why trust`. Their figures have to add up to her trust, and to what the page says.
+pub fn Sitting.trust_entries(self) -> List<Text> {
+  prose = @ask("why trust").prose()
+  entries = prose.split_text(". ")
+    .filter(sentence => sentence.contains(" Of "))
+    .map(entry => "{entry.trim_suffix(".")}.")
+  total = 80 + entries.sum(entry => entry.cut(' ').0.to_int() else panic("no figure"))
+  expect total == @game.season.mind.trust
+  expect prose.contains("Her trust began at 80, and is now {total}.")
+  entries
 }
 
 // The first two pilots start well, and the others badly.
