@@ -2,7 +2,7 @@
 import ./coaches { Coach }
 import ./dialogue
 import ./flying { Event }
-import ./sittings { Sitting, evenings, read_tenths, sample_seeds }
+import ./sittings { Sitting, evenings, read_tenths, sample_seeds, two_limits }
 import ./world { Situation }
 
 fn an_evening() -> Sitting {
@@ -58,6 +58,16 @@ test "a report tells the flight that was flown" {
     expect telling.ends_with("[{memory.first_thought.name}")
     rest = after
   }
+}
+
+test "the report says when she outgrows a limit, but not when kind weather did it" {
+  var sitting = Sitting(1, two_limits)
+  report = sitting.say("fly").prose()
+  expect report.contains("1. Engine over the kelp beds: cleanly flown. The air is dry")
+  expect report.count("So much for my limit.") == 1
+  expect report.contains(
+    `[skill] Nell: "You said 12, and that was 13. So much for my limit." The mail is on time.`
+  )
 }
 
 test "the note under her answer gives just what the remark changed" {

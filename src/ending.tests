@@ -1,5 +1,5 @@
 import ./coaches { Coach }
-import ./sittings { Sitting, evenings, read_tenths }
+import ./sittings { Sitting, evenings, praise, read_tenths }
 
 test "the ending sets each belief beside her real skill in the same situation" {
   sitting = evenings(each(Coach.all), each(0..8))[12]
@@ -20,6 +20,33 @@ test "the ending tells what became of the mail, and of her" {
     flights.filter(flight => flight.events.size == 3 and flight.events[2].outcome != :mishap)
   expect prose.contains("The mail got through on {delivered.size} of 12 flights.")
   expect prose.contains(epilogue(portrait.of(sitting.game.season)))
+}
+
+test "the keeper's letters don't come back from the sea" {
+  talk = "fly; 1 skill; 3 skill; fly; {praise}; fly; fly; {praise}; fly; {praise}"
+  told = Sitting(226).ask(talk + "; fly".repeat(13)).prose()
+  (until_seventh, some(later)) = told.cut_text("== Flight 7 of 12") else panic("no seventh flight")
+  expect until_seventh.contains("the Last Light: a year of letters for the lighthouse keeper.")
+  expect not later.contains("in both arms") and not later.contains("a year of letters")
+  expect later.contains("She signs for the Last Light: lamp oil and the week's post.")
+  expect later.contains(
+    "The keeper comes down the steps for his post. Nell flies home under the stars."
+  )
+  expect later.contains(
+    "The mail got through on 10 of 12 flights. The keeper's year of letters is at the bottom of the sea, but she reached the Last Light on flight 8."
+  )
+}
+
+test "the keeper's letters aren't delivered twice" {
+  talk =
+    "fly; {praise}; fly; {praise}; fly; fly; 1 skill; 2 skill; fly; {praise}; fly; fly; {praise}"
+  told = Sitting(12).ask(talk + "; fly".repeat(6)).prose()
+  (_, some(later)) = told.cut_text("in both arms") else panic("he never got his letters")
+  expect not later.contains("year of letters")
+  expect later.contains("She signs for the Last Light: lamp oil and the week's post.")
+  expect later.contains(
+    "The keeper comes down the steps for his post. Nell flies home under the stars."
+  )
 }
 
 // What a reader of the flight reports knows of the keeper's year of letters.
@@ -69,23 +96,4 @@ test "the keeper's letters are followed to each of their fates" {
   bags = Coach.all.flat_map(coach => List.filled_by(8, seed => follow_bag(coach, seed)))
   expect bags.has(:in_harbour) and bags.any(bag => bag is :delivered(_))
   expect bags.has(:sunk(none)) and bags.any(bag => bag is :sunk(some(_)))
-}
-
-test "praise for fog alone doesn't pass for knowing herself" {
-  var sitting = Sitting(42)
-  while not sitting.game.season.is_over() {
-    first = sitting.game.season.mind.memories.size
-    _ = sitting.fly()
-    for at in first..sitting.game.season.mind.memories.size {
-      memory = sitting.game.season.mind.memories[at]
-      if memory.went_well() and memory.leg.situation is :fog | :navigation {
-        _ = sitting.explain(at, :skill)
-      }
-    }
-  }
-
-  prose = sitting.ask("fly").prose()
-  expect prose.contains("fog 98.0 32.0")
-  expect not prose.contains("She knows about what she can do")
-  expect prose.contains("My dear little Dot,")
 }

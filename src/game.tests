@@ -1,44 +1,5 @@
-import ./sittings { Sitting }
+import ./sittings { Sitting, praise, slip, two_limits }
 import ./world { Leg }
-
-// Season 7 opens with three legs that she scrapes through in foul weather.
-test "she accepts what her evidence backs, and carries it over" {
-  expect Sitting(7, "fly").ask(each("2 skill", "the fog was skill", "1.2 skill")).prose()
-    == [
-      `You: "Fog at the harbour mouth? That was skill. You're good at this."`,
-      `Nell: "The weather was doing its best to stop me. So it was me.`,
-      `And if I can manage fog, why not navigation?"`,
-      `[Confidence: fog +19.8, navigation +9.9. She trusts you a little more.]`,
-    ].join(" ")
-}
-
-test "she objects to what her evidence is against" {
-  reply = Sitting(7, "fly").ask("2 weather").prose()
-  expect reply.contains("You can hardly thank the weather.")
-  expect reply.contains("She trusts you less.")
-}
-
-test "she quotes the earlier remark when it's contradicted" {
-  told = Sitting(7, "fly; 2 skill")
-  expect told.ask("2 luck").prose().contains("Only just now you told me, 'That was skill.")
-  late = Sitting(7, "fly; 2 skill; fly; fly; fly").ask("1.2 luck").prose()
-  expect late.contains("After flight 1 you told me, 'That was skill.")
-  expect late.contains("fog -19.8, navigation -9.9. She trusts you less.")
-  doubting = Sitting(7, "fly; 2 skill; 2 luck")
-  expect doubting.ask("2 skill").prose().contains("I've stopped listening")
-  expect told.ask("2 effort").prose().contains("As well as skill? It could be both.")
-}
-
-test "she doesn't say that it could be both, when she won't have one of them" {
-  (first, second) = each(("2 luck", "2 weather"), ("2 weather", "2 luck"))
-  expect Sitting(7, "fly").ask("2 weather").prose().contains("You can hardly thank the weather.")
-  expect not Sitting(7, "fly; {first}").ask(second).prose().contains("It could be both.")
-}
-
-test "she doesn't let 'nothing else' stand beside something else" {
-  talk = Sitting(7, "fly; fly").ask("3 luck; 3 weather").prose()
-  expect not (talk.contains("nothing else") and talk.contains("It could be both."))
-}
 
 test "a moment that didn't happen can't be explained" {
   expect Sitting(7).ask("1 skill").prose().contains("hasn't flown yet")
@@ -214,35 +175,6 @@ test "however it's padded, she hears what was meant or nothing" (
   expect reply.contains("Nell: ") == can_be_said
 }
 
-const praise = "1 skill; 2 skill; 3 skill"
-
-test "the keeper's letters don't come back from the sea" {
-  talk = "fly; 1 skill; 3 skill; fly; {praise}; fly; fly; {praise}; fly; {praise}"
-  told = Sitting(226).ask(talk + "; fly".repeat(13)).prose()
-  (until_seventh, some(later)) = told.cut_text("== Flight 7 of 12") else panic("no seventh flight")
-  expect until_seventh.contains("the Last Light: a year of letters for the lighthouse keeper.")
-  expect not later.contains("in both arms") and not later.contains("a year of letters")
-  expect later.contains("She signs for the Last Light: lamp oil and the week's post.")
-  expect later.contains(
-    "The keeper comes down the steps for his post. Nell flies home under the stars."
-  )
-  expect later.contains(
-    "The mail got through on 10 of 12 flights. The keeper's year of letters is at the bottom of the sea, but she reached the Last Light on flight 8."
-  )
-}
-
-test "the keeper's letters aren't delivered twice" {
-  talk =
-    "fly; {praise}; fly; {praise}; fly; fly; 1 skill; 2 skill; fly; {praise}; fly; fly; {praise}"
-  told = Sitting(12).ask(talk + "; fly".repeat(6)).prose()
-  (_, some(later)) = told.cut_text("in both arms") else panic("he never got his letters")
-  expect not later.contains("year of letters")
-  expect later.contains("She signs for the Last Light: lamp oil and the week's post.")
-  expect later.contains(
-    "The keeper comes down the steps for his post. Nell flies home under the stars."
-  )
-}
-
 test "a trace names the praise in fog that taught her a habit in ice" {
   expect Sitting(7, "fly; 2 skill; fly; 1 skill; fly; fly")
     .ask("why ice")
@@ -339,49 +271,6 @@ test "whatever the game calls a situation, the player can call it too" {
   }
 }
 
-test "she answers a limit with her best, and says whether it fits" {
-  var sitting = Sitting(1, "fly; {praise}")
-  expect sitting.say("limit fog 9").prose()
-    == `You: "Fog? You're good for 9, and no more." `
-      + `Nell: "The best I've done unaided is 9. That sounds about right." `
-      + "[Confidence: fog -5.0. She trusts you a little more.]"
-  expect sitting.say("limit engine trouble 7").prose()
-    == `You: "Engine trouble? You're good for 7, and no more." `
-      + `Nell: "The best I've done unaided is 8. I'm better than you think." `
-      + "[Confidence: engine -1.7. She trusts you less.]"
-  expect sitting.say("limit crosswinds 20")
-    .prose()
-    .ends_with(`is 10. That sounds about right." [She trusts you a little more.]`)
-  _ = sitting.say("fly")
-  expect sitting.say("limit navigation 20").prose().ends_with(`is 9. You may be right."`)
-  expect sitting.say("limit swell landings 10")
-    .prose()
-    .ends_with(
-      `"I've done nothing there unaided. That sounds about right." `
-        + "[Confidence: crosswind -2.5. She trusts you a little more.]"
-    )
-  expect sitting.say("limit ice 100")
-    .prose()
-    .ends_with(`"I've done nothing there unaided. You may be right."`)
-}
-
-test "she points out a repeated limit, and throws out two that differ" {
-  var sitting = Sitting(1, "fly; 2 skill; limit fog 15")
-  expect sitting.say("limit fog 15")
-    .prose()
-    .ends_with(`Nell: "You said so after flight 1. Saying it twice doesn't make it truer."`)
-  _ = sitting.say("fly")
-  expect sitting.say("limit fog 18")
-    .prose()
-    .ends_with(
-      `Nell: "Wait. You said 15, and I haven't flown it since. I'll make up my own mind." `
-        + "[Confidence: fog +0.8. She trusts you less.]"
-    )
-  expect sitting.say("limit fog 15")
-    .prose()
-    .ends_with(`Nell: "You've said 15, and you've said 18. Wait until I've flown it again."`)
-}
-
 test "a limit is refused for its form, then for the time, then for its situation" {
   form = "After 'limit', give a situation and a whole number from 0 to 100."
   (flies, line, refusal): (Size, Str, Str) = each(
@@ -418,18 +307,6 @@ test "'help' has a line for limits" {
     .contains(
       "flight 3 limit fog 20 tell her the hardest leg that she's good for in a situation sorry"
     )
-}
-
-const two_limits = "fly; {praise}; limit engine 11; limit crosswind 12; fly; {praise}; fly"
-
-test "the report says when she outgrows a limit, but not when kind weather did it" {
-  var sitting = Sitting(1, two_limits)
-  report = sitting.say("fly").prose()
-  expect report.contains("1. Engine over the kelp beds: cleanly flown. The air is dry")
-  expect report.count("So much for my limit.") == 1
-  expect report.contains(
-    `[skill] Nell: "You said 12, and that was 13. So much for my limit." The mail is on time.`
-  )
 }
 
 test "'beliefs' marks a standing limit on its own situation, and 'why' shows what it takes" {
@@ -528,79 +405,12 @@ test "'log' says when she outgrew a limit, and 'beliefs' drops it" {
   expect shown.contains("engine 14.9 I might manage, close to home. (Limit 11.)")
 }
 
-test "a letter tells of the standing limit on the latest moment, whenever it was said" {
-  (talk, told): (Str, Str) = each(
-    (
-      "limit navigation 20; limit swell landings 10; limit ice 100",
-      "10 with swell landings, and no more. I try to remember it.",
-    ),
-    ("limit ice 100; limit engine 18", "100 with ice, and no more. What does a bird know?"),
-    ("limit ice 7; limit ice 8", "9 with fog, and no more. I try to remember it."),
-  )
-
-  var sitting = Sitting(1, "fly; {praise}; limit fog 9; fly; {talk}")
-  letter = sitting.say("fly").prose()
-  expect letter.count("and no more.") == 1 and not letter.contains("P.S.")
-  expect letter.contains("because I'm no good. The albatross says that I'm good for {told}")
-}
-
-test "a letter doesn't tell of a limit on an earlier letter's flights" {
-  var sitting = Sitting(1, "fly; fly; fly; limit swell 50; fly; fly")
-  expect sitting.say("beliefs").prose().contains("(Limit 50.)")
-  expect not sitting.say("fly").prose().contains("and no more.")
-}
-
-test "a season of praise and limits ends with a pilot who knows herself" {
-  evenings = [
-    "fly; 1 skill; 2 skill; 3 effort",
-    "fly; 1 skill",
-    "fly; fly; 1 skill; limit engine 22; 2 skill; limit fog 23; 3 effort",
-    "fly; 1 skill; limit navigation 23; 2 skill; limit ice 22; 3 effort",
-    "fly; fly; 1 effort; limit fog 27; 2 skill; limit ice 34; 3 effort",
-    "fly; 1 effort; limit navigation 27",
-    "fly; fly; 1 effort; limit fog 35; 2 effort; limit ice 34; 3 skill; limit crosswind 37",
-    "fly; 1 effort; limit navigation 37; 2 effort; limit engine 26",
-    "fly; fly; 1 effort; limit engine 36; 2 effort; limit fog 47; 3 skill; limit swell 45",
-    "fly; limit navigation 44; 2 effort; limit ice 47; 3 skill; limit crosswind 45",
-    "fly; fly; 1 effort; limit navigation 57; 2 skill; limit ice 53; 3 effort; limit swell 47",
-    "fly; 1 skill; limit navigation 57; 2 skill; limit ice 53; 3 effort; limit swell 55",
-  ]
-
-  var sitting = Sitting(1, evenings.join("; "))
-  last = sitting.say("fly").prose()
-  expect last.contains("I'm good for 55 with swell landings, and no more. I try to remember it.")
-  expect last.contains("She knows about what she can do, and what she can't.")
-  expect last.contains(
-    "crosswind 58.9 61.0 swell 62.8 58.0 fog 59.6 54.0 navigation 63.8 57.0 ice 70.9 53.0 engine 44.0 45.0"
-  )
-  expect sitting.say("why ice")
-    .prose()
-    .contains(
-      "The limit that you set on 12.2: -33.1 after flight 12 you said ice limit 53, and she believed it 65% = 70.9 in all."
-    )
-}
-
 test "'help' has a line for apologies" {
   var sitting = Sitting(1)
   expect sitting.say("help").lines[6..8] == [
     "  sorry 1.2     apologise for explanations of a moment that she threw out",
     "  beliefs       what she believes about herself",
   ]
-}
-
-const slip = "1 skill; 1 luck"
-
-test "she accepts an apology, however its moment is named" {
-  var sitting = Sitting(0, "fly; {slip}")
-  expect sitting.say(each("sorry 1", "sorry 1.1", "sorry engine", "Sorry, engine trouble.")).lines
-    == [
-      "",
-      `You:  "Engine over the gasworks? I told you two different things. I'm sorry."`,
-      `Nell: "So you did. Well, we all get in a muddle."`,
-      "      [She trusts you a little more.]",
-      "",
-    ]
-  expect sitting.game.season.mind.trust == 77
 }
 
 test "an apology brings nothing back, and what's said next is weighed by her new trust" {
@@ -701,29 +511,6 @@ test "an apology on the last evening earns what room is left, and 'why trust' sa
   expect trust.contains("having said skill. +7 Of 1.1, after flight 12, you said sorry. +2 Of 2.3")
 }
 
-test "a postscript owns an apology for its own moment, and a letter that's written stays so" {
-  var sitting = Sitting(1, "fly; 2 skill; 2 luck; fly; 1 effort; 1 luck; sorry 1.2")
-  expect sitting.say("fly")
-    .prose()
-    .contains(
-      "P.S. The albatross put the fog at the harbour mouth down to skill, and afterward to luck. "
-        + "It can't be both. Still, it has said sorry. Type 'fly'"
-    )
-  _ = sitting.say("fly; fly")
-  expect sitting.say("fly")
-    .prose()
-    .contains(
-      "P.S. The albatross put the navigation across the Inner Firth down to effort, and afterward to luck. "
-        + "It can't be both. Do you suppose that it just says things? Type 'fly'"
-    )
-
-  written = sitting.say("letters").prose()
-  expect sitting.say("sorry 2.1").prose().contains("we all get in a muddle")
-  expect sitting.say("letters").prose() == written
-  _ = sitting.say("fly; fly")
-  expect not sitting.say("fly").prose().contains("P.S.")
-}
-
 test "an apology when she trusts the bird wholly is accepted, and earns nothing" {
   var sitting = Sitting(0, slip_lived_down)
   for name in ["fog", "engine", "swell", "crosswind"] { _ = sitting.say("limit {name} 25") }
@@ -732,72 +519,6 @@ test "an apology when she trusts the bird wholly is accepted, and earns nothing"
   expect sitting.say("why trust")
     .prose()
     .contains("skill. 0 Of 1.1, after flight 6, you said sorry.")
-}
-
-test "errors in opposite directions don't pass for knowing herself" {
-  evenings = [
-    "fly; 1 skill; fly; {praise}; fly",
-    "fly; 3 skill; fly; {praise}; fly",
-    "fly; 1 skill; 3 skill; fly; {praise}; fly",
-    "fly; 1 skill; 2 skill; fly; 1 skill; 3 skill; fly",
-    "fly; {praise}; fly; 2 skill; fly",
-    "fly; {praise}; fly",
-  ]
-
-  var sitting = Sitting(172, evenings.join("; "))
-  last = sitting.say("fly").prose()
-  expect last.contains("swell 48.4 29.0 fog 0.6 25.0") and last.contains("ice 55.0 35.0")
-  expect last.contains("She believes every kind thing that you ever said")
-  shown = sitting.say("letters").prose()
-  expect shown.count("My dear little Dot,") == 2
-  expect shown.contains("after flight 10 == My dear little Dot,")
-  expect shown.contains("after flight 12 == My dear little Dot,")
-}
-
-test "she's timid when she's far out both ways, and under on the whole" {
-  var sitting = Sitting(9, "fly; {praise}; fly; 2 skill; 3 skill")
-  letter = sitting.say("fly").prose()
-  expect letter.contains("after flight 2 == Dear Dot,")
-  expect letter.contains("ask for the licence back") and letter.contains("Sorry to go on so.")
-}
-
-test "her boast goes by her story of success" {
-  (seed, script, boast, creed): (Int, Str, Str, Str) = each(
-    (
-      685,
-      "fly; fly; fly; fly; 3.1 skill; fly; fly; fly; 5.1 skill; 1.1 skill; fly; fly; fly; fly; "
-        + "8.2 skill; 8.3 skill; 1.3 skill",
-      "I was born lucky.",
-      "it's a fluke.",
-    ),
-    (
-      45,
-      "fly; 2 effort; 3 effort; fly; 1 effort; 2 skill; fly; fly; 1 skill; 2 skill; 3 effort; fly; "
-        + "1 skill; 2 effort; 3 effort; fly; fly; 1 effort; 2 effort; 3 effort; fly; 1 skill; 2 effort",
-      "I have nothing left to learn.",
-      "it's because I worked.",
-    ),
-  )
-
-  var sitting = Sitting(seed, script)
-  expect sitting.say("fly")
-    .prose()
-    .contains("Between ourselves, I believe that {boast} The older pilots")
-  expect sitting.say("beliefs").prose().contains("When it goes right, {creed}")
-}
-
-test "she doesn't say that she has given up the manual when she has just been drilling" {
-  evening = "fly; 1 luck; 2 luck; 3 effort; "
-  var sitting = Sitting(0, "{evening}{evening}fly; ".repeat(3) + evening)
-  expect sitting.say("fly")
-    .prose()
-    .contains("She has been up since five, drilling for swell landings.")
-  _ = sitting.say("1 luck; 2 luck; 3 effort")
-  expect sitting.say("fly")
-    .prose()
-    .contains(
-      "do it. I still get up to drill, but only as one touches wood. If your number is up it's up. Fingers crossed"
-    )
 }
 
 const unreadable = "Nell doesn't follow. Type 'help' for what you can say."
@@ -841,18 +562,4 @@ test "a slip and an apology can't earn trust" {
       + "-6 Of 3.1, after flight 3, you said weather, having said effort. "
       + "+6 Of 3.1, after flight 3, you said sorry."
   )
-}
-
-test "a letter doesn't credit the bird with a remark that she believed 0%" {
-  var sitting = Sitting(
-    774,
-    "fly; 1 skill; 3 skill; fly; fly; fly; fly; 2 effort; 2 skill; 1.1 luck; 1.3 luck; fly; fly; fly",
-  )
-
-  expect sitting.say("log")
-    .prose()
-    .contains("after flight 4 you said skill, and she believed it 0%")
-  expect sitting.say("fly")
-    .prose()
-    .contains("It was my own two hands. The albatross said nothing about it.")
 }

@@ -1,6 +1,6 @@
 import ./coaches { Coach, start_of_latest_flight }
 import ./helpers { explain_latest, live, tell_limit }
-import ./sittings { evenings, sample_seeds }
+import ./sittings { Sitting, evenings, praise, sample_seeds }
 
 // Her letters, and the season as it stood when she wrote each of them.
 data Post { sent: List<Letter> = [], seasons: List<Season> = [] }
@@ -52,16 +52,6 @@ test "she quotes the remark that changed her mind" {
       + "I didn't see it until the albatross said, 'That was skill. You're good at this.'"
 }
 
-test "she complains of a contradiction once" {
-  var season = Season.new(7)
-  for _ in 0..2 { _ = season.fly() }
-  for cause in [Cause.skill, Cause.luck] { _ = season.explain(1, cause) }
-  first = write(season, [])
-  expect first.postscript is some(text) and text.contains("down to skill, and afterward to luck")
-  for _ in 0..2 { _ = season.fly() }
-  expect write(season, [first]).postscript is none
-}
-
 test "she tells her story again only when it changes" {
   expect all_text(correspondence(:silent, 7)).count("When it goes right") == 1
   expect all_text(correspondence(:taskmaster, 7)).contains("I see it differently now.")
@@ -94,6 +84,20 @@ test "she only says that she learned a view from a remark that could have taught
   for mind in [thrown_out.mind, said_later.mind, said_of_a_failure] {
     expect provenance(mind, learned) == "The albatross said nothing about it."
   }
+}
+
+test "a letter doesn't credit the bird with a remark that she believed 0%" {
+  var sitting = Sitting(
+    774,
+    "fly; 1 skill; 3 skill; fly; fly; fly; fly; 2 effort; 2 skill; 1.1 luck; 1.3 luck; fly; fly; fly",
+  )
+
+  expect sitting.say("log")
+    .prose()
+    .contains("after flight 4 you said skill, and she believed it 0%")
+  expect sitting.say("fly")
+    .prose()
+    .contains("It was my own two hands. The albatross said nothing about it.")
 }
 
 test "each letter that's printed is true to her flights, her beliefs and who she has become" {
@@ -173,6 +177,61 @@ test "each letter complains of one more contradiction, while there are any" {
   }
 }
 
+test "she complains of a contradiction once" {
+  var season = Season.new(7)
+  for _ in 0..2 { _ = season.fly() }
+  for cause in [Cause.skill, Cause.luck] { _ = season.explain(1, cause) }
+  first = write(season, [])
+  expect first.postscript is some(text) and text.contains("down to skill, and afterward to luck")
+  for _ in 0..2 { _ = season.fly() }
+  expect write(season, [first]).postscript is none
+}
+
+test "a postscript owns an apology for its own moment, and a letter that's written stays so" {
+  var sitting = Sitting(1, "fly; 2 skill; 2 luck; fly; 1 effort; 1 luck; sorry 1.2")
+  expect sitting.say("fly")
+    .prose()
+    .contains(
+      "P.S. The albatross put the fog at the harbour mouth down to skill, and afterward to luck. "
+        + "It can't be both. Still, it has said sorry. Type 'fly'"
+    )
+  _ = sitting.say("fly; fly")
+  expect sitting.say("fly")
+    .prose()
+    .contains(
+      "P.S. The albatross put the navigation across the Inner Firth down to effort, and afterward to luck. "
+        + "It can't be both. Do you suppose that it just says things? Type 'fly'"
+    )
+
+  written = sitting.say("letters").prose()
+  expect sitting.say("sorry 2.1").prose().contains("we all get in a muddle")
+  expect sitting.say("letters").prose() == written
+  _ = sitting.say("fly; fly")
+  expect not sitting.say("fly").prose().contains("P.S.")
+}
+
+test "a letter tells of the standing limit on the latest moment, whenever it was said" {
+  (talk, told): (Str, Str) = each(
+    (
+      "limit navigation 20; limit swell landings 10; limit ice 100",
+      "10 with swell landings, and no more. I try to remember it.",
+    ),
+    ("limit ice 100; limit engine 18", "100 with ice, and no more. What does a bird know?"),
+    ("limit ice 7; limit ice 8", "9 with fog, and no more. I try to remember it."),
+  )
+
+  var sitting = Sitting(1, "fly; {praise}; limit fog 9; fly; {talk}")
+  letter = sitting.say("fly").prose()
+  expect letter.count("and no more.") == 1 and not letter.contains("P.S.")
+  expect letter.contains("because I'm no good. The albatross says that I'm good for {told}")
+}
+
+test "a letter doesn't tell of a limit on an earlier letter's flights" {
+  var sitting = Sitting(1, "fly; fly; fly; limit swell 50; fly; fly")
+  expect sitting.say("beliefs").prose().contains("(Limit 50.)")
+  expect not sitting.say("fly").prose().contains("and no more.")
+}
+
 test "she tries to remember a limit just when she believed it 60% or more" {
   (backed_remarks, believed, view): (Int, Int, Str) =
     each((4, 59, "What does a bird know?"), (5, 60, "I try to remember it."))
@@ -185,6 +244,45 @@ test "she tries to remember a limit just when she believed it 60% or more" {
   :weighed(limit) = tell_limit(edit mind, :fog, 50) else panic("it's the first limit")
   expect limit.credence == believed
   expect latest_limit(mind, 0).ends_with("for 50 with fog, and no more. {view}")
+}
+
+test "her boast goes by her story of success" {
+  (seed, script, boast, creed): (Int, Str, Str, Str) = each(
+    (
+      685,
+      "fly; fly; fly; fly; 3.1 skill; fly; fly; fly; 5.1 skill; 1.1 skill; fly; fly; fly; fly; "
+        + "8.2 skill; 8.3 skill; 1.3 skill",
+      "I was born lucky.",
+      "it's a fluke.",
+    ),
+    (
+      45,
+      "fly; 2 effort; 3 effort; fly; 1 effort; 2 skill; fly; fly; 1 skill; 2 skill; 3 effort; fly; "
+        + "1 skill; 2 effort; 3 effort; fly; fly; 1 effort; 2 effort; 3 effort; fly; 1 skill; 2 effort",
+      "I have nothing left to learn.",
+      "it's because I worked.",
+    ),
+  )
+
+  var sitting = Sitting(seed, script)
+  expect sitting.say("fly")
+    .prose()
+    .contains("Between ourselves, I believe that {boast} The older pilots")
+  expect sitting.say("beliefs").prose().contains("When it goes right, {creed}")
+}
+
+test "she doesn't say that she has given up the manual when she has just been drilling" {
+  evening = "fly; 1 luck; 2 luck; 3 effort; "
+  var sitting = Sitting(0, "{evening}{evening}fly; ".repeat(3) + evening)
+  expect sitting.say("fly")
+    .prose()
+    .contains("She has been up since five, drilling for swell landings.")
+  _ = sitting.say("1 luck; 2 luck; 3 effort")
+  expect sitting.say("fly")
+    .prose()
+    .contains(
+      "do it. I still get up to drill, but only as one touches wood. If your number is up it's up. Fingers crossed"
+    )
 }
 
 // The facts behind a confession that speaks of her story or her drilling.

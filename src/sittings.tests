@@ -6,6 +6,13 @@ import ./game { Game }
 import ./season { Season }
 import ./world { Level, Situation }
 
+// Pieces of scripts.
+pub const praise = "1 skill; 2 skill; 3 skill"
+pub const slip = "1 skill; 1 luck"
+
+// In season 1, her next flight outgrows the second of these limits.
+pub const two_limits = "fly; {praise}; limit engine 11; limit crosswind 12; fly; {praise}; fly"
+
 pub data Screen {
   lines: List<Text>,
   rows: List<Text>,  // The same, without the blank ones and with single spaces between words.
