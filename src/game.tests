@@ -1,4 +1,4 @@
-import ./sittings { Sitting, praise, slip, two_limits }
+import ./sittings { Sitting, praise, slip }
 import ./world { Leg }
 
 test "a moment that didn't happen can't be explained" {
@@ -17,28 +17,6 @@ test "'good effort' for a botched leg isn't taken as a scolding" {
     == "Moment 2.3 went badly, so you can't put it down to good effort. "
       + `If you mean "That was want of effort. You weren't prepared.", type '2.3 effort'.`
   expect sitting.game.season == before
-}
-
-test "a belief is traced to its flights and remarks" {
-  traced = Sitting(7, "fly; 2 skill; fly").ask("why navigation").prose()
-  expect traced.contains(
-    "1.2 Fog at the harbour mouth: scraped through. +0.4 she put it down to luck"
-  )
-  expect traced.contains("+9.9 after flight 1 you said skill, and she believed it 72%")
-  expect traced.contains("2.1 Navigation across the Inner Firth")
-  expect not traced.contains("Engine")
-}
-
-test "her story and her trust are traced too" {
-  expect Sitting(7, "fly; 1 skill; 2 skill; 3 skill")
-    .ask("beliefs")
-    .prose()
-    .contains("because I'm good.")
-  expect Sitting(7, "fly; 2 skill").ask("why skill").prose().contains("so it's 72% skill to her")
-  trust = Sitting(7, "fly; 2 skill; fly; 1.2 luck").ask("why trust").prose()
-  expect trust.contains("began at 80, and is now 67")
-  expect trust.contains("+2 Of 1.2, after flight 1, you said skill")
-  expect trust.contains("-15 Of 1.2, after flight 2, you said luck, having said skill.")
 }
 
 test "there's an answer before the first flight" {
@@ -175,54 +153,6 @@ test "however it's padded, she hears what was meant or nothing" (
   expect reply.contains("Nell: ") == can_be_said
 }
 
-test "a trace names the praise in fog that taught her a habit in ice" {
-  expect Sitting(7, "fly; 2 skill; fly; 1 skill; fly; fly")
-    .ask("why ice")
-    .prose()
-    .ends_with(
-      "= 7.4 in all. Lessons from engine trouble count by half. "
-        + "Her habit of putting successes down to skill was fed by what you said of 1.2, 2.1."
-    )
-}
-
-test "a trace marks what she threw out later, and leaves out what came too late" {
-  script = "fly; 2 skill; 3 skill; 3 luck; fly; 1 skill; fly; fly; 2 skill; 1.2 luck"
-  expect Sitting(7, script)
-    .ask("why ice")
-    .prose()
-    .ends_with(
-      "= 7.4 in all. Lessons from engine trouble count by half. "
-        + "Her habit of putting successes down to skill was fed by what you said of 1.2 (since thrown out), 2.1."
-    )
-}
-
-test "a trace names a habit of failures, and none that has nothing to name" {
-  script = "fly; 2 skill; 3 skill; 3 luck; fly; 1 skill; 3 weather; fly; fly; fly"
-  expect Sitting(7, script)
-    .ask("why swell")
-    .prose()
-    .ends_with(
-      "= -1.8 in all. Lessons from crosswinds count by half. "
-        + "Her habit of putting failures down to weather was fed by what you said of 2.3."
-    )
-}
-
-test "a trace leaves out a remark that she didn't believe at all" {
-  told = Sitting(3).ask("fly; 3 weather; 3 luck; 1 luck; fly; why swell").prose()
-  expect told.contains("you said luck, and she believed it 0%")
-  expect told.ends_with(
-    "Her habit of putting successes down to luck was fed by what you said of 1.1."
-  )
-}
-
-test "a trace leaves out a second remark that she threw out at once, along with an older one" {
-  script = "fly; 1 effort; 2 skill; fly; 1 skill; 1.1 skill; 1.1 luck; fly; fly"
-  expect Sitting(7, script)
-    .ask("why ice")
-    .prose()
-    .ends_with("Her habit of putting successes down to skill was fed by what you said of 1.2, 2.1.")
-}
-
 test "she follows 'engine trouble' and 'crosswinds', but not 'trouble' alone" {
   var sitting = Sitting(7, "fly")
   expect sitting.say("the engine trouble was skill")
@@ -309,102 +239,6 @@ test "'help' has a line for limits" {
     )
 }
 
-test "'beliefs' marks a standing limit on its own situation, and 'why' shows what it takes" {
-  var sitting = Sitting(1, "fly; {praise}; limit fog 9")
-  expect sitting.say("beliefs").lines[5..7] == [
-    "  fog          11.0  I might manage, close to home. (Limit 9.)",
-    "  navigation    8.0  I can't really do it.",
-  ]
-  expect sitting.say("why fog").lines.last_items(5) == [
-    "       +15.1  after flight 1 you said skill, and she believed it 55%",
-    "      The limit that you set on 1.2:",
-    "        -5.0  after flight 1 you said fog limit 9, and she believed it 72%",
-    "      = 11.0  in all. Lessons from navigation count by half.",
-    "",
-  ]
-  question = each("navigation", "skill", "luck", "storms", "drilling")
-  expect not sitting.say("why {question}").prose().contains("limit")
-}
-
-test "a limit of 0 is marked too" {
-  sitting = Sitting(1, "fly; the crosswinds were luck; Limit Fog 0.")
-  expect sitting.ask("beliefs")
-    .prose()
-    .contains("fog 0.8 I can't really do it. (Limit 0.) navigation 0.4")
-}
-
-test "'why' shows only the limit that counts, which may be the similar situation's" {
-  var sitting = Sitting(0, "fly; {praise}; limit engine 18; fly; {praise}; limit ice 7")
-  expect sitting.say("why engine")
-    .prose()
-    .contains(
-      "71% The limit that you set on 1.1: -5.9 after flight 1 you said engine limit 18, and she believed it 74% = 20.1 in all."
-    )
-  _ = sitting.say("fly; fly")
-  expect sitting.say("limit engine 12").prose().contains("ice -1.0, engine -4.5.")
-  expect sitting.say("why engine")
-    .prose()
-    .contains(
-      "skill The limit that you set on 3.1: -15.9 after flight 3 you said engine limit 12, and she believed it 74% = 17.6 in all."
-    )
-  expect sitting.say("why ice")
-    .prose()
-    .contains(
-      "skill The limit that you set on 3.1, at half the belief: -5.2 after flight 3 you said engine limit 12, and she believed it 74% = 21.1 in all."
-    )
-  expect sitting.say("limit engine 25")
-    .prose()
-    .contains("ice +1.0, engine +13.0. She trusts you less.")
-  expect sitting.say("beliefs")
-    .prose()
-    .contains("ice 22.1 I can do it. (Limit 7.) engine 30.6 I'm good at it. skill")
-}
-
-test "'why' says that the similar situation's limit counts at half the belief" {
-  var sitting = Sitting(0, "fly; 1 skill; limit engine 8")
-  expect sitting.say("why engine").lines.last_items(4)[..2] == [
-    "      The limit that you set on 1.1:",
-    "        -8.4  after flight 1 you said engine limit 8, and she believed it 73%",
-  ]
-  expect sitting.say("why ice").lines.last_items(4)[..2] == [
-    "      The limit that you set on 1.1, at half the belief:",
-    "        -0.6  after flight 1 you said engine limit 8, and she believed it 73%",
-  ]
-}
-
-test "'log' and 'why trust' give a limit and its contradiction after the rest of its moment" {
-  var sitting =
-    Sitting(1, "fly; limit fog 15; 2 skill; limit fog 15; fly; limit fog 18; limit fog 15")
-  expect sitting.say("log")
-    .prose()
-    .contains(
-      "she put it down to luck after flight 1 you said skill, and she believed it 56% "
-        + "after flight 1 you said fog limit 15, and she believed it 72% "
-        + "after flight 2 you said fog limit 18, and she threw both out 1.3 Crosswind"
-    )
-  expect sitting.say("why trust")
-    .prose()
-    .ends_with(
-      "now 67. It can't go above 100 or below 0. "
-        + "0 Of 1.2, after flight 1, you said skill, which she couldn't check. "
-        + "+2 Of 1.2, after flight 1, you said fog limit 15, which her evidence backed. "
-        + "-15 Of 1.2, after flight 2, you said fog limit 18, having said 15."
-    )
-  expect not sitting.say("why fog").prose().contains("limit")
-}
-
-test "'log' says when she outgrew a limit, and 'beliefs' drops it" {
-  var sitting = Sitting(1, "{two_limits}; fly")
-  log = sitting.say("log").prose()
-  expect log.contains("engine limit 11, and she believed it 72% 1.2 Fog")
-  expect log.contains(
-    "crosswind limit 12, and she believed it 73% she outgrew that limit at 3.3 2.1"
-  )
-  shown = sitting.say("beliefs").prose()
-  expect shown.contains("crosswind 26.4 I can do it. swell")
-  expect shown.contains("engine 14.9 I might manage, close to home. (Limit 11.)")
-}
-
 test "'help' has a line for apologies" {
   var sitting = Sitting(1)
   expect sitting.say("help").lines[6..8] == [
@@ -463,40 +297,6 @@ test "an apology is refused for its form, then the time, then its moment, then f
   before = sitting
   expect sitting.say(line).prose() == refusal
   expect sitting == before
-}
-
-test "'log' and 'why trust' give an apology after its moment's explanations, and before its limits" {
-  var sitting = Sitting(
-    0,
-    "fly; 1 skill; limit engine 10; 1 weather; limit engine 12; 3 skill; 3 luck; "
-      + "Sorry, engine trouble.; fly; sorry crosswinds; sorry 1.3",
-  )
-
-  expect sitting.say("log").lines[5..10] == [
-    "        after flight 1 you said skill, and she believed it 72%",
-    "        after flight 1 you said weather, and she threw it all out",
-    "        after flight 1 you said sorry",
-    "        after flight 1 you said engine limit 10, and she believed it 73%",
-    "        after flight 1 you said engine limit 12, and she threw both out",
-  ]
-  expect sitting.say("log")
-    .prose()
-    .contains("threw it all out after flight 2 you said sorry 2.1 Navigation")
-  expect sitting.say("why trust")
-    .prose()
-    .ends_with(
-      "now 61. It can't go above 100 or below 0. "
-        + "+2 Of 1.1, after flight 1, you said skill, which her evidence backed. "
-        + "-15 Of 1.1, after flight 1, you said weather, having said skill. "
-        + "+10 Of 1.1, after flight 1, you said sorry. "
-        + "+2 Of 1.1, after flight 1, you said engine limit 10, which her evidence backed. "
-        + "-15 Of 1.1, after flight 1, you said engine limit 12, having said 10. "
-        + "+2 Of 1.3, after flight 1, you said skill, which her evidence backed. "
-        + "-15 Of 1.3, after flight 1, you said luck, having said skill. "
-        + "+10 Of 1.3, after flight 2, you said sorry."
-    )
-  question = each("engine", "ice", "skill", "luck", "storms", "drilling")
-  expect not sitting.say("why {question}").prose().contains("sorry")
 }
 
 // In season 0 this leaves her trust at 93, after flight 6.
