@@ -1,12 +1,76 @@
-// Plays whole seasons of slips, limits and apologies beside a plain model of the ticket's rules.
 import random
 import ./command
 import ./evidence { Cause }
 import ./page { capitalized }
-import ./sittings { Sitting }
+import ./sittings { Sitting, praise, slip }
 import ./world { Level }
 
-// Each is about one of her latest few moments, so that the talk often comes back to the same one.
+test "an apology brings nothing back, and what's said next is weighed by her new trust" {
+  var sitting = Sitting(0, "fly; {slip}")
+  shown = sitting.say("beliefs").prose()
+  _ = sitting.say("sorry 1")
+  expect sitting.say("beliefs").prose() == shown
+  expect sitting.say("1 skill").prose().ends_with(`I've stopped listening to you about it."`)
+  expect sitting.say("3 skill")
+    .prose()
+    .contains("[Confidence: crosswind +20.3, swell +10.1. She trusts")
+}
+
+test "saying sorry again gains nothing" {
+  var sitting = Sitting(0, "fly; {slip}; fly; sorry 1.1; fly; fly")
+  before = sitting
+  expect sitting.say("sorry 1.1").prose()
+    == `You: "Engine over the gasworks? I told you two different things. I'm sorry." `
+      + `Nell: "You said so after flight 2. Saying it twice doesn't make it truer."`
+  expect sitting == before
+}
+
+// In season 0 this leaves her trust at 93, after flight 6.
+const slip_lived_down = "fly; {slip}; fly; 3 skill; fly; fly; {praise}; fly; {praise}; fly; "
+  + "fly; 1 skill; 2 effort; 3 skill; fly; {praise}"
+
+test "an apology on the last evening earns what room is left, and 'why trust' says how much" {
+  var sitting = Sitting(0, slip_lived_down + "; fly".repeat(9))
+  expect sitting.say("sorry 1.1").prose().ends_with("[She trusts you a little more.]")
+  trust = sitting.say("why trust").prose()
+  expect trust.contains("is now 100.")
+  expect trust.contains("having said skill. +7 Of 1.1, after flight 12, you said sorry. +2 Of 2.3")
+}
+
+test "an apology when she trusts the bird wholly is accepted, and earns nothing" {
+  var sitting = Sitting(0, slip_lived_down)
+  for name in ["fog", "engine", "swell", "crosswind"] { _ = sitting.say("limit {name} 25") }
+  expect sitting.game.season.mind.trust == 100
+  expect sitting.say("sorry 1.1").prose().ends_with(`Well, we all get in a muddle."`)
+  expect sitting.say("why trust")
+    .prose()
+    .contains("skill. 0 Of 1.1, after flight 6, you said sorry.")
+}
+
+test "a slip and an apology can't earn trust" {
+  slips = "fly; 1 skill; 1 luck; 2 skill; 2 luck; 3 skill; 3 luck"
+  var sitting = Sitting(1, "{slips}; {slips}")
+  expect sitting.say("sorry 3").prose().ends_with(`Well, we all get in a muddle."`)
+  expect sitting.game.season.mind.trust == 0
+  expect sitting.say("sorry 3").prose().ends_with(`Saying it twice doesn't make it truer."`)
+
+  _ = sitting.say("sorry 2; fly; fly; 1 effort; 1 weather")
+  expect sitting.say("sorry 1").prose().ends_with("[She trusts you a little more.]")
+  trust = sitting.say("why trust").prose()
+  expect trust.contains("and is now 6.")
+  expect trust.ends_with(
+    "+10 Of 2.2, after flight 2, you said sorry. "
+      + "-1 Of 2.3, after flight 2, you said skill, against her evidence. "
+      + "0 Of 2.3, after flight 2, you said luck, having said skill. "
+      + "0 Of 2.3, after flight 2, you said sorry. "
+      + "-4 Of 3.1, after flight 3, you said effort, against her evidence. "
+      + "-6 Of 3.1, after flight 3, you said weather, having said effort. "
+      + "+6 Of 3.1, after flight 3, you said sorry."
+  )
+}
+
+// The rest plays whole seasons of slips, limits and apologies beside a plain model of the rules.
+// Each act is about one of her latest few moments, so that the talk often comes back to one.
 type Act = explain(Cause) | limit(Level) | sorry
 data Talk { back: u8, act: Act }
 

@@ -1,23 +1,7 @@
-import ./sittings { Sitting, praise, slip }
+// These test what the game takes from a line, and what it refuses. The tests of what she makes of
+// it, and of each page, are with those modules.
+import ./sittings { Sitting, slip }
 import ./world { Leg }
-
-test "a moment that didn't happen can't be explained" {
-  expect Sitting(7).ask("1 skill").prose().contains("hasn't flown yet")
-  expect Sitting(7, "fly")
-    .ask(each("4 luck", "0 luck", "2.1 luck", "ice luck"))
-    .prose()
-    .contains("no such moment")
-}
-
-test "'good effort' for a botched leg isn't taken as a scolding" {
-  var sitting = Sitting(7, "fly")
-  expect sitting.say("fly").prose().contains("3. Swell off the shearing shed: botched.")
-  before = sitting.game.season
-  expect sitting.say("3 good effort").prose()
-    == "Moment 2.3 went badly, so you can't put it down to good effort. "
-      + `If you mean "That was want of effort. You weren't prepared.", type '2.3 effort'.`
-  expect sitting.game.season == before
-}
 
 test "there's an answer before the first flight" {
   expect Sitting(7).ask("why fog").prose().contains("never met anything like it")
@@ -43,6 +27,160 @@ test "the last flight can be explained, and then the season ends" {
   headings = sitting.say("letters").lines.filter(line => line.starts_with("=="))
   expect headings
     == [2, 4, 6, 8, 10, 12].map(flight => "== A letter home, after flight {flight} ==")
+}
+
+test "'help' has a line for limits" {
+  expect Sitting(7)
+    .ask("help")
+    .prose()
+    .contains(
+      "flight 3 limit fog 20 tell her the hardest leg that she's good for in a situation sorry"
+    )
+}
+
+test "'help' has a line for apologies" {
+  var sitting = Sitting(1)
+  expect sitting.say("help").lines[6..8] == [
+    "  sorry 1.2     apologise for explanations of a moment that she threw out",
+    "  beliefs       what she believes about herself",
+  ]
+}
+
+test "a moment that didn't happen can't be explained" {
+  expect Sitting(7).ask("1 skill").prose().contains("hasn't flown yet")
+  expect Sitting(7, "fly")
+    .ask(each("4 luck", "0 luck", "2.1 luck", "ice luck"))
+    .prose()
+    .contains("no such moment")
+}
+
+test "'good effort' for a botched leg isn't taken as a scolding" {
+  var sitting = Sitting(7, "fly")
+  expect sitting.say("fly").prose().contains("3. Swell off the shearing shed: botched.")
+  before = sitting.game.season
+  expect sitting.say("3 good effort").prose()
+    == "Moment 2.3 went badly, so you can't put it down to good effort. "
+      + `If you mean "That was want of effort. You weren't prepared.", type '2.3 effort'.`
+  expect sitting.game.season == before
+}
+
+test "a limit is refused for its form, then for the time, then for its situation" {
+  form = "After 'limit', give a situation and a whole number from 0 to 100."
+  (flies, line, refusal): (Size, Str, Str) = each(
+    (0, "limit fog", form),
+    (0, "limit fog 20", "She hasn't flown yet. Type 'fly'."),
+    (1, "limit ice 101", form),
+    (1, "limit ice 20", "She hasn't met ice yet."),
+    (1, "limit swell 20", "She hasn't met swell landings yet."),
+    (18, "limit", form),
+    (18, "limit fog 20", "The season is over, and she has gone home with what you told her."),
+  )
+
+  var sitting = Sitting(1, "fly;".repeat(flies))
+  before = sitting
+  expect sitting.say(line).prose() == refusal
+  expect sitting == before
+}
+
+test "an apology is refused for its form, then the time, then its moment, then for want of a slip" {
+  form = "After 'sorry', name one moment, as in 'sorry 1.2'."
+  unknown = "Nell remembers no such moment. 'log' lists them all."
+  over = "The season is over, and she has gone home with what you told her."
+  blameless = "She has thrown out no explanation of 1.2, so there's nothing to forgive."
+  ended = "fly; {slip}" + "; fly".repeat(17)
+  (script, line, refusal): (Str, Str, Str) = each(
+    ("", "sorry", form),
+    ("", "sorry 1", "She hasn't flown yet. Type 'fly'."),
+    ("fly", "sorry luck", form),
+    ("fly", "sorry 1 2", form),
+    ("fly; 2 skill; 2 luck", "sorry the fog", form),
+    ("fly", "sorry 2 skill", form),
+    ("fly", "sorry 4", unknown),
+    ("fly", "sorry 2.1", unknown),
+    ("fly", "sorry ice", unknown),
+    ("fly; 3 skill; 3 luck; fly", "sorry crosswinds", unknown),
+    ("fly; {slip}", "sorry 2", blameless),
+    ("fly; 2 skill; 2 effort", "sorry fog", blameless),
+    ("fly; limit fog 10; limit fog 12", "sorry 2", blameless),
+    (ended, "sorry", form),
+    (ended, "sorry 1.1", over),
+    (ended, "sorry 1.3", over),
+    (ended, "sorry 13.1", over),
+  )
+
+  var sitting = Sitting(1, script)
+  before = sitting
+  expect sitting.say(line).prose() == refusal
+  expect sitting == before
+}
+
+const unreadable = "Nell doesn't follow. Type 'help' for what you can say."
+
+test "a dropped digit explains no moment, and apologises for none" {
+  expect Sitting(1).ask(".2 luck").prose() == unreadable
+
+  var sitting = Sitting(1, "fly; fly")
+  untold = sitting
+  expect sitting.say(each(".2 luck", "luck .2", ".1.2 luck", "'.2' luck")).prose() == unreadable
+  expect sitting == untold
+  expect sitting.say("1. skill").prose().starts_with(`You: "Navigation across the Inner Firth?`)
+  expect sitting.say("1.2 luck.")
+    .prose()
+    .starts_with(`You: "Fog at the harbour mouth? That was luck.`)
+
+  _ = sitting.say("2 skill; 2 luck")
+  slighted = sitting
+  expect sitting.say("sorry .2").prose() == "After 'sorry', name one moment, as in 'sorry 1.2'."
+  expect sitting == slighted
+  expect sitting.say("sorry 2.").prose().ends_with(`in a muddle." [She trusts you a little more.]`)
+}
+
+test "she follows 'engine trouble' and 'crosswinds', but not 'trouble' alone" {
+  var sitting = Sitting(7, "fly")
+  expect sitting.say("the engine trouble was skill")
+    .prose()
+    .ends_with("[Confidence: ice +9.4, engine +18.7. She trusts you a little more.]")
+  expect sitting.say("crosswinds effort")
+    .prose()
+    .ends_with("[Confidence: crosswind +11.7, swell +5.8.]")
+  expect sitting.say("the trouble was skill").prose().starts_with("Nell doesn't follow.")
+  expect sitting.say("why crosswinds")
+    .prose()
+    .contains("= 12.7 in all. Lessons from swell landings")
+  expect sitting.say("why engine trouble").prose().contains("= 19.6 in all. Lessons from ice")
+  expect sitting.say("why swell landings").prose().contains("= 6.3 in all. Lessons from crosswinds")
+}
+
+test "'why storm' is 'why storms', and the list of topics has each just once" {
+  sitting = Sitting(7, "fly")
+  expect sitting.ask(each("why storm", "Why storm?")) == sitting.ask("why storms")
+  expect Sitting(7).ask("why").prose()
+    == "After 'why', name one of these: crosswind, swell, fog, navigation, ice, engine, skill, effort, weather, luck, storms, drilling, trust."
+}
+
+// What the game calls a situation when it prints it: in the heading of its trace, and in a sentence
+// about one of its legs.
+fn printed_names(situation: Situation) -> List<Text> {
+  heading = Sitting(7).ask("why {situation.word}").prose().trim_prefix("== ").cut(':').0
+  [heading, Leg { situation, difficulty: 0, place: "" }.phrase().trim_prefix("the ").trim()]
+}
+
+test "whatever the game calls a situation, the player can call it too" {
+  (situation, cause) = (each(Situation.all), each(Cause.all))
+
+  // Her first two flights meet every situation.
+  var sitting = Sitting(7)
+  while sitting.game.find(:situation(situation)) is none { _ = sitting.say("fly") }
+  form = each("NAME CAUSE", "CAUSE: NAME.", "The NAME was down to CAUSE!", "why NAME", "Why  NAME?")
+  line = form.replace("CAUSE", cause.name)
+  var plain = copy sitting
+  expected = plain.say(line.replace("NAME", situation.word)).prose()
+  expect expected.starts_with("You: ") or expected.starts_with("== ")
+  for name in printed_names(situation) {
+    var named = copy sitting
+    expect named.say(line.replace("NAME", name)).prose() == expected
+    expect named.game.season == plain.game.season
+  }
 }
 
 type Move =
@@ -151,215 +289,4 @@ test "however it's padded, she hears what was meant or nothing" (
   if can_be_said { _ = twin.explain(at, cause) }
   expect sitting.game.season == twin
   expect reply.contains("Nell: ") == can_be_said
-}
-
-test "she follows 'engine trouble' and 'crosswinds', but not 'trouble' alone" {
-  var sitting = Sitting(7, "fly")
-  expect sitting.say("the engine trouble was skill")
-    .prose()
-    .ends_with("[Confidence: ice +9.4, engine +18.7. She trusts you a little more.]")
-  expect sitting.say("crosswinds effort")
-    .prose()
-    .ends_with("[Confidence: crosswind +11.7, swell +5.8.]")
-  expect sitting.say("the trouble was skill").prose().starts_with("Nell doesn't follow.")
-  expect sitting.say("why crosswinds")
-    .prose()
-    .contains("= 12.7 in all. Lessons from swell landings")
-  expect sitting.say("why engine trouble").prose().contains("= 19.6 in all. Lessons from ice")
-  expect sitting.say("why swell landings").prose().contains("= 6.3 in all. Lessons from crosswinds")
-}
-
-test "'why storm' is 'why storms', and the list of topics has each just once" {
-  sitting = Sitting(7, "fly")
-  expect sitting.ask(each("why storm", "Why storm?")) == sitting.ask("why storms")
-  expect Sitting(7).ask("why").prose()
-    == "After 'why', name one of these: crosswind, swell, fog, navigation, ice, engine, skill, effort, weather, luck, storms, drilling, trust."
-}
-
-// What the game calls a situation when it prints it: in the heading of its trace, and in a sentence
-// about one of its legs.
-fn printed_names(situation: Situation) -> List<Text> {
-  heading = Sitting(7).ask("why {situation.word}").prose().trim_prefix("== ").cut(':').0
-  [heading, Leg { situation, difficulty: 0, place: "" }.phrase().trim_prefix("the ").trim()]
-}
-
-test "whatever the game calls a situation, the player can call it too" {
-  (situation, cause) = (each(Situation.all), each(Cause.all))
-
-  // Her first two flights meet every situation.
-  var sitting = Sitting(7)
-  while sitting.game.find(:situation(situation)) is none { _ = sitting.say("fly") }
-  form = each("NAME CAUSE", "CAUSE: NAME.", "The NAME was down to CAUSE!", "why NAME", "Why  NAME?")
-  line = form.replace("CAUSE", cause.name)
-  var plain = copy sitting
-  expected = plain.say(line.replace("NAME", situation.word)).prose()
-  expect expected.starts_with("You: ") or expected.starts_with("== ")
-  for name in printed_names(situation) {
-    var named = copy sitting
-    expect named.say(line.replace("NAME", name)).prose() == expected
-    expect named.game.season == plain.game.season
-  }
-}
-
-test "a limit is refused for its form, then for the time, then for its situation" {
-  form = "After 'limit', give a situation and a whole number from 0 to 100."
-  (flies, line, refusal): (Size, Str, Str) = each(
-    (0, "limit fog", form),
-    (0, "limit fog 20", "She hasn't flown yet. Type 'fly'."),
-    (1, "limit ice 101", form),
-    (1, "limit ice 20", "She hasn't met ice yet."),
-    (1, "limit swell 20", "She hasn't met swell landings yet."),
-    (18, "limit", form),
-    (18, "limit fog 20", "The season is over, and she has gone home with what you told her."),
-  )
-
-  var sitting = Sitting(1, "fly;".repeat(flies))
-  before = sitting
-  expect sitting.say(line).prose() == refusal
-  expect sitting == before
-}
-
-test "a limit puts her off a route that she dared" {
-  var sitting = Sitting(0, "fly; {praise}; fly; {praise}")
-  expect sitting.say("routes").prose().contains("dares The Three Widows")
-  expect sitting.say("limit fog 12")
-    .prose()
-    .contains("[Confidence: fog -8.5, navigation -3.7. She trusts")
-  expect sitting.say("routes").prose().contains("fears The Three Widows")
-  _ = sitting.say("fly")
-  expect sitting.say("fly").prose().starts_with("== Flight 3 of 12: the Cannery ==")
-}
-
-test "'help' has a line for limits" {
-  expect Sitting(7)
-    .ask("help")
-    .prose()
-    .contains(
-      "flight 3 limit fog 20 tell her the hardest leg that she's good for in a situation sorry"
-    )
-}
-
-test "'help' has a line for apologies" {
-  var sitting = Sitting(1)
-  expect sitting.say("help").lines[6..8] == [
-    "  sorry 1.2     apologise for explanations of a moment that she threw out",
-    "  beliefs       what she believes about herself",
-  ]
-}
-
-test "an apology brings nothing back, and what's said next is weighed by her new trust" {
-  var sitting = Sitting(0, "fly; {slip}")
-  shown = sitting.say("beliefs").prose()
-  _ = sitting.say("sorry 1")
-  expect sitting.say("beliefs").prose() == shown
-  expect sitting.say("1 skill").prose().ends_with(`I've stopped listening to you about it."`)
-  expect sitting.say("3 skill")
-    .prose()
-    .contains("[Confidence: crosswind +20.3, swell +10.1. She trusts")
-}
-
-test "saying sorry again gains nothing" {
-  var sitting = Sitting(0, "fly; {slip}; fly; sorry 1.1; fly; fly")
-  before = sitting
-  expect sitting.say("sorry 1.1").prose()
-    == `You: "Engine over the gasworks? I told you two different things. I'm sorry." `
-      + `Nell: "You said so after flight 2. Saying it twice doesn't make it truer."`
-  expect sitting == before
-}
-
-test "an apology is refused for its form, then the time, then its moment, then for want of a slip" {
-  form = "After 'sorry', name one moment, as in 'sorry 1.2'."
-  unknown = "Nell remembers no such moment. 'log' lists them all."
-  over = "The season is over, and she has gone home with what you told her."
-  blameless = "She has thrown out no explanation of 1.2, so there's nothing to forgive."
-  ended = "fly; {slip}" + "; fly".repeat(17)
-  (script, line, refusal): (Str, Str, Str) = each(
-    ("", "sorry", form),
-    ("", "sorry 1", "She hasn't flown yet. Type 'fly'."),
-    ("fly", "sorry luck", form),
-    ("fly", "sorry 1 2", form),
-    ("fly; 2 skill; 2 luck", "sorry the fog", form),
-    ("fly", "sorry 2 skill", form),
-    ("fly", "sorry 4", unknown),
-    ("fly", "sorry 2.1", unknown),
-    ("fly", "sorry ice", unknown),
-    ("fly; 3 skill; 3 luck; fly", "sorry crosswinds", unknown),
-    ("fly; {slip}", "sorry 2", blameless),
-    ("fly; 2 skill; 2 effort", "sorry fog", blameless),
-    ("fly; limit fog 10; limit fog 12", "sorry 2", blameless),
-    (ended, "sorry", form),
-    (ended, "sorry 1.1", over),
-    (ended, "sorry 1.3", over),
-    (ended, "sorry 13.1", over),
-  )
-
-  var sitting = Sitting(1, script)
-  before = sitting
-  expect sitting.say(line).prose() == refusal
-  expect sitting == before
-}
-
-// In season 0 this leaves her trust at 93, after flight 6.
-const slip_lived_down = "fly; {slip}; fly; 3 skill; fly; fly; {praise}; fly; {praise}; fly; "
-  + "fly; 1 skill; 2 effort; 3 skill; fly; {praise}"
-
-test "an apology on the last evening earns what room is left, and 'why trust' says how much" {
-  var sitting = Sitting(0, slip_lived_down + "; fly".repeat(9))
-  expect sitting.say("sorry 1.1").prose().ends_with("[She trusts you a little more.]")
-  trust = sitting.say("why trust").prose()
-  expect trust.contains("is now 100.")
-  expect trust.contains("having said skill. +7 Of 1.1, after flight 12, you said sorry. +2 Of 2.3")
-}
-
-test "an apology when she trusts the bird wholly is accepted, and earns nothing" {
-  var sitting = Sitting(0, slip_lived_down)
-  for name in ["fog", "engine", "swell", "crosswind"] { _ = sitting.say("limit {name} 25") }
-  expect sitting.game.season.mind.trust == 100
-  expect sitting.say("sorry 1.1").prose().ends_with(`Well, we all get in a muddle."`)
-  expect sitting.say("why trust")
-    .prose()
-    .contains("skill. 0 Of 1.1, after flight 6, you said sorry.")
-}
-
-const unreadable = "Nell doesn't follow. Type 'help' for what you can say."
-
-test "a dropped digit explains no moment, and apologises for none" {
-  expect Sitting(1).ask(".2 luck").prose() == unreadable
-
-  var sitting = Sitting(1, "fly; fly")
-  untold = sitting
-  expect sitting.say(each(".2 luck", "luck .2", ".1.2 luck", "'.2' luck")).prose() == unreadable
-  expect sitting == untold
-  expect sitting.say("1. skill").prose().starts_with(`You: "Navigation across the Inner Firth?`)
-  expect sitting.say("1.2 luck.")
-    .prose()
-    .starts_with(`You: "Fog at the harbour mouth? That was luck.`)
-
-  _ = sitting.say("2 skill; 2 luck")
-  slighted = sitting
-  expect sitting.say("sorry .2").prose() == "After 'sorry', name one moment, as in 'sorry 1.2'."
-  expect sitting == slighted
-  expect sitting.say("sorry 2.").prose().ends_with(`in a muddle." [She trusts you a little more.]`)
-}
-
-test "a slip and an apology can't earn trust" {
-  slips = "fly; 1 skill; 1 luck; 2 skill; 2 luck; 3 skill; 3 luck"
-  var sitting = Sitting(1, "{slips}; {slips}")
-  expect sitting.say("sorry 3").prose().ends_with(`Well, we all get in a muddle."`)
-  expect sitting.game.season.mind.trust == 0
-  expect sitting.say("sorry 3").prose().ends_with(`Saying it twice doesn't make it truer."`)
-
-  _ = sitting.say("sorry 2; fly; fly; 1 effort; 1 weather")
-  expect sitting.say("sorry 1").prose().ends_with("[She trusts you a little more.]")
-  trust = sitting.say("why trust").prose()
-  expect trust.contains("and is now 6.")
-  expect trust.ends_with(
-    "+10 Of 2.2, after flight 2, you said sorry. "
-      + "-1 Of 2.3, after flight 2, you said skill, against her evidence. "
-      + "0 Of 2.3, after flight 2, you said luck, having said skill. "
-      + "0 Of 2.3, after flight 2, you said sorry. "
-      + "-4 Of 3.1, after flight 3, you said effort, against her evidence. "
-      + "-6 Of 3.1, after flight 3, you said weather, having said effort. "
-      + "+6 Of 3.1, after flight 3, you said sorry."
-  )
 }

@@ -2,7 +2,7 @@ import random
 import ./coaches { Coach }
 import ./helpers { explain_latest, live, live_at, tell_limit }
 import ./mind { Mind }
-import ./sittings { Sitting, read_tenths }
+import ./sittings { Sitting, praise, read_tenths }
 import ./sky { Conditions }
 
 // Her lessons come to 21.8 in fog and 10.9 in navigation, her best in fog is 20, and her trust 82.
@@ -111,8 +111,19 @@ test "the surprise of outgrowing a limit is reckoned with that limit" {
   expect mind.confidence(:fog) == mind.lessons(:fog)
 }
 
-// A plain model of the ticket's rules. Where the game works everything out from her memories, this
-// keeps the state of each situation as it goes.
+test "a limit puts her off a route that she dared" {
+  var sitting = Sitting(0, "fly; {praise}; fly; {praise}")
+  expect sitting.say("routes").prose().contains("dares The Three Widows")
+  expect sitting.say("limit fog 12")
+    .prose()
+    .contains("[Confidence: fog -8.5, navigation -3.7. She trusts")
+  expect sitting.say("routes").prose().contains("fears The Three Widows")
+  _ = sitting.say("fly")
+  expect sitting.say("fly").prose().starts_with("== Flight 3 of 12: the Cannery ==")
+}
+
+// A plain model of the rules. Where the game works everything out from her memories, this keeps
+// the state of each situation as it goes.
 data Told { moment: MomentId, situation: Situation, level: Int, belief: Int, evening: Int }
 
 // What she has heard of limits in a situation since she last flew it.
