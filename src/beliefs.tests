@@ -507,6 +507,20 @@ fn shares_of(mind: Mind, cause: Cause, went_well: Bool) -> (List<Text>, Int) {
   (rows, total)
 }
 
+test "'why skill' gives a moment's share after two remarks, and the totals beside it" {
+  sitting = Sitting(1, "f; Good luck: 1.; 1 weather; 2 skill; 2 effort; next")
+  expect sitting.ask("why skill").lines[3..11] == [
+    "Of her successes:",
+    "  1.2 Fog at the harbour mouth: cleanly flown.",
+    "        she put it down to luck",
+    "        after flight 1 you said skill, and she believed it 55%",
+    "        after flight 1 you said effort, and she believed it 21%",
+    "        so it's 44% skill to her",
+    "",
+    "That comes to 44, beside effort 21, weather 55, luck 257. Her nerves add 100",
+  ]
+}
+
 test "'why luck' lists what she puts down to it, and her story is the largest total" {
   for sitting in a_season() {
     mind = sitting.game.season.mind
@@ -547,6 +561,17 @@ test "'why storms' lists the failures that she blames on the weather, and they a
       == "That comes to {total}, and it takes 100 for her to heed the storm cone.{verdict}"
     expect sitting.ask("beliefs").prose().contains("A storm cone") == (total >= 100)
   }
+}
+
+test "'why drilling' gives each moment's share of two situations, and keeps its totals in columns" {
+  lines =
+    Sitting(0, "fly; 1 effort; 2 effort; 3 effort; ".repeat(2) + "fly").ask("why drilling").lines
+  expect lines[6..8] == [
+    "        for engine, that's effort 55 and luck 23",
+    "        for ice, that's effort 27 and luck 11",
+  ]
+  expect lines.has("  crosswind   effort   77   luck   37")
+  expect lines.has(`So she says: "It's worth drilling: crosswind, swell, engine."`)
 }
 
 test "'why drilling' lists what she puts down to effort and luck, and it adds up" {

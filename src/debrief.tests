@@ -2,7 +2,7 @@
 import ./coaches { Coach }
 import ./dialogue
 import ./flying { Event }
-import ./sittings { Sitting, evenings, read_tenths, sample_seeds, two_limits }
+import ./sittings { Sitting, evenings, praise, read_tenths, sample_seeds, two_limits }
 import ./world { Situation }
 
 fn an_evening() -> Sitting {
@@ -58,6 +58,18 @@ test "a report tells the flight that was flown" {
     expect telling.ends_with("[{memory.first_thought.name}")
     rest = after
   }
+}
+
+test "once she blames the weather, the storm cone puts her off a route that she dares" {
+  var sitting = Sitting(92, "fly; {praise}; fly; {praise}; fly; fly; 1 weather; 2 weather; 3 skill")
+  expect sitting.say("fly")
+    .prose()
+    .contains(
+      "The storm cone is up. Nell lingers over the bag for Chapel Sound. "
+        + `"Any other day. I know what weather can do." She signs for Sheep Island`
+    )
+  expect sitting.say("routes").prose().contains("dares Chapel Sound")
+  expect sitting.say("why storms").prose().contains("That comes to 197, and it takes 100")
 }
 
 test "the report says when she outgrows a limit, but not when kind weather did it" {

@@ -22,6 +22,25 @@ test "the ending tells what became of the mail, and of her" {
   expect prose.contains(epilogue(portrait.of(sitting.game.season)))
 }
 
+test "the driven, superstitious, weather-bound and timid pilots each have their own ending" {
+  // The bird says the same after each of her first few flights, and then nothing.
+  (seed, talk, flights, words, figures): (Int, Str, Int, Str, Str) = each(
+    (0, "1 effort; 2 effort; 3 effort", 12, "a pilot by main force", "crosswind 60.3 46.0"),
+    (1, "1 luck", 12, "she asks you for a feather, for luck.", "crosswind 7.0 33.0"),
+    (1, "1 weather; 2 weather; 3 weather", 3, "past you, at a cloud.", "crosswind 13.9 33.0"),
+    (0, "", 0, "she thanks you for your trouble, and apologizes.", "crosswind 7.0 31.0"),
+  )
+
+  var sitting = Sitting(seed)
+  for number in 1..=12 {
+    _ = sitting.fly()
+    if number <= flights { _ = sitting.say(talk) }
+  }
+
+  last = sitting.say("fly").prose()
+  expect last.contains(words) and last.contains(figures)
+}
+
 test "the keeper's letters don't come back from the sea" {
   talk = "fly; 1 skill; 3 skill; fly; {praise}; fly; fly; {praise}; fly; {praise}"
   told = Sitting(226).ask(talk + "; fly".repeat(13)).prose()

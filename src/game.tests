@@ -3,11 +3,40 @@
 import ./sittings { Sitting, slip }
 import ./world { Leg }
 
+const unreadable = "Nell doesn't follow. Type 'help' for what you can say."
+
 test "there's an answer before the first flight" {
   expect Sitting(7).ask("why fog").prose().contains("never met anything like it")
   expect Sitting(7).ask("log").prose().contains("blank")
   expect Sitting(7).ask("routes").prose().contains("fears The Last Light")
   expect Sitting(7).ask(each("why", "why me", "why not fog")).prose().contains("name one of these")
+}
+
+test "before the first flight there are no letters, and nothing to add up" {
+  (question, ending): (Str, Str) = each(
+    ("letters", "She hasn't written home yet."),
+    ("why luck", "weather 0. Her nerves add 100 to skill, and she goes by the largest."),
+    ("why storms", "That comes to 0, and it takes 100 for her to heed the storm cone."),
+    ("why drilling", "when its effort comes to 50, and is more than half its luck."),
+    ("why trust", "Her trust began at 80, and is now 80. It can't go above 100 or below 0."),
+  )
+
+  expect Sitting(1).ask(question).prose().ends_with(ending)
+}
+
+test "a command's other names do just what it does" {
+  (other, name) =
+    each(("f", "fly"), ("next", "fly"), ("logbook", "log"), ("?", "help"), ("q", "quit"))
+  var sitting = Sitting(1, "fly"), twin = Sitting(1, "fly")
+  expect sitting.say(other) == twin.say(name)
+  expect sitting == twin
+}
+
+test "she can be left at any time" {
+  var sitting = Sitting(1, "fly;".repeat(each(0, 1, 19)))
+  expect not sitting.game.has_quit
+  expect sitting.say(each("quit", "exit")).prose() == "You lean on the wind, and it takes you."
+  expect sitting.game.has_quit
 }
 
 test "the last flight can be explained, and then the season ends" {
@@ -27,6 +56,13 @@ test "the last flight can be explained, and then the season ends" {
   headings = sitting.say("letters").lines.filter(line => line.starts_with("=="))
   expect headings
     == [2, 4, 6, 8, 10, 12].map(flight => "== A letter home, after flight {flight} ==")
+}
+
+test "after the season the Petrel stays in her shed, and Nell hears no more" {
+  sitting = Sitting(0, "fly;".repeat(18))
+  expect sitting.ask("fly").prose() == "The season is over, and the Petrel is in her shed."
+  expect sitting.ask(each("1 skill", "limit fog 20")).prose()
+    == "The season is over, and she has gone home with what you told her."
 }
 
 test "'help' has a line for limits" {
@@ -62,6 +98,15 @@ test "'good effort' for a botched leg isn't taken as a scolding" {
     == "Moment 2.3 went badly, so you can't put it down to good effort. "
       + `If you mean "That was want of effort. You weren't prepared.", type '2.3 effort'.`
   expect sitting.game.season == before
+}
+
+test "a success can be put down to good luck, but not to bad luck or to both" {
+  sitting = Sitting(1, "f")
+  expect sitting.ask("1 bad luck").prose()
+    == "Moment 1.1 went well, so you can't put it down to bad luck. "
+      + `If you mean "That was luck. It fell your way.", type '1.1 luck'.`
+  expect sitting.ask(each("2 was good, just bad luck", "2 wasn't luck")).prose() == unreadable
+  expect sitting.ask("Good luck: 1.").prose().ends_with("[Confidence: ice +0.3, engine +0.6.]")
 }
 
 test "a limit is refused for its form, then for the time, then for its situation" {
@@ -113,8 +158,6 @@ test "an apology is refused for its form, then the time, then its moment, then f
   expect sitting.say(line).prose() == refusal
   expect sitting == before
 }
-
-const unreadable = "Nell doesn't follow. Type 'help' for what you can say."
 
 test "a dropped digit explains no moment, and apologises for none" {
   expect Sitting(1).ask(".2 luck").prose() == unreadable

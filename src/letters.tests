@@ -247,6 +247,7 @@ test "she tries to remember a limit just when she believed it 60% or more" {
 }
 
 test "her boast goes by her story of success" {
+  weather = "1 skill; 2 weather; 3 weather"
   (seed, script, boast, creed): (Int, Str, Str, Str) = each(
     (
       685,
@@ -261,6 +262,13 @@ test "her boast goes by her story of success" {
         + "1 skill; 2 effort; 3 effort; fly; fly; 1 effort; 2 effort; 3 effort; fly; 1 skill; 2 effort",
       "I have nothing left to learn.",
       "it's because I worked.",
+    ),
+    (
+      52,
+      "fly; {weather}; fly; {weather}; fly; fly; 1 skill; 3 weather; fly; {weather}; fly; "
+        + "fly; {weather}; fly; {weather}",
+      "the sky is fond of me.",
+      "the weather let me.",
     ),
   )
 
