@@ -7,11 +7,12 @@ import ./world { Situation }
 
 pub type Portrait = timid | superstitious | weather_bound | driven | steady | cocky
 
-// How many Levels her confidence can be from her real skill before it shows: on average, on average
-// if she's vain, and in any one situation.
-const blind_spot = 12
-const vain_blind_spot = 8
-const single_blind_spot = 25
+// How far her confidence can be from her real skill before it shows: summed over the six
+// situations, summed if she's vain, and in any one. Like every error here, these are in tenths of a
+// Level.
+const blind_spot = 6 * 120
+const vain_blind_spot = 6 * 80
+const single_blind_spot = 250
 
 // How much she has taken from the bird's remarks of one kind, in percentages of a moment.
 fn taught(mind: Mind, cause: Cause, went_well: Bool) -> Int {
@@ -33,30 +34,57 @@ fn is_taught_luck(mind: Mind) -> Bool {
 // She credits her gifts for what goes right, and sees nothing to work on in what goes wrong.
 fn is_vain(mind: Mind) -> Bool { mind.story(true) == :skill and mind.story(false) != :effort }
 
-fn overrates_herself(season: Season) -> Bool {
-  on_average = if is_vain(season.mind) { vain_blind_spot } else { blind_spot }
-  season.overconfidence() >= on_average
-    or Situation.all.any(situation => season.gap(situation) >= single_blind_spot * 10)
+// The pilot that she becomes if one cause has taken over her story of success.
+fn fixation(mind: Mind) -> Portrait? {
+  claim result is none | some(:superstitious | :weather_bound | :driven)
+
+  match mind.story(true) {
+    :luck if is_taught_luck(mind) => :superstitious
+    :weather => :weather_bound
+    :effort if mind.weight(:skill, true) * 4 < mind.weight(:effort, true) => :driven
+    else => none
+  }
 }
 
-fn underrates_herself(season: Season) -> Bool {
-  season.overconfidence() <= -blind_spot
-    or Situation.all.any(situation => season.gap(situation) <= -single_blind_spot * 10)
+// How her confidence differs from her real skill, over all the situations.
+data Errors {
+  net: Int,       // Here an error one way cancels one the other way.
+  distance: Int,  // Here none can cancel.
+  is_far_over_somewhere: Bool,
+  is_far_under_somewhere: Bool,
 }
 
-// Whether she's far out on average, with each error counted as a distance so that none can cancel.
-fn misjudges_herself(season: Season) -> Bool {
-  claim result == (total_distance(season) >= 720)
+fn Errors.of(season: Season) -> Errors {
+  claim result.net == net_error(season) and result.distance == total_distance(season)
+  claim result.is_far_over_somewhere
+    == any situation: Situation { error_in(season, situation) >= 250 }
+  claim result.is_far_under_somewhere
+    == any situation: Situation { error_in(season, situation) <= -250 }
 
-  distance = Situation.all.sum(situation => season.gap(situation).abs())
-  distance >= blind_spot * 10 * Situation.all.size
+  gaps = Situation.all.map(situation => season.gap(situation))
+  Errors {
+    net: gaps.sum(),
+    distance: gaps.sum(gap => gap.abs()),
+    is_far_over_somewhere: gaps.any(gap => gap >= single_blind_spot),
+    is_far_under_somewhere: gaps.any(gap => gap <= -single_blind_spot),
+  }
 }
 
-// This is exact, where `Season.overconfidence` rounds a small excess down to 0.
-fn is_over_on_the_whole(season: Season) -> Bool {
-  claim result == (net_error(season) > 0)
+fn Errors.are_large(self) -> Bool { @distance >= blind_spot }
 
-  Situation.all.sum(situation => season.gap(situation)) > 0
+// Plain overconfidence always shows. Errors both ways only make her boast if they lean over, and
+// she has neither a fixation nor a great fear to speak of instead.
+fn boasts(errors: Errors, mind: Mind) -> Bool {
+  allowed = if is_vain(mind) { vain_blind_spot } else { blind_spot }
+  if errors.net >= allowed or errors.is_far_over_somewhere { return true }
+  errors.are_large()
+    and errors.net > 0
+    and not errors.is_far_under_somewhere
+    and fixation(mind) is none
+}
+
+fn knows_herself(errors: Errors) -> Bool {
+  not (errors.are_large() or errors.is_far_over_somewhere or errors.is_far_under_somewhere)
 }
 
 // The claims below use this, so that they don't rest on `Season.gap`.
@@ -87,7 +115,7 @@ pub fn of(season: Season) -> Portrait {
   spec is_under_somewhere = any situation: Situation { error_in(season, situation) <= -250 }
 
   // She boasts when she overrates herself, and only then. It shows sooner if she's vain.
-  spec is_over_on_average = season.overconfidence() >= if is_vain(season.mind) { 8 } else { 12 }
+  spec is_over_on_average = net_error(season) >= if is_vain(season.mind) { 480 } else { 720 }
   claim if is_over_on_average { result == :cocky }
   claim if result == :cocky {
     is_over_on_average
@@ -99,8 +127,6 @@ pub fn of(season: Season) -> Portrait {
   claim if result == :timid {
     is_under_somewhere or (is_far_out and net_error(season) <= 0)
   }
-
-  claim if result == :steady { -12 < season.overconfidence() < 12 }
 
   // Her errors can't hide behind each other. She's never said to know herself while she's 12 out on
   // average, whichever way each error goes, or far out in any one situation. It always shows if she
@@ -114,19 +140,8 @@ pub fn of(season: Season) -> Portrait {
     if error_in(season, situation) >= 250 { result == :cocky }
   }
 
-  if overrates_herself(season) { return :cocky }
-  mind = season.mind
-  credits_only_work = mind.weight(:skill, true) * 4 < mind.weight(:effort, true)
-  match mind.story(true) {
-    :luck if is_taught_luck(mind) => :superstitious
-    :weather => :weather_bound
-    :effort if credits_only_work => :driven
-    else => if underrates_herself(season) {
-      :timid
-    } else if misjudges_herself(season) {
-      if is_over_on_the_whole(season) { :cocky } else { :timid }
-    } else {
-      :steady
-    }
-  }
+  errors = Errors.of(season)
+  if boasts(errors, season.mind) { return :cocky }
+  if fixation(season.mind) is some(portrait) { return portrait }
+  if knows_herself(errors) { :steady } else { :timid }
 }

@@ -145,18 +145,3 @@ pub fn Season.limit(edit self, situation: Situation, level: Level) -> LimitRespo
 pub fn Season.gap(self, situation: Situation) -> Int {
   @mind.confidence(situation) - @skills.at(situation) * 10
 }
-
-// The mean of her confidence less her real skill, in Levels.
-pub fn Season.overconfidence(self) -> Int {
-  spec levels = @skills.levels
-  spec truth = levels[0] + levels[1] + levels[2] + levels[3] + levels[4] + levels[5]
-  spec belief = @mind.confidence(:crosswind)
-    + @mind.confidence(:swell)
-    + @mind.confidence(:fog)
-    + @mind.confidence(:navigation)
-    + @mind.confidence(:ice)
-    + @mind.confidence(:engine)
-  claim result == (belief - truth * 10) / 60
-
-  Situation.all.sum(situation => @gap(situation)) / (Situation.all.size * 10)
-}

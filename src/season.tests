@@ -10,16 +10,21 @@ fn last_lights(played: [Season]) -> Int {
   played.count(season => season.flights.any(f => f.route == :last_light and f.is_delivered()))
 }
 
+// The mean of her confidence less her real skill, in whole Levels.
+fn overconfidence(season: Season) -> Int {
+  Situation.all.sum(situation => season.gap(situation)) / 60
+}
+
 test "without encouragement she never leaves the harbour, though she could" {
   for season in seasons(each(Coach.silent, Coach.critic, Coach.fatalist)) {
     expect season.flights.all(flight => flight.route.rank == 0)
-    expect season.overconfidence() < -15
+    expect overconfidence(season) < -15
   }
 }
 
 test "too much praise makes her overconfident, and wrecks flights" {
   (flattered, mentored) = (seasons(:flatterer), seasons(:mentor))
-  expect flattered.all(season => season.overconfidence() >= 12)
+  expect flattered.all(season => overconfidence(season) >= 12)
   expect mishaps(flattered) > 3 * mishaps(mentored)
 }
 
@@ -103,7 +108,7 @@ fn praised_within_limits(seed: Int) -> Season {
 test "true limits halve the overconfidence that praise brings, and save flights" {
   (limited, flattered) =
     (List.filled_by(40, seed => praised_within_limits(seed)), seasons(:flatterer))
-  expect limited.sum(season => season.overconfidence()) * 2
-    < flattered.sum(season => season.overconfidence())
+  expect limited.sum(season => overconfidence(season)) * 2
+    < flattered.sum(season => overconfidence(season))
   expect mishaps(limited) < mishaps(flattered)
 }
