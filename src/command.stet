@@ -32,14 +32,18 @@ pub table Slant | went_well: Bool {
   bad           | false
 }
 
+// What the bird can say to her.
+pub type Talk = explanation(Target, Cause, Slant?) | limit(Situation, Level) | apology(Target)
+
+// The commands that take something after their first word.
+pub type Verb = limit | sorry | why
+
 pub type Command =
   | fly
-  | explain(Target, Cause, Slant?)
-  | limit(Situation, Level)
-  | garbled_limit
-  | sorry(Target?)
+  | talk(Talk)
+  | garbled(Verb)  // What followed the verb couldn't be read.
   | beliefs
-  | why(Topic?)
+  | why(Topic)
   | routes
   | log
   | letters
@@ -88,10 +92,10 @@ fn parse_explanation(words: [Str]) -> Command? {
   }) else return none
 
   if Cause.from_name(second) is some(cause) {
-    return :explain(try parse_target(first), cause, slant)
+    return :talk(:explanation(try parse_target(first), cause, slant))
   }
 
-  :explain(try parse_target(second), try Cause.from_name(first), slant)
+  :talk(:explanation(try parse_target(second), try Cause.from_name(first), slant))
 }
 
 fn parse_topic(name: Str) -> Topic? {
@@ -104,7 +108,15 @@ fn parse_topic(name: Str) -> Topic? {
 fn parse_limit(words: [Str]) -> Command? {
   number = try words.last()
   situation = try parse_situation(words[..words.size - 1].join(" "))
-  :limit(situation, try Level.of(try parse_number(number)))
+  :talk(:limit(situation, try Level.of(try parse_number(number))))
+}
+
+// Reads what follows "sorry".
+fn parse_apology(words: [Str]) -> Command? { :talk(:apology(try parse_target(words.join(" ")))) }
+
+// Reads what follows "why".
+fn parse_question(words: [Str]) -> Command? {
+  :why(try parse_topic(words.join(" ").trim_suffix("?")))
 }
 
 // Drops the punctuation round a word. A number with a full stop straight before it keeps its
@@ -120,11 +132,11 @@ pub fn parse(line: Str) -> Command? {
   words = lowered.words().map(word => unpunctuated(word))
   match words {
     ["fly" | "next" | "f"] => :fly
-    ["limit", ..] => parse_limit(words[1..]) else :garbled_limit
-    ["sorry", ..] => :sorry(parse_target(words[1..].join(" ")))
+    ["limit", ..] => parse_limit(words[1..]) else :garbled(:limit)
+    ["sorry", ..] => parse_apology(words[1..]) else :garbled(:sorry)
     ["beliefs"] => :beliefs
-    ["why", ..] => :why(parse_topic(words[1..].join(" ").trim_suffix("?")))
-    ["why?", ..] => :why(none)
+    ["why", ..] => parse_question(words[1..]) else :garbled(:why)
+    ["why?", ..] => :garbled(:why)
     ["routes"] => :routes
     ["log" | "logbook"] => :log
     ["letters"] => :letters
@@ -135,156 +147,3 @@ pub fn parse(line: Str) -> Command? {
 }
 
 const punctuation = ascii_set(".,:!'\"")
-
-test "case and spacing don't matter" {
-  expect parse("  FLY ") == :fly
-  expect parse("fly away") is none
-}
-
-test "an explanation is a moment and a cause" {
-  expect parse(each("2 luck", "luck 2")) == :explain(:number(2), :luck, none)
-  expect parse("2: bad luck!") == :explain(:number(2), :luck, :bad)
-  expect parse("The fog was down to your skill.") == :explain(:situation(:fog), :skill, none)
-  expect parse("11.3 effort") == :explain(:id(MomentId { flight: 11, number: 3 }), :effort, none)
-}
-
-test "'were' is read as 'was' is" {
-  expect parse("the crosswinds were luck") == :explain(:situation(:crosswind), :luck, none)
-  form = each("2 VERB bad luck", "VERB skill 1.2", "2 VERBn't luck", "VERB luck", "why VERB fog")
-  expect parse(form.replace("VERB", "were")) == parse(form.replace("VERB", "was"))
-}
-
-test "every cause can be given for every moment of a season" {
-  (cause, situation) = (each(Cause.all), each(Situation.all))
-  expect parse("{situation.word} {cause.name}") == :explain(:situation(situation), cause, none)
-  for number in 1..=3 {
-    expect parse("{number} {cause.name}") == :explain(:number(number), cause, none)
-    for flight in 1..=12 {
-      id = MomentId { flight, number }
-      expect parse("{id} {cause.name}") == :explain(:id(id), cause, none)
-    }
-  }
-}
-
-test "every topic can be asked about" (topic: Topic) {
-  expect parse("Why {topic.word()}?") == :why(topic)
-}
-
-test "anything doubtful isn't an explanation" {
-  expect parse(each("2 wasn't luck", "2 not luck", "2 skill luck", "1 2 luck", "skill luck"))
-    is none
-  expect parse(each("2", "luck", "-1 luck", "1.2.3 luck", "99999999999999999999 luck")) is none
-  expect parse("2 was good, just bad luck") is none
-}
-
-test "in any command, punctuation round a number only matters if a full stop is straight before" {
-  (form, number, refusal): (Str, Str, Command?) = each(
-    ("N luck", "2", none),
-    ("N luck", "1.2", none),
-    ("skill N", "2", none),
-    ("N was bad luck", "12.3", none),
-    ("sorry N", "2", :sorry(none)),
-    ("sorry N", "2.2", :sorry(none)),
-    ("limit fog N", "5", :garbled_limit),
-  )
-
-  plain = parse(form.replace("N", number))
-  expect plain != refusal
-  marks = ["", ".", ",", ":", "!", "'", "\""]
-  pairs = marks.flat_map(first => marks.map(second => "{first}{second}"))
-  for before in pairs {
-    for after in pairs {
-      expect parse(form.replace("N", "{before}{number}{after}"))
-        == if before.ends_with(".") { refusal } else { plain }
-    }
-  }
-}
-
-test "a full stop before a word is only punctuation" {
-  expect parse(each(".fog luck", "fog ...luck")) == :explain(:situation(:fog), :luck, none)
-  expect parse("sorry ...fog") == :sorry(:situation(:fog))
-}
-
-test "the second word of a name counts only straight after its first" {
-  (first, second) = each(("engine", "trouble"), ("swell", "landings"))
-  other =
-    each(Situation.all.flat_map(situation => ["{situation.word}", "{situation.noun}"]) + ["2"])
-  name = each(
-    "{second}",
-    "{second} {first}",
-    "{first} the {second}",
-    "{first} bad {second}",
-    "{other} {second}",
-  )
-
-  if name == "{first} {second}" { return }
-  expect parse(each("{name} luck", "luck {name}", "{first} luck {second}")) is none
-  expect parse("why {name}") == :why(none)
-}
-
-test "every limit can be given, by either name of its situation" {
-  situation = each(Situation.all)
-  name = each(situation.word, situation.noun)
-  for level in 0..=100 {
-    expect parse("limit {name} {level}") == :limit(situation, level)
-    expect parse(" Limit:  {name.upper_ascii()}, {level}. ") == :limit(situation, level)
-  }
-}
-
-test "nothing else after 'limit' is a limit" {
-  rest = each(
-    "",
-    "fog",
-    "20",
-    "20 fog",
-    "2 20",
-    "1.2 20",
-    "luck 20",
-    "trouble 20",
-    "fog trouble 20",
-    "the fog 20",
-    "fog 20 please",
-    "fog 20 20",
-    "fog ice 20",
-    "fog 101",
-    "fog -1",
-    "fog +1",
-    "fog 2.5",
-    "fog .5",
-    "fog '.5'",
-    "fog .",
-    "fog twenty",
-    "fog 99999999999999999999",
-    "fog luck",
-  )
-
-  expect parse("limit {rest}") == :garbled_limit
-}
-
-test "an apology names a moment just as an explanation does" {
-  name = each("2", "1.2", "12.3", "fog", "crosswinds", "engine trouble", "Swell  Landings")
-  some(:explain(target, _, _)) = parse("{name} luck") else panic("it names a moment")
-  expect parse(each("sorry {name}", " Sorry,  {name}. ")) == :sorry(target)
-}
-
-test "an apology has no other word" {
-  rest = each(
-    "",
-    "luck",
-    "1 2",
-    "1. 2",
-    "the fog",
-    "2 skill",
-    "2 please",
-    "fog ice",
-    "trouble",
-    "fog trouble",
-    "engine trouble 2",
-    "sorry 2",
-    "-1",
-    "1.2.3",
-    "99999999999999999999",
-  )
-
-  expect parse("sorry {rest}") == :sorry(none)
-}

@@ -1,6 +1,6 @@
 // The conversation with the player: a line comes in, and a page goes out. It uses no ports.
 import ./beliefs
-import ./command { Slant, Target, Topic }
+import ./command { Slant, Target, Topic, Verb }
 import ./debrief
 import ./dialogue
 import ./ending
@@ -49,6 +49,17 @@ fn help(edit page: Page) {
   page.line("  log           every moment so far, and what was said about it")
   page.line("  letters       read her letters home again")
   page.line("  quit          leave her")
+}
+
+fn usage(verb: Verb) -> Text {
+  match verb {
+    :limit => "After 'limit', give a situation and a whole number from 0 to 100."
+    :sorry => "After 'sorry', name one moment, as in 'sorry 1.2'."
+    :why => {
+      words = command.topics().map(each => "{each.word()}")
+      "After 'why', name one of these: {words.join(", ")}."
+    }
+  }
 }
 
 fn Game.post_letter(edit self, edit page: Page) {
@@ -270,38 +281,33 @@ fn Game.apologise(edit self, edit page: Page, target: Target) {
   show_changes(edit page, before, @season.mind)
 }
 
-fn why(edit page: Page, mind: Mind, topic: Topic?) {
+fn why(edit page: Page, mind: Mind, topic: Topic) {
   match topic {
-    some(:situation(situation)) => beliefs.why_confident(edit page, mind, situation)
-    some(:cause(cause)) => beliefs.why_cause(edit page, mind, cause)
-    some(:storms) => beliefs.why_storms(edit page, mind)
-    some(:drilling) => beliefs.why_drilling(edit page, mind)
-    some(:trust) => beliefs.why_trust(edit page, mind)
-    none => {
-      words = command.topics().map(each => "{each.word()}")
-      page.paragraph("After 'why', name one of these: {words.join(", ")}.")
-    }
+    :situation(situation) => beliefs.why_confident(edit page, mind, situation)
+    :cause(cause) => beliefs.why_cause(edit page, mind, cause)
+    :storms => beliefs.why_storms(edit page, mind)
+    :drilling => beliefs.why_drilling(edit page, mind)
+    :trust => beliefs.why_trust(edit page, mind)
   }
 }
 
 pub fn Game.respond(edit self, line: Str) -> Page {
   // What the bird says reaches her as it was typed. Only that and a flight can change her.
-  claim if not line.is_blank() and command.parse(line) is some(:explain(target, cause, slant)) {
+  claim if not line.is_blank()
+      and command.parse(line) is some(:talk(:explanation(target, cause, slant))) {
     @has_heard(old self, target, cause, slant)
   }
 
-  claim if not line.is_blank() and command.parse(line) is some(:limit(situation, level)) {
+  claim if not line.is_blank() and command.parse(line) is some(:talk(:limit(situation, level))) {
     @has_heard_limit(old self, situation, level)
   }
 
-  claim if not line.is_blank() and command.parse(line) is some(:sorry(some(target))) {
+  claim if not line.is_blank() and command.parse(line) is some(:talk(:apology(target))) {
     @has_heard_apology(old self, target)
   }
 
   claim if not line.is_blank() and command.parse(line) == :fly { @has_moved_on(old self) }
-  claim if line.is_blank()
-      or command.parse(line)
-        is not some(:explain(_, _, _) | :limit(_, _) | :sorry(some(_)) | :fly) {
+  claim if line.is_blank() or command.parse(line) is not some(:talk(_) | :fly) {
     @season == old @season and @sent == old @sent
   }
 
@@ -310,13 +316,10 @@ pub fn Game.respond(edit self, line: Str) -> Page {
   match command.parse(line) {
     none => page.paragraph("Nell doesn't follow. Type 'help' for what you can say.")
     some(:fly) => @fly(edit page)
-    some(:explain(target, cause, slant)) => @explain(edit page, target, cause, slant)
-    some(:limit(situation, level)) => @limit(edit page, situation, level)
-    some(:garbled_limit) => {
-      page.paragraph("After 'limit', give a situation and a whole number from 0 to 100.")
-    }
-    some(:sorry(some(target))) => @apologise(edit page, target)
-    some(:sorry(none)) => page.paragraph("After 'sorry', name one moment, as in 'sorry 1.2'.")
+    some(:talk(:explanation(target, cause, slant))) => @explain(edit page, target, cause, slant)
+    some(:talk(:limit(situation, level))) => @limit(edit page, situation, level)
+    some(:talk(:apology(target))) => @apologise(edit page, target)
+    some(:garbled(verb)) => page.paragraph(usage(verb))
     some(:beliefs) => beliefs.summary(edit page, @season.mind)
     some(:why(topic)) => why(edit page, @season.mind, topic)
     some(:routes) => beliefs.routes(edit page, @season.mind)
