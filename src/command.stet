@@ -114,29 +114,54 @@ fn parse_limit(words: [Str]) -> Command? {
 // Reads what follows "sorry".
 fn parse_apology(words: [Str]) -> Command? { :talk(:apology(try parse_target(words.join(" ")))) }
 
-// Reads what follows "why".
+// Reads a whole question, with its "why". A question mark isn't dropped like other punctuation,
+// since "2 luck?" asks and doesn't tell, and "?" is `help`. Only a question may have one, and only
+// at its end. So a line that begins "why?" is a question, but names no topic.
 fn parse_question(words: [Str]) -> Command? {
-  :why(try parse_topic(words.join(" ").trim_suffix("?")))
+  question = words.join(" ")
+  :why(try parse_topic(try question.trim_suffix("?").strip_prefix("why ")))
 }
 
-// Drops the punctuation round a word. A number with a full stop straight before it keeps its
-// punctuation, and so can't be read, since ".2" isn't 2.
-fn unpunctuated(word: Str) -> Str {
-  bare = word.trim_chars(punctuation)
-  if bare.get(0) is some('0'..='9') and word.contains(".{bare}") { word } else { bare }
+fn verb_of(words: [Str]) -> Verb? {
+  match words {
+    ["limit", ..] => :limit
+    ["sorry", ..] => :sorry
+    ["why" | "why?", ..] => :why
+    else => none
+  }
+}
+
+const punctuation = ascii_set(".,:!'\"")
+
+// Whether a number has a full stop straight before it. That's no punctuation: ".2" may be a slip
+// for "1.2", and mustn't be read as 2.
+fn has_dropped_digit(word: Str) -> Bool {
+  start = word.skip(0, punctuation)
+  word.get(start - 1) == '.' and word.get(start) is some('0'..='9')
 }
 
 // Returns none if the line isn't a command.
 pub fn parse(line: Str) -> Command? {
   lowered = line.lower_ascii()
-  words = lowered.words().map(word => unpunctuated(word))
+  var words = List<Str>()
+  for word in lowered.words() {
+    if has_dropped_digit(word) { return :garbled(try verb_of(words)) }
+    words.push(word.trim_chars(punctuation))
+  }
+
+  if verb_of(words) is some(verb) {
+    command = match verb {
+      :limit => parse_limit(words[1..])
+      :sorry => parse_apology(words[1..])
+      :why => parse_question(words)
+    }
+
+    return command else :garbled(verb)
+  }
+
   match words {
     ["fly" | "next" | "f"] => :fly
-    ["limit", ..] => parse_limit(words[1..]) else :garbled(:limit)
-    ["sorry", ..] => parse_apology(words[1..]) else :garbled(:sorry)
     ["beliefs"] => :beliefs
-    ["why", ..] => parse_question(words[1..]) else :garbled(:why)
-    ["why?", ..] => :garbled(:why)
     ["routes"] => :routes
     ["log" | "logbook"] => :log
     ["letters"] => :letters
@@ -145,5 +170,3 @@ pub fn parse(line: Str) -> Command? {
     else => parse_explanation(words)
   }
 }
-
-const punctuation = ascii_set(".,:!'\"")

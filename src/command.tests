@@ -36,6 +36,13 @@ test "every topic can be asked about" (topic: Topic) {
   expect parse("Why {topic.word()}?") == :why(topic)
 }
 
+test "only a question may have a question mark, and only at its end" {
+  expect parse(each("why fog?", "why fog?!", "Why, fog?")) == :why(:situation(:fog))
+  expect parse(each("why?", "why? fog", "why fog??", "why fog ?", "why .2")) == :garbled(:why)
+  expect parse(each("2 luck?", "fly?", "limit? fog 20", "sorry? 2", "why??")) is none
+  expect parse("limit fog 20?") == :garbled(:limit) and parse("sorry 2?") == :garbled(:sorry)
+}
+
 test "anything doubtful isn't an explanation" {
   expect parse(each("2 wasn't luck", "2 not luck", "2 skill luck", "1 2 luck", "skill luck"))
     is none
