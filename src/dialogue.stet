@@ -1,6 +1,8 @@
-// What the bird says about a moment, and what she says back.
+// What the bird says in an explanation, an apology or a limit, and what she says back.
 import ./evidence { Cause, Fit, Ground, convincing }
 import ./memory { ApologyResponse, LimitResponse, Memory, Remark, Response }
+import ./page { capitalized }
+import ./world { Level, Situation }
 
 // Each of these can stand beside one other, so none may say that it's the only cause.
 pub table birds_words(went_well: Bool, cause: Cause) -> Str {
@@ -12,6 +14,15 @@ pub table birds_words(went_well: Bool, cause: Cause) -> Str {
   false | :effort  => "That was want of effort. You weren't prepared."
   false | :weather => "That was the weather. It would beat anyone."
   false | :luck    => "That was bad luck. It fell against you."
+}
+
+// How the bird brings up a moment.
+fn mention(memory: Memory) -> Text {
+  "{capitalized(memory.leg.situation.word)} {memory.leg.place}?"
+}
+
+pub fn birds_explanation(memory: Memory, cause: Cause) -> Text {
+  "{mention(memory)} {birds_words(memory.went_well(), cause)}"
 }
 
 table evidence_words(ground: Ground, went_well: Bool) -> Str {
@@ -156,11 +167,19 @@ pub fn reply(memory: Memory, response: Response) -> Text {
   }
 }
 
+pub fn birds_apology(memory: Memory) -> Text {
+  "{mention(memory)} I told you two different things. I'm sorry."
+}
+
 pub fn apology_reply(response: ApologyResponse) -> Text {
   match response {
     :accepted(_) => "So you did. Well, we all get in a muddle."
     :heard_before(earlier) => said_already(earlier.evening)
   }
+}
+
+pub fn birds_limit(situation: Situation, level: Level) -> Text {
+  "{capitalized(situation.noun)}? You're good for {level}, and no more."
 }
 
 table limit_verdict(fit: Fit) -> Str {

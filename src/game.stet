@@ -1,6 +1,6 @@
 // The conversation with the player: a line comes in, and a page goes out. It uses no ports.
 import ./beliefs
-import ./command { Slant, Target, Topic, Verb }
+import ./command { Slant, Talk, Target, Topic, Verb }
 import ./debrief
 import ./dialogue
 import ./ending
@@ -8,7 +8,7 @@ import ./evidence { Cause }
 import ./letters { Letter }
 import ./memory { Memory, MomentId }
 import ./mind { Mind }
-import ./page { Page, capitalized, signed_tenths }
+import ./page { Page, signed_tenths }
 import ./season { Season }
 import ./world { Level, Situation }
 
@@ -133,7 +133,12 @@ fn Game.find(self, target: Target) -> Size? {
   }
 }
 
-fn show_changes(edit page: Page, before: Mind, after: Mind) {
+// Prints what the bird said, her reply, and what it changed in her.
+fn show_exchange(edit page: Page, said: Str, reply: Str, before: Mind, after: Mind) {
+  page.gap()
+  page.hang("You:  ", "\"{said}\"")
+  page.hang("Nell: ", "\"{reply}\"")
+
   var changes = List<Text>()
   for situation in Situation.all {
     change = after.confidence(situation) - before.confidence(situation)
@@ -145,11 +150,6 @@ fn show_changes(edit page: Page, before: Mind, after: Mind) {
   if after.trust > before.trust { notes.push("She trusts you a little more.") }
   if after.trust < before.trust { notes.push("She trusts you less.") }
   if not notes.is_empty() { page.hang("      ", "[{notes.join(" ")}]") }
-}
-
-// How the bird brings up a moment.
-fn mention(memory: Memory) -> Text {
-  "{capitalized(memory.leg.situation.word)} {memory.leg.place}?"
 }
 
 fn misfit(memory: Memory, cause: Cause, slant: Slant) -> Text {
@@ -173,27 +173,61 @@ spec fn Game.is_listening(self) -> Bool {
   evening >= 1 and (evening < 12 or evening >= (@sent.size + 1) * 2)
 }
 
-// In that time she hears the very cause that was given, of the very moment that was meant, unless
-// a success was called bad or a failure good. Talk changes nothing else.
-spec fn Game.has_heard(self, before: Game, target: Target, cause: Cause, slant: Slant?) -> Bool {
-  (then, evening) = (before.season, before.season.flights.size)
-  if before.is_listening()
-      and before.find(target) is some(at)
-      and slant != (if then.mind.memories[at].went_well() { Slant.bad } else { Slant.good }) {
-    @season.mind.has_heard(then.mind, at, cause, evening)
-      and @season.skills == then.skills
-      and @season.flights == then.flights
-      and @season.seed == then.seed
-      and @sent == before.sent
-  } else {
-    @season == then and @sent == before.sent
+// In that time she hears whatever fits the rules below. Talk changes nothing but her mind.
+spec fn Game.has_heard(self, before: Game, talk: Talk) -> Bool {
+  @sent == before.sent
+    and @season.has_same_facts(before.season)
+    and if before.is_listening() {
+      is_mind_after(@season.mind, before, talk)
+    } else {
+      @season.mind == before.season.mind
+    }
+}
+
+spec fn is_mind_after(mind: Mind, before: Game, talk: Talk) -> Bool {
+  (then, evening) = (before.season.mind, before.season.flights.size)
+  match talk {
+    // She hears the very cause that was given, of the very moment that was meant, unless a success
+    // was called bad or a failure good.
+    :explanation(target, cause, slant) => if before.find(target) is some(at)
+        and slant != (if then.memories[at].went_well() { Slant.bad } else { Slant.good }) {
+      mind.has_heard(then, at, cause, evening)
+    } else {
+      mind == then
+    }
+
+    // She hears any limit on a situation that she has flown.
+    :limit(situation, level) => if then.memories.any(memory => memory.leg.situation == situation) {
+      mind.has_heard_limit(then, situation, level, evening)
+    } else {
+      mind == then
+    }
+
+    // She hears an apology for the very moment that was meant, if she threw out its explanations.
+    :apology(target) => if before.find(target) is some(at)
+        and then.memories[at].contradiction is not none {
+      mind.has_heard_apology(then, at, evening)
+    } else {
+      mind == then
+    }
+  }
+}
+
+// Whether she's listening is asked here, once, so only this may call the three functions below.
+fn Game.talk(edit self, edit page: Page, talk: Talk) {
+  claim @has_heard(old self, talk)
+
+  if @why_not_listening() is some(reason) { return page.paragraph(reason) }
+  match talk {
+    :explanation(target, cause, slant) => @explain(edit page, target, cause, slant)
+    :limit(situation, level) => @limit(edit page, situation, level)
+    :apology(target) => @apologise(edit page, target)
   }
 }
 
 fn Game.explain(edit self, edit page: Page, target: Target, cause: Cause, slant: Slant?) {
-  claim @has_heard(old self, target, cause, slant)
+  claim if (old self).is_listening() { @has_heard(old self, :explanation(target, cause, slant)) }
 
-  if @why_not_listening() is some(reason) { return page.paragraph(reason) }
   at = @find(target) else return page.paragraph(
     "Nell remembers no such moment. Give its number in this flight, or in an earlier one, as in '1.1 luck'. 'log' lists them all."
   )
@@ -205,64 +239,25 @@ fn Game.explain(edit self, edit page: Page, target: Target, cause: Cause, slant:
 
   response = @season.explain(at, cause)
   memory = @season.mind.memories[at]
-  page.gap()
-  page.hang("You:  ", "\"{mention(memory)} {dialogue.birds_words(memory.went_well(), cause)}\"")
-  page.hang("Nell: ", "\"{dialogue.reply(memory, response)}\"")
-  show_changes(edit page, before, @season.mind)
-}
-
-// While she listens she hears any limit on a situation that she has flown. Nothing else changes.
-spec fn Game.has_heard_limit(self, before: Game, situation: Situation, level: Level) -> Bool {
-  then = before.season
-  has_flown_it = any memory in then.mind.memories { memory.leg.situation == situation }
-  @sent == before.sent
-    and if before.is_listening() and has_flown_it {
-      @season.mind.has_heard_limit(then.mind, situation, level, then.flights.size)
-        and @season.skills == then.skills
-        and @season.flights == then.flights
-        and @season.seed == then.seed
-    } else {
-      @season == then
-    }
+  reply = dialogue.reply(memory, response)
+  show_exchange(edit page, dialogue.birds_explanation(memory, cause), reply, before, @season.mind)
 }
 
 fn Game.limit(edit self, edit page: Page, situation: Situation, level: Level) {
-  claim @has_heard_limit(old self, situation, level)
+  claim if (old self).is_listening() { @has_heard(old self, :limit(situation, level)) }
 
-  if @why_not_listening() is some(reason) { return page.paragraph(reason) }
   if @season.mind.find_latest(situation) is none {
     return page.paragraph("She hasn't met {situation.noun} yet.")
   }
 
   before = @season.mind
-  response = @season.limit(situation, level)
-  page.gap()
-  page.hang("You:  ", "\"{capitalized(situation.noun)}? You're good for {level}, and no more.\"")
-  page.hang("Nell: ", "\"{dialogue.limit_reply(response)}\"")
-  show_changes(edit page, before, @season.mind)
-}
-
-// While she listens she hears an apology for the very moment that was meant, if she threw out its
-// explanations. Nothing else changes.
-spec fn Game.has_heard_apology(self, before: Game, target: Target) -> Bool {
-  then = before.season
-  @sent == before.sent
-    and if before.is_listening()
-        and before.find(target) is some(at)
-        and then.mind.memories[at].contradiction is not none {
-          @season.mind.has_heard_apology(then.mind, at, then.flights.size)
-            and @season.skills == then.skills
-            and @season.flights == then.flights
-            and @season.seed == then.seed
-        } else {
-          @season == then
-        }
+  reply = dialogue.limit_reply(@season.limit(situation, level))
+  show_exchange(edit page, dialogue.birds_limit(situation, level), reply, before, @season.mind)
 }
 
 fn Game.apologise(edit self, edit page: Page, target: Target) {
-  claim @has_heard_apology(old self, target)
+  claim if (old self).is_listening() { @has_heard(old self, :apology(target)) }
 
-  if @why_not_listening() is some(reason) { return page.paragraph(reason) }
   at = @find(target)
     else return page.paragraph("Nell remembers no such moment. 'log' lists them all.")
 
@@ -274,11 +269,8 @@ fn Game.apologise(edit self, edit page: Page, target: Target) {
     )
   }
 
-  response = @season.apologise(at)
-  page.gap()
-  page.hang("You:  ", "\"{mention(memory)} I told you two different things. I'm sorry.\"")
-  page.hang("Nell: ", "\"{dialogue.apology_reply(response)}\"")
-  show_changes(edit page, before, @season.mind)
+  reply = dialogue.apology_reply(@season.apologise(at))
+  show_exchange(edit page, dialogue.birds_apology(memory), reply, before, @season.mind)
 }
 
 fn why(edit page: Page, mind: Mind, topic: Topic) {
@@ -293,17 +285,8 @@ fn why(edit page: Page, mind: Mind, topic: Topic) {
 
 pub fn Game.respond(edit self, line: Str) -> Page {
   // What the bird says reaches her as it was typed. Only that and a flight can change her.
-  claim if not line.is_blank()
-      and command.parse(line) is some(:talk(:explanation(target, cause, slant))) {
-    @has_heard(old self, target, cause, slant)
-  }
-
-  claim if not line.is_blank() and command.parse(line) is some(:talk(:limit(situation, level))) {
-    @has_heard_limit(old self, situation, level)
-  }
-
-  claim if not line.is_blank() and command.parse(line) is some(:talk(:apology(target))) {
-    @has_heard_apology(old self, target)
+  claim if not line.is_blank() and command.parse(line) is some(:talk(talk)) {
+    @has_heard(old self, talk)
   }
 
   claim if not line.is_blank() and command.parse(line) == :fly { @has_moved_on(old self) }
@@ -316,9 +299,7 @@ pub fn Game.respond(edit self, line: Str) -> Page {
   match command.parse(line) {
     none => page.paragraph("Nell doesn't follow. Type 'help' for what you can say.")
     some(:fly) => @fly(edit page)
-    some(:talk(:explanation(target, cause, slant))) => @explain(edit page, target, cause, slant)
-    some(:talk(:limit(situation, level))) => @limit(edit page, situation, level)
-    some(:talk(:apology(target))) => @apologise(edit page, target)
+    some(:talk(talk)) => @talk(edit page, talk)
     some(:garbled(verb)) => page.paragraph(usage(verb))
     some(:beliefs) => beliefs.summary(edit page, @season.mind)
     some(:why(topic)) => why(edit page, @season.mind, topic)

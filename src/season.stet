@@ -110,12 +110,16 @@ pub fn Season.fly(edit self) -> Flight {
   flight
 }
 
+// Talk changes neither her real skill, nor what happened, nor the weather to come.
+pub spec fn Season.has_same_facts(self, other: Season) -> Bool {
+  @skills == other.skills and @flights == other.flights and @seed == other.seed
+}
+
 // The bird puts the memory at this position down to a cause.
 pub fn Season.explain(edit self, at: Size, cause: Cause) -> Response {
   require at < @mind.memories.size
 
-  // Talk changes neither her real skill nor what happened.
-  claim @skills == old @skills and @flights == old @flights and @seed == old @seed
+  claim @has_same_facts(old self)
   claim @mind.has_heard(old @mind, at, cause, @flights.size)
 
   @mind.hear(at, cause, @flights.size)
@@ -125,7 +129,7 @@ pub fn Season.explain(edit self, at: Size, cause: Cause) -> Response {
 pub fn Season.apologise(edit self, at: Size) -> ApologyResponse {
   require at < @mind.memories.size, @mind.memories[at].contradiction is not none
 
-  claim @skills == old @skills and @flights == old @flights and @seed == old @seed
+  claim @has_same_facts(old self)
   claim @mind.has_heard_apology(old @mind, at, @flights.size)
 
   @mind.hear_apology(at, @flights.size)
@@ -135,7 +139,7 @@ pub fn Season.apologise(edit self, at: Size) -> ApologyResponse {
 pub fn Season.limit(edit self, situation: Situation, level: Level) -> LimitResponse {
   require @mind.find_latest(situation) is not none
 
-  claim @skills == old @skills and @flights == old @flights and @seed == old @seed
+  claim @has_same_facts(old self)
   claim @mind.has_heard_limit(old @mind, situation, level, @flights.size)
 
   @mind.hear_limit(situation, level, @flights.size)
