@@ -1,6 +1,6 @@
 // What the bird says in an explanation, an apology or a limit, and what she says back.
 import ./evidence { Cause, Fit, Ground, convincing }
-import ./memory { ApologyResponse, LimitResponse, Memory, Remark, Response }
+import ./memory { ApologyResponse, LimitResponse, Memory, Remark, ExplanationResponse }
 import ./page { capitalized }
 import ./world { Level, Situation }
 
@@ -139,7 +139,7 @@ fn said_already(evening: Int) -> Text {
 }
 
 // `memory` is as it stands after the remark.
-pub fn reply(memory: Memory, response: Response) -> Text {
+pub fn explanation_reply(memory: Memory, response: ExplanationResponse) -> Text {
   match response {
     :weighed(remark) => {
       allows_all = memory.remarks.all(each => each.judgment.fit != :against)

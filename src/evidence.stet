@@ -151,30 +151,30 @@ pub type Percent = Int where 0 <= it <= 100
 // She is convinced by an explanation that she believes this much or more.
 pub const convincing = 60
 
-// Where an explanation stands with her before she hears it.
-pub type Standing =
+// Whether she had thought of an explanation herself, before she hears it.
+pub type Familiarity =
   | new_to_her
   | her_own   // It was her first thought, and it's still her account.
   | given_up  // It was her first thought, and she has been talked out of it.
 
 // How far she believes an explanation. It's easier to believe what she thought already, but she
 // won't go back to that against her evidence.
-pub fn credence(fit: Fit, standing: Standing, trust: Percent) -> Percent {
+pub fn credence(fit: Fit, familiarity: Familiarity, trust: Percent) -> Percent {
   claim if fit == :against { result < convincing }
   claim if fit == :backed and trust >= 65 { result >= convincing }
 
-  if fit == :against and standing == :given_up { return 0 }
+  if fit == :against and familiarity == :given_up { return 0 }
   base = match fit {
     :against => 25
     :open => 65
     :backed => 85
   }
 
-  plausibility = if standing == :new_to_her { base } else { base + 15 }
+  plausibility = if familiarity == :new_to_her { base } else { base + 15 }
   plausibility * (100 + 3 * trust) / 400
 }
 
-pub proof fn evidence_always_counts(standing: Standing, trust: Percent) {
-  claim credence(:against, standing, trust) < credence(:open, standing, trust)
-  claim credence(:open, standing, trust) < credence(:backed, standing, trust)
+pub proof fn evidence_always_counts(familiarity: Familiarity, trust: Percent) {
+  claim credence(:against, familiarity, trust) < credence(:open, familiarity, trust)
+  claim credence(:open, familiarity, trust) < credence(:backed, familiarity, trust)
 }

@@ -191,7 +191,7 @@ spec fn is_mind_after(mind: Mind, before: Game, talk: Talk) -> Bool {
     // was called bad or a failure good.
     :explanation(target, cause, slant) => if before.find(target) is some(at)
         and slant != (if then.memories[at].went_well() { Slant.bad } else { Slant.good }) {
-      mind.has_heard(then, at, cause, evening)
+      mind.has_heard_explanation(then, at, cause, evening)
     } else {
       mind == then
     }
@@ -239,7 +239,7 @@ fn Game.explain(edit self, edit page: Page, target: Target, cause: Cause, slant:
 
   response = @season.explain(at, cause)
   memory = @season.mind.memories[at]
-  reply = dialogue.reply(memory, response)
+  reply = dialogue.explanation_reply(memory, response)
   show_exchange(edit page, dialogue.birds_explanation(memory, cause), reply, before, @season.mind)
 }
 

@@ -35,7 +35,7 @@ pub fn tell_limit(edit mind: Mind, situation: Situation, level: Level) -> LimitR
 }
 
 pub fn explain_latest(edit mind: Mind, cause: Cause) {
-  _ = mind.hear(mind.memories.size - 1, cause, mind.memories.size)
+  _ = mind.hear_explanation(mind.memories.size - 1, cause, mind.memories.size)
 }
 
 pub type Step = live(Situation, Outcome, Weather) | explain(u8, Cause)
@@ -46,7 +46,7 @@ pub fn mind_after(steps: [Step]) -> Mind {
     match step {
       :live(situation, outcome, weather) => live(edit mind, situation, outcome, weather)
       :explain(pick, cause) => if mind.memories.size > 0 {
-        _ = mind.hear(Int(pick) % mind.memories.size, cause, mind.memories.size)
+        _ = mind.hear_explanation(Int(pick) % mind.memories.size, cause, mind.memories.size)
       }
     }
   }

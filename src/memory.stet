@@ -1,6 +1,6 @@
 // One remembered moment: what she made of it, what the bird said of it, and what it teaches her.
 import ./evidence {
-  Cause, Evidence, Fit, Judgment, Percent, Standing, are_incompatible, credence, judge_limit,
+  Cause, Evidence, Fit, Judgment, Percent, Familiarity, are_incompatible, credence, judge_limit,
 }
 import ./flying { Event, Outcome }
 import ./world { Leg, Level }
@@ -43,7 +43,7 @@ pub data Remark {
 }
 
 // A remark that couldn't be true along with an earlier one.
-pub data Contradiction {
+pub data ExplanationContradiction {
   evening: Int,
   cause: Cause,
   earlier: Remark,
@@ -62,11 +62,11 @@ pub data Limit {
   fit: Fit,
   credence: Percent,
   trust_change: TrustChange,
-  contradiction: LimitClash? = none,
+  contradiction: LimitContradiction? = none,
 }
 
 // A different limit, given before she had flown the situation again.
-pub data LimitClash { evening: Int, level: Level, trust_change: TrustChange }
+pub data LimitContradiction { evening: Int, level: Level, trust_change: TrustChange }
 
 // How sure she is of an explanation that nobody has given her.
 const own_credence = 50
@@ -78,7 +78,7 @@ pub type Memory {
   pub readonly impact: Impact,
   pub readonly first_thought: Cause,
   pub readonly remarks: List<Remark> = [],
-  pub readonly contradiction: Contradiction? = none,
+  pub readonly contradiction: ExplanationContradiction? = none,
   pub readonly limit: Limit? = none,  // It stays on record after it has ceased to stand.
 }
   claim every a in @remarks {
@@ -234,7 +234,7 @@ pub fn Memory.account(self) -> Cause {
   best
 }
 
-pub fn Memory.standing(self, cause: Cause) -> Standing {
+pub fn Memory.familiarity(self, cause: Cause) -> Familiarity {
   claim (result == :new_to_her) == (cause != @first_thought)
 
   if cause != @first_thought { return :new_to_her }
@@ -264,11 +264,11 @@ pub spec fn Memory.trust_change(self) -> Int {
     + (@limit?.contradiction?.trust_change else 0)
 }
 
-pub type Response =
+pub type ExplanationResponse =
   | weighed(Remark)
   | heard_before(Remark)  // This holds the earlier remark.
-  | contradicted(Contradiction)
-  | still_in_doubt(Contradiction)  // The bird had contradicted itself already.
+  | contradicted(ExplanationContradiction)
+  | still_in_doubt(ExplanationContradiction)  // The bird had contradicted itself already.
 
 pub spec fn Memory.was_told(self, cause: Cause) -> Bool {
   @remarks.any(remark => remark.cause == cause)
@@ -292,7 +292,7 @@ spec fn Memory.is_same_moment(self, other: Memory) -> Bool {
 }
 
 // Whether this is `before` with one explanation added to its record, and nothing else changed.
-pub spec fn Memory.has_heard(self, before: Memory, cause: Cause, evening: Int) -> Bool {
+pub spec fn Memory.has_heard_explanation(self, before: Memory, cause: Cause, evening: Int) -> Bool {
   if before.contradiction is not none or before.was_told(cause) { return self == before }
   @is_same_moment(before)
     and @limit == before.limit
@@ -311,8 +311,13 @@ pub spec fn Memory.has_heard(self, before: Memory, cause: Cause, evening: Int) -
     }
 }
 
-pub fn Memory.hear(edit self, cause: Cause, evening: Int, trust: Percent) -> Response {
-  claim @has_heard(old self, cause, evening)
+pub fn Memory.hear_explanation(
+  edit self,
+  cause: Cause,
+  evening: Int,
+  trust: Percent,
+) -> ExplanationResponse {
+  claim @has_heard_explanation(old self, cause, evening)
 
   // She notices every contradiction, imagines none, and falls back on her own view.
   claim (result is :contradicted(_) | :still_in_doubt(_)) == (old self).was_told_otherwise(cause)
@@ -332,7 +337,7 @@ pub fn Memory.hear(edit self, cause: Cause, evening: Int, trust: Percent) -> Res
   claim if result is :weighed(remark) {
     @remarks.last() == remark
       and remark.judgment == @evidence.judge(cause)
-      and remark.credence == credence(remark.judgment.fit, (old self).standing(cause), trust)
+      and remark.credence == credence(remark.judgment.fit, (old self).familiarity(cause), trust)
   }
 
   // She forgets nothing that she's told, up to the contradiction.
@@ -348,7 +353,7 @@ pub fn Memory.hear(edit self, cause: Cause, evening: Int, trust: Percent) -> Res
   if @contradiction is some(clash) { return :still_in_doubt(clash) }
   if @remarks.first_where(remark => are_incompatible(remark.cause, cause)) is some(earlier) {
     trust_change = possible_change(trust, -contradiction_cost)
-    clash = Contradiction { evening, cause, earlier, trust_change }
+    clash = ExplanationContradiction { evening, cause, earlier, trust_change }
     @contradiction = clash
     return :contradicted(clash)
   }
@@ -358,7 +363,7 @@ pub fn Memory.hear(edit self, cause: Cause, evening: Int, trust: Percent) -> Res
   }
 
   judgment = @evidence.judge(cause)
-  believed = credence(judgment.fit, @standing(cause), trust)
+  believed = credence(judgment.fit, @familiarity(cause), trust)
   trust_change = possible_change(trust, trust_earned(judgment.fit))
   remark = Remark { evening, cause, judgment, credence: believed, trust_change }
   @remarks.push(remark)
@@ -376,7 +381,7 @@ pub spec fn Memory.has_heard_apology(self, before: Memory, evening: Int, trust: 
   @is_same_moment(before)
     and @remarks == before.remarks
     and @limit == before.limit
-    and @contradiction == Contradiction { ..clash, apology }
+    and @contradiction == ExplanationContradiction { ..clash, apology }
     and apology.evening == evening
     and trust + apology.trust_change == min(trust + min(10, -clash.trust_change), 100)
 }
@@ -391,7 +396,7 @@ pub fn Memory.hear_apology(edit self, evening: Int, trust: Percent) -> ApologyRe
   if clash.apology is some(earlier) { return :heard_before(earlier) }
   owed = min(apology_gain, -clash.trust_change)
   apology = Apology { evening, trust_change: possible_change(trust, owed) }
-  @contradiction = Contradiction { ..clash, apology }
+  @contradiction = ExplanationContradiction { ..clash, apology }
   :accepted(apology)
 }
 
@@ -399,8 +404,8 @@ pub fn Memory.hear_apology(edit self, evening: Int, trust: Percent) -> ApologyRe
 pub type LimitResponse =
   | weighed(Limit)
   | heard_before(Limit)
-  | contradicted(Limit, LimitClash)
-  | still_in_doubt(Limit, LimitClash)
+  | contradicted(Limit, LimitContradiction)
+  | still_in_doubt(Limit, LimitContradiction)
 
 // Whether this is `before` with one limit heard, and nothing else changed.
 pub spec fn Memory.has_heard_limit(
@@ -460,7 +465,12 @@ pub fn Memory.hear_limit(
   if @limit is some(earlier) {
     if earlier.contradiction is some(clash) { return :still_in_doubt(earlier, clash) }
     if earlier.level == level { return :heard_before(earlier) }
-    clash = LimitClash { evening, level, trust_change: possible_change(trust, -contradiction_cost) }
+    clash = LimitContradiction {
+      evening,
+      level,
+      trust_change: possible_change(trust, -contradiction_cost),
+    }
+
     @limit = Limit { ..earlier, contradiction: clash }
     return :contradicted(earlier, clash)
   }

@@ -3,36 +3,36 @@ import ./helpers { remembered }
 test "praise that the evidence backs replaces her own account" {
   var memory = remembered(Evidence { outcome: :clean, weather: :foul }, :luck)
   expect (memory.lesson(), memory.account()) == (5, :luck)
-  _ = memory.hear(:skill, 1, 100)
+  _ = memory.hear_explanation(:skill, 1, 100)
   expect (memory.lesson(), memory.account()) == (128, :skill)
 }
 
 test "praise for a fluke that she saw moves her only a little" {
   var memory = remembered(Evidence { outcome: :clean, luck: :good }, :luck)
-  _ = memory.hear(:skill, 1, 100)
+  _ = memory.hear_explanation(:skill, 1, 100)
   expect (memory.lesson(), memory.account()) == (41, :luck)
 }
 
 test "she can't be talked back into a first thought that her evidence is against" {
   var memory = remembered(Evidence { outcome: :clean, luck: :bad }, :luck)
-  _ = memory.hear(:weather, 1, 80)
+  _ = memory.hear_explanation(:weather, 1, 80)
   expect memory.account() == :weather
-  _ = memory.hear(:luck, 1, 80)
+  _ = memory.hear_explanation(:luck, 1, 80)
   expect memory.account() == :weather
 }
 
 test "blaming the weather lifts most of the blame from her" {
   var memory = remembered(Evidence { outcome: :botched, weather: :foul }, :skill)
   expect memory.lesson() == -70
-  _ = memory.hear(:weather, 1, 100)
+  _ = memory.hear_explanation(:weather, 1, 100)
   expect (memory.lesson(), memory.account()) == (-19, :weather)
 }
 
 test "a repeated remark is pointed out, and adds nothing" {
   var memory = remembered(Evidence { outcome: :clean }, :luck)
-  _ = memory.hear(:skill, 1, 70)
+  _ = memory.hear_explanation(:skill, 1, 70)
   before = memory
-  expect memory.hear(:skill, 4, 100) is :heard_before(Remark { evening: 1, .. })
+  expect memory.hear_explanation(:skill, 4, 100) is :heard_before(Remark { evening: 1, .. })
   expect memory == before
 }
 
@@ -45,7 +45,7 @@ test "a remark moves the lesson toward its cause just as far as she believes it"
   var memory = remembered(evidence, first_thought)
   for cause in causes {
     before = memory.lesson()
-    :weighed(remark) = memory.hear(cause, 1, trust) else return
+    :weighed(remark) = memory.hear_explanation(cause, 1, trust) else return
     distance = everyday_lesson(evidence.outcome, cause) - before
     expect memory.lesson() - before == distance * remark.credence / 100
   }

@@ -3,7 +3,9 @@
 import ./evidence { Cause, Evidence, Fit, Percent, credence }
 import ./flying { Event }
 import ./limits { Deduction }
-import ./memory { ApologyResponse, Impact, Lesson, LimitResponse, Memory, MomentId, Response }
+import ./memory {
+  ApologyResponse, Impact, Lesson, LimitResponse, Memory, MomentId, ExplanationResponse,
+}
 import ./world { Level, Situation, likeness }
 
 pub const first_trust = 80
@@ -220,10 +222,16 @@ spec fn is_fresh(
 pub fn Mind.find(self, id: MomentId) -> Size? { @memories.find_where(memory => memory.id == id) }
 
 // Whether this is `before` after one explanation of the memory at this position, and of no other.
-pub spec fn Mind.has_heard(self, before: Mind, at: Int, cause: Cause, evening: Int) -> Bool {
+pub spec fn Mind.has_heard_explanation(
+  self,
+  before: Mind,
+  at: Int,
+  cause: Cause,
+  evening: Int,
+) -> Bool {
   @memories.size == before.memories.size and every position, memory in @memories {
     if position == at {
-      memory.has_heard(before.memories[position], cause, evening)
+      memory.has_heard_explanation(before.memories[position], cause, evening)
     } else {
       memory == before.memories[position]
     }
@@ -231,10 +239,15 @@ pub spec fn Mind.has_heard(self, before: Mind, at: Int, cause: Cause, evening: I
 }
 
 // The bird puts the memory at this position down to a cause.
-pub fn Mind.hear(edit self, at: Size, cause: Cause, evening: Int) -> Response {
+pub fn Mind.hear_explanation(
+  edit self,
+  at: Size,
+  cause: Cause,
+  evening: Int,
+) -> ExplanationResponse {
   require at < @memories.size
 
-  claim @has_heard(old self, at, cause, evening)
+  claim @has_heard_explanation(old self, at, cause, evening)
 
   // A remark leaves her confidence in unlike situations as it was.
   claim every other: Situation {
@@ -246,10 +259,10 @@ pub fn Mind.hear(edit self, at: Size, cause: Cause, evening: Int) -> Response {
   // She weighs it by the trust that she had, which goes up if her evidence backs it and down if
   // not.
   claim if result is :weighed(remark) {
-    standing = (old @memories)[at].standing(cause)
+    familiarity = (old @memories)[at].familiarity(cause)
     @memories[at].remarks.last() == remark
       and remark.judgment == (old @memories)[at].evidence.judge(cause)
-      and remark.credence == credence(remark.judgment.fit, standing, old @trust)
+      and remark.credence == credence(remark.judgment.fit, familiarity, old @trust)
       and match remark.judgment.fit {
         :against => @trust < old @trust or @trust == 0
         :open => @trust == old @trust
@@ -270,7 +283,7 @@ pub fn Mind.hear(edit self, at: Size, cause: Cause, evening: Int) -> Response {
 
   claim if (old @memories)[at].was_told(cause) { self == old self }
 
-  response = @memories[at].hear(cause, evening, @trust)
+  response = @memories[at].hear_explanation(cause, evening, @trust)
   @trust += match response {
     :weighed(remark) => remark.trust_change
     :contradicted(clash) => clash.trust_change

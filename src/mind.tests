@@ -52,13 +52,13 @@ test "she notices a contradiction long afterward, and takes back what she had be
   explain_latest(edit mind, :skill)
   for _ in 0..10 { live(edit mind, :ice, :clean) }
 
-  :contradicted(clash) = mind.hear(0, :luck, 11) else panic("she didn't notice")
+  :contradicted(clash) = mind.hear_explanation(0, :luck, 11) else panic("she didn't notice")
   expect (clash.earlier.cause, clash.earlier.evening, clash.cause) == (:skill, 1, :luck)
   expect (mind.confidence(:fog), mind.confidence(:navigation), mind.trust) == (10, 5, 67)
   expect mind.memories[0].weight(:skill) == 0
 
   doubting = mind
-  expect mind.hear(0, each(Cause.all), 12) == :still_in_doubt(clash)
+  expect mind.hear_explanation(0, each(Cause.all), 12) == :still_in_doubt(clash)
   expect mind == doubting
 }
 
@@ -68,15 +68,15 @@ test "skill stands with effort, and weather with luck" {
   live(edit mind, :fog, :scraped)
   explain_latest(edit mind, first)
   is_mixed = (first is :skill | :effort) != (second is :skill | :effort)
-  expect (mind.hear(0, second, 1) is :contradicted(_)) == is_mixed
+  expect (mind.hear_explanation(0, second, 1) is :contradicted(_)) == is_mixed
 }
 
 test "two different moments may have opposite causes" {
   var mind = Mind.new()
   live(edit mind, :fog, :scraped)
   live(edit mind, :fog, :scraped)
-  _ = mind.hear(0, :skill, 2)
-  expect mind.hear(1, :luck, 2) is :weighed(_)
+  _ = mind.hear_explanation(0, :skill, 2)
+  expect mind.hear_explanation(1, :luck, 2) is :weighed(_)
 }
 
 test "a surprise strikes her harder" {
@@ -213,7 +213,7 @@ test "a limit never clashes with an explanation, and throwing out one leaves the
   var doubts_the_limit = copy mind
   _ = tell_limit(edit doubts_the_limit, :fog, 26)
   expect doubts_the_limit.memories[0].lesson() == mind.memories[0].lesson()
-  expect doubts_the_limit.hear(0, :effort, 1) is :weighed(_)
+  expect doubts_the_limit.hear_explanation(0, :effort, 1) is :weighed(_)
 
   explain_latest(edit mind, :luck)
   expect tell_limit(edit mind, :fog, 25) == :heard_before(limit)
@@ -268,11 +268,11 @@ test "after an apology she still ignores that moment, and weighs others by her n
   slip(edit mind)
   _ = mind.hear_apology(0, 1)
   forgiving = mind
-  expect mind.hear(0, each(Cause.all), 1) is :still_in_doubt(_)
+  expect mind.hear_explanation(0, each(Cause.all), 1) is :still_in_doubt(_)
   expect mind == forgiving and mind.confidence(:fog) == 10
 
   live(edit mind, :ice, :clean)
-  :weighed(remark) = mind.hear(1, :skill, 2) else panic("it's the first remark")
+  :weighed(remark) = mind.hear_explanation(1, :skill, 2) else panic("it's the first remark")
   :weighed(limit) = tell_limit(edit mind, :ice, 20) else panic("it's the first limit")
   expect (remark.credence, limit.credence) == (52, 69)  // At 65, they'd be 47 and 62.
 }

@@ -1,7 +1,7 @@
 // A season of flights. This is the one place where her beliefs and her real skill meet.
 import ./evidence { Cause }
 import ./flying { Event, Skills }
-import ./memory { ApologyResponse, LimitResponse, Memory, MomentId, Response }
+import ./memory { ApologyResponse, LimitResponse, Memory, MomentId, ExplanationResponse }
 import ./mind { Mind }
 import ./plans
 import ./sky { Forecast }
@@ -116,13 +116,13 @@ pub spec fn Season.has_same_facts(self, other: Season) -> Bool {
 }
 
 // The bird puts the memory at this position down to a cause.
-pub fn Season.explain(edit self, at: Size, cause: Cause) -> Response {
+pub fn Season.explain(edit self, at: Size, cause: Cause) -> ExplanationResponse {
   require at < @mind.memories.size
 
   claim @has_same_facts(old self)
-  claim @mind.has_heard(old @mind, at, cause, @flights.size)
+  claim @mind.has_heard_explanation(old @mind, at, cause, @flights.size)
 
-  @mind.hear(at, cause, @flights.size)
+  @mind.hear_explanation(at, cause, @flights.size)
 }
 
 // The bird says sorry for the explanations that she threw out of the memory at this position.

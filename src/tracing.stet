@@ -1,11 +1,11 @@
 // Takes a belief apart into the moments and remarks that it came from.
 import ./evidence { Cause }
-import ./memory { Contradiction, Memory, Remark }
+import ./memory { ExplanationContradiction, Memory, Remark }
 import ./mind { Mind, carried }
 import ./plans { share_near }
 import ./world { Situation, likeness }
 
-pub type Source = own_thought | remark(Remark) | contradiction(Contradiction)
+pub type Source = own_thought | remark(Remark) | contradiction(ExplanationContradiction)
 
 // What one thought or remark added to her confidence, in tenths of a Level.
 pub data Influence { source: Source, amount: Int }
