@@ -1,12 +1,13 @@
 // Shows what she believes, and where each belief came from.
 import ./command { Topic }
 import ./evidence { Cause, Fit }
-import ./limits { Deduction }
-import ./memory { Limit, Memory }
-import ./mind { Mind, first_trust, nerves, nervous_cause }
+import ./limits { Deduction, Limit }
+import ./memory { Memory }
+import ./mind { Mind, nerves, nervous_cause }
 import ./page { Page, capitalized, signed_tenths, tenths }
 import ./plans
 import ./tracing { Habit, Source }
+import ./trust { first_trust }
 import ./world { Route, Situation }
 
 pub table self_image(confidence: Int) -> Str {

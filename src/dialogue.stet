@@ -1,6 +1,7 @@
 // What the bird says in an explanation, an apology or a limit, and what she says back.
 import ./evidence { Cause, Fit, Ground, convincing }
-import ./memory { ApologyResponse, LimitResponse, Memory, Remark, ExplanationResponse }
+import ./limits { LimitResponse }
+import ./memory { ApologyResponse, Memory, Remark, ExplanationResponse }
 import ./page { capitalized }
 import ./world { Level, Situation }
 

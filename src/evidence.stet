@@ -1,7 +1,6 @@
 // How she weighs an explanation of a moment against what she herself saw and remembers.
 import ./flying { Event, Outcome }
 import ./sky { Conditions, Luck, Weather }
-import ./world { Level }
 
 // `is_hers` says whether the cause lies in her or in the world.
 pub table Cause | is_hers: Bool {
@@ -131,19 +130,6 @@ pub fn Evidence.judge(self, cause: Cause) -> Judgment {
   }
 
   Judgment { fit, ground }
-}
-
-// A fluke that she missed doesn't count as help.
-pub fn Evidence.is_unaided_success(self) -> Bool {
-  @outcome.went_well and @weather != :kind and @luck != :good
-}
-
-// How far above her best a limit can be, and still sound right to her.
-const within_reach = 10
-
-// `best` is the hardest leg that she has flown unaided in the limit's situation.
-pub fn judge_limit(level: Level, best: Level) -> Fit {
-  if level < best { :against } else if level <= best + within_reach { :backed } else { :open }
 }
 
 pub type Percent = Int where 0 <= it <= 100

@@ -1,7 +1,8 @@
 // Ways for tests to give her a past.
 import ./evidence { Cause, Evidence }
 import ./flying { Event, Outcome }
-import ./memory { LimitResponse, Memory, MomentId }
+import ./limits { LimitResponse }
+import ./memory { Memory, MomentId }
 import ./mind { Mind }
 import ./sky { Conditions, Weather }
 import ./world { Leg, Level, Situation }

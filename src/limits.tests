@@ -5,6 +5,70 @@ import ./mind { Mind }
 import ./sittings { Sitting, praise, read_tenths }
 import ./sky { Conditions }
 
+test "she weighs a limit against her best, as she would a new explanation" {
+  (level, fit, believed, trust): (Level, Fit, Int, Int) = each(
+    (0, :against, 21, 76),
+    (19, :against, 21, 76),
+    (20, :backed, 72, 82),
+    (30, :backed, 72, 82),
+    (31, :open, 55, 80),
+    (100, :open, 55, 80),
+  )
+
+  var mind = Mind.new()
+  live_at(edit mind, :fog, 20)
+  :weighed(limit) = tell_limit(edit mind, :fog, level) else panic("it's the first limit")
+  expect (limit.fit, limit.credence, mind.trust) == (fit, believed, trust)
+}
+
+test "her best is her hardest success in that very situation, without help that she saw" {
+  var mind = Mind.new()
+  live_at(edit mind, :navigation, 50)
+  live_at(edit mind, :fog, 45, each(:botched, :mishap))
+  live_at(edit mind, :fog, 40, :clean, Conditions { weather: :kind, luck: :bad })
+  live_at(edit mind, :fog, 35, :clean, Conditions { weather: :foul, luck: :good })
+  expect best_unaided(mind.memories, :fog) == 0
+
+  missed = Conditions { weather: each(:ordinary, :foul), luck: :good, is_fluke_hidden: true }
+  live_at(edit mind, :fog, 30, :scraped, missed)
+  live_at(edit mind, :fog, 10)
+  expect best_unaided(mind.memories, :fog) == 30
+}
+
+test "a moment takes one limit, and flying that very situation again makes room for another" {
+  var mind = Mind.new()
+  live_at(edit mind, :fog, 20)
+  :weighed(first) = tell_limit(edit mind, :fog, 25) else panic("it's the first limit")
+  live_at(edit mind, :navigation, 20)
+  told = mind
+  expect tell_limit(edit mind, :fog, 25) == :heard_before(first)
+  expect mind == told
+
+  :contradicted(_, clash) = tell_limit(edit mind, :fog, 26) else panic("she didn't notice")
+  expect (clash.evening, clash.level, mind.trust) == (2, 26, 67)
+  doubting = mind
+  expect tell_limit(edit mind, :fog, each(25, 26, 27)) is :still_in_doubt(_, _)
+  expect mind == doubting
+
+  live_at(edit mind, :fog, 20, :botched)
+  expect tell_limit(edit mind, :fog, 25) is :weighed(_)
+  expect mind.memories.map(memory => memory.limit?.evening) == [some(1), none, some(3)]
+}
+
+test "a limit never clashes with an explanation, and throwing out one leaves the other" {
+  var mind = Mind.new()
+  live_at(edit mind, :fog, 20)
+  explain_latest(edit mind, :skill)
+  :weighed(limit) = tell_limit(edit mind, :fog, 25) else panic("it's the first limit")
+  var doubts_the_limit = copy mind
+  _ = tell_limit(edit doubts_the_limit, :fog, 26)
+  expect doubts_the_limit.memories[0].lesson() == mind.memories[0].lesson()
+  expect doubts_the_limit.hear_explanation(0, :effort, 1) is :weighed(_)
+
+  explain_latest(edit mind, :luck)
+  expect tell_limit(edit mind, :fog, 25) == :heard_before(limit)
+}
+
 // Her lessons come to 21.8 in fog and 10.9 in navigation, her best in fog is 20, and her trust 82.
 fn praised_in_fog() -> Mind {
   var mind = Mind.new()

@@ -1,8 +1,8 @@
 // One remembered moment: what she made of it, what the bird said of it, and what it teaches her.
-import ./evidence {
-  Cause, Evidence, Fit, Judgment, Percent, Familiarity, are_incompatible, credence, judge_limit,
-}
+import ./evidence { Cause, Evidence, Familiarity, Judgment, Percent, are_incompatible, credence }
 import ./flying { Event, Outcome }
+import ./limits { Limit, LimitResponse }
+import ./trust { TrustChange, contradiction_cost, possible_change, trust_earned }
 import ./world { Leg, Level }
 
 // Names a moment. Both numbers start at 1, and it's written as 3.2.
@@ -31,9 +31,6 @@ table everyday_lesson(outcome: Outcome, cause: Cause) -> Lesson {
   :botched or :mishap | :weather or :luck => -10
 }
 
-// What a remark did to her trust in the bird.
-pub type TrustChange = Int where -100 <= it <= 100
-
 pub data Remark {
   evening: Int,  // The number of the flight after which it was made.
   cause: Cause,
@@ -53,20 +50,6 @@ pub data ExplanationContradiction {
 
 // The first time that the bird said sorry for a contradiction.
 pub data Apology { evening: Int, trust_change: TrustChange }
-
-// The bird's word that she's good for this level in a moment's situation, and no more.
-pub data Limit {
-  evening: Int,
-  level: Level,
-  best: Level,  // The hardest leg that she had flown there unaided.
-  fit: Fit,
-  credence: Percent,
-  trust_change: TrustChange,
-  contradiction: LimitContradiction? = none,
-}
-
-// A different limit, given before she had flown the situation again.
-pub data LimitContradiction { evening: Int, level: Level, trust_change: TrustChange }
 
 // How sure she is of an explanation that nobody has given her.
 const own_credence = 50
@@ -241,20 +224,6 @@ pub fn Memory.familiarity(self, cause: Cause) -> Familiarity {
   if cause == @account() { :her_own } else { :given_up }
 }
 
-table trust_earned(fit: Fit) -> TrustChange {
-  :against => -4
-  :open    => 0
-  :backed  => 2
-}
-
-const contradiction_cost = 15
-const apology_gain = 10
-
-// Trust can't rise above the whole of it, or fall below none.
-fn possible_change(trust: Percent, earned: TrustChange) -> TrustChange {
-  earned.clamp(-trust, 100 - trust)
-}
-
 // What all the talk of this moment has done to her trust.
 pub spec fn Memory.trust_change(self) -> Int {
   @remarks.sum(remark => remark.trust_change)
@@ -370,6 +339,8 @@ pub fn Memory.hear_explanation(
   :weighed(remark)
 }
 
+const apology_gain = 10
+
 // Each case holds the first apology that the moment was given.
 pub type ApologyResponse = accepted(Apology) | heard_before(Apology)
 
@@ -400,13 +371,6 @@ pub fn Memory.hear_apology(edit self, evening: Int, trust: Percent) -> ApologyRe
   :accepted(apology)
 }
 
-// Each case holds the first limit that the moment was given.
-pub type LimitResponse =
-  | weighed(Limit)
-  | heard_before(Limit)
-  | contradicted(Limit, LimitContradiction)
-  | still_in_doubt(Limit, LimitContradiction)
-
 // Whether this is `before` with one limit heard, and nothing else changed.
 pub spec fn Memory.has_heard_limit(
   self,
@@ -416,40 +380,13 @@ pub spec fn Memory.has_heard_limit(
   evening: Int,
   trust: Percent,
 ) -> Bool {
-  limit = @limit else return false
-  if not @is_same_moment(before)
-      or @remarks != before.remarks
-      or @contradiction != before.contradiction {
-    return false
-  }
-
-  match before.limit {
-    none => {
-      (fit, earned): (Fit, Int) = if level < best {
-        (:against, -4)
-      } else if level - best <= 10 {
-        (:backed, 2)
-      } else {
-        (:open, 0)
-      }
-
-      limit.evening == evening
-        and limit.level == level
-        and limit.best == best
-        and limit.fit == fit
-        and limit.credence == credence(fit, :new_to_her, trust)
-        and trust + limit.trust_change == (trust + earned).clamp(0, 100)
-        and limit.contradiction is none
-    }
-    some(earlier) if earlier.contradiction is not none or earlier.level == level => limit == earlier
-    some(earlier) => limit.contradiction is some(clash)
-      and limit == Limit { ..earlier, contradiction: clash }
-      and clash.evening == evening
-      and clash.level == level
-      and trust + clash.trust_change == max(trust - 15, 0)
-  }
+  @is_same_moment(before)
+    and @remarks == before.remarks
+    and @contradiction == before.contradiction
+    and limits.is_record_after(@limit, before.limit, level, best, evening, trust)
 }
 
+// A memory only keeps the record of a limit. The rules are in `limits`.
 pub fn Memory.hear_limit(
   edit self,
   level: Level,
@@ -459,26 +396,5 @@ pub fn Memory.hear_limit(
 ) -> LimitResponse {
   claim @has_heard_limit(old self, level, best, evening, trust)
 
-  // She never comes even halfway to believing that she's worse than she has shown.
-  claim if result is :weighed(limit) and level < best { limit.credence < 50 }
-
-  if @limit is some(earlier) {
-    if earlier.contradiction is some(clash) { return :still_in_doubt(earlier, clash) }
-    if earlier.level == level { return :heard_before(earlier) }
-    clash = LimitContradiction {
-      evening,
-      level,
-      trust_change: possible_change(trust, -contradiction_cost),
-    }
-
-    @limit = Limit { ..earlier, contradiction: clash }
-    return :contradicted(earlier, clash)
-  }
-
-  fit = judge_limit(level, best)
-  believed = credence(fit, :new_to_her, trust)
-  trust_change = possible_change(trust, trust_earned(fit))
-  limit = Limit { evening, level, best, fit, credence: believed, trust_change }
-  @limit = limit
-  :weighed(limit)
+  limits.hear(edit @limit, level, best, evening, trust)
 }

@@ -2,13 +2,10 @@
 // out from her memories each time, so they can't come from anywhere else.
 import ./evidence { Cause, Evidence, Fit, Percent, credence }
 import ./flying { Event }
-import ./limits { Deduction }
-import ./memory {
-  ApologyResponse, Impact, Lesson, LimitResponse, Memory, MomentId, ExplanationResponse,
-}
+import ./limits { Deduction, LimitResponse }
+import ./memory { ApologyResponse, Impact, Lesson, Memory, MomentId, ExplanationResponse }
+import ./trust { first_trust }
 import ./world { Level, Situation, likeness }
-
-pub const first_trust = 80
 
 pub type Mind {
   pub readonly memories: List<Memory> = [],
@@ -30,11 +27,6 @@ pub fn Mind.lessons(self, situation: Situation) -> Int {
   @memories.sum(memory => carried(memory.lesson(), memory.leg.situation, situation))
 }
 
-fn Mind.deduction_from(self, lessons: Int, situation: Situation) -> Deduction? {
-  own = limits.standing(@memories, situation)
-  limits.deduction(own, limits.standing(@memories, situation.cousin), lessons)
-}
-
 // The limit that holds her back in a situation, if any does.
 pub fn Mind.deduction(self, situation: Situation) -> Deduction? {
   spec own = limits.standing(@memories, situation)
@@ -47,7 +39,7 @@ pub fn Mind.deduction(self, situation: Situation) -> Deduction? {
     none => @confidence(situation) == @lessons(situation)
   }
 
-  @deduction_from(@lessons(situation), situation)
+  limits.deduction_in(@memories, situation, @lessons(situation))
 }
 
 // How hard a leg she thinks she can manage, in tenths of a Level.
@@ -56,7 +48,7 @@ pub fn Mind.confidence(self, situation: Situation) -> Int {
   claim result <= @lessons(situation)
 
   lessons = @lessons(situation)
-  lessons - (@deduction_from(lessons, situation)?.amount else 0)
+  lessons - (limits.deduction_in(@memories, situation, lessons)?.amount else 0)
 }
 
 // How much of her successes, or of her failures, she puts down to a cause.
@@ -346,30 +338,6 @@ pub fn Mind.find_latest(self, situation: Situation) -> Size? {
   @memories.find_last_where(memory => memory.leg.situation == situation)
 }
 
-spec fn is_unaided_in(memory: Memory, situation: Situation) -> Bool {
-  memory.leg.situation == situation
-    and memory.went_well()
-    and memory.evidence.weather != :kind
-    and memory.evidence.luck != :good
-}
-
-// The difficulty of her hardest unaided success in this very situation, or 0.
-fn Mind.best(self, situation: Situation) -> Level {
-  claim every memory in @memories {
-    if is_unaided_in(memory, situation) { memory.leg.difficulty <= result }
-  }
-
-  claim result == 0 or any memory in @memories {
-    is_unaided_in(memory, situation) and memory.leg.difficulty == result
-  }
-
-  unaided = @memories.filter(memory => {
-    memory.leg.situation == situation and memory.evidence.is_unaided_success()
-  })
-
-  unaided.max_by(memory => memory.leg.difficulty)?.leg.difficulty else 0
-}
-
 // Whether this is `before` after one limit, given to her latest moment in a situation and no other.
 pub spec fn Mind.has_heard_limit(
   self,
@@ -383,7 +351,7 @@ pub spec fn Mind.has_heard_limit(
       memory.has_heard_limit(
         before.memories[position],
         level,
-        before.best(situation),
+        limits.best_unaided(before.memories, situation),
         evening,
         before.trust,
       )
@@ -419,7 +387,8 @@ pub fn Mind.hear_limit(
   }
 
   at = @find_latest(situation) else panic("she has flown it")
-  response = @memories[at].hear_limit(level, @best(situation), evening, @trust)
+  best = limits.best_unaided(@memories, situation)
+  response = @memories[at].hear_limit(level, best, evening, @trust)
   @trust += match response {
     :weighed(limit) => limit.trust_change
     :contradicted(_, clash) => clash.trust_change

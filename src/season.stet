@@ -1,7 +1,8 @@
 // A season of flights. This is the one place where her beliefs and her real skill meet.
 import ./evidence { Cause }
 import ./flying { Event, Skills }
-import ./memory { ApologyResponse, LimitResponse, Memory, MomentId, ExplanationResponse }
+import ./limits { LimitResponse }
+import ./memory { ApologyResponse, Memory, MomentId, ExplanationResponse }
 import ./mind { Mind }
 import ./plans
 import ./sky { Forecast }
