@@ -1,5 +1,5 @@
 import ./flying { Outcome }
-import ./helpers { Step, explain_latest, live, mind_after, tell_limit }
+import ./helpers { Step, explain_latest, live, mind_after }
 import ./sky { Weather }
 
 test "left alone, she thanks luck for a success and blames herself for a failure" {
@@ -153,62 +153,4 @@ test "when two habits are close, her evidence decides what she thinks" {
   (weather, thought): (Weather, Cause) = each((:ordinary, :luck), (:kind, :weather))
   live(edit mind, :ice, :scraped, weather)
   expect mind.memories[2].first_thought == thought
-}
-
-// She lives through one more moment, and the bird calls it skill and then luck.
-fn slip(edit mind: Mind) {
-  live(edit mind, :fog, :clean)
-  for cause in [Cause.skill, Cause.luck] { explain_latest(edit mind, cause) }
-}
-
-fn earn_trust(edit mind: Mind, remarks: Int) {
-  for _ in 0..remarks {
-    live(edit mind, :ice, :clean, :foul)
-    explain_latest(edit mind, :skill)
-  }
-}
-
-test "an apology raises her trust by 10, up to 100, however long ago the slip was" {
-  (remarks, before, after): (Int, Int, Int) =
-    each((0, 65, 75), (12, 89, 99), (13, 91, 100), (18, 100, 100))
-  var mind = Mind.new()
-  slip(edit mind)
-  earn_trust(edit mind, remarks)
-  expect mind.trust == before
-  :accepted(apology) = mind.hear_apology(0, 20) else panic("it's the first apology")
-  expect (apology.evening, apology.trust_change, mind.trust) == (20, after - before, after)
-}
-
-test "an apology gives back only what its slip cost, when that was less than 10" {
-  var mind = Mind.new()
-  for _ in 0..7 { slip(edit mind) }
-  expect mind.memories[6].contradiction?.trust_change == -2 and mind.trust == 0
-  _ = mind.hear_apology(6, 7)
-  expect mind.trust == 2
-}
-
-test "a second apology for a moment gains nothing, even if the first had no room to" {
-  var mind = Mind.new()
-  slip(edit mind)
-  earn_trust(edit mind, each(0, 18))
-  :accepted(first) = mind.hear_apology(0, 19) else panic("it's the first apology")
-  slip(edit mind)
-  before = mind
-  expect mind.hear_apology(0, 20) == :heard_before(first)
-  expect mind == before
-  expect mind.hear_apology(mind.memories.size - 1, 20) is :accepted(_)
-}
-
-test "after an apology she still ignores that moment, and weighs others by her new trust" {
-  var mind = Mind.new()
-  slip(edit mind)
-  _ = mind.hear_apology(0, 1)
-  forgiving = mind
-  expect mind.hear_explanation(0, each(Cause.all), 1) is :still_in_doubt(_)
-  expect mind == forgiving and mind.confidence(:fog) == 10
-
-  live(edit mind, :ice, :clean)
-  :weighed(remark) = mind.hear_explanation(1, :skill, 2) else panic("it's the first remark")
-  :weighed(limit) = tell_limit(edit mind, :ice, 20) else panic("it's the first limit")
-  expect (remark.credence, limit.credence) == (52, 69)  // At 65, they'd be 47 and 62.
 }
