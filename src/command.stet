@@ -118,8 +118,8 @@ fn parse_apology(words: [Str]) -> Command? { :talk(:apology(try parse_target(wor
 // since "2 luck?" asks and doesn't tell, and "?" is `help`. Only a question may have one, and only
 // at its end. So a line that begins "why?" is a question, but names no topic.
 fn parse_question(words: [Str]) -> Command? {
-  question = words.join(" ")
-  :why(try parse_topic(try question.trim_suffix("?").strip_prefix("why ")))
+  ["why", ..] = words else return none
+  :why(try parse_topic(words[1..].join(" ").trim_suffix("?")))
 }
 
 fn verb_of(words: [Str]) -> Verb? {
@@ -133,11 +133,12 @@ fn verb_of(words: [Str]) -> Verb? {
 
 const punctuation = ascii_set(".,:!'\"")
 
-// Whether a number has a full stop straight before it. That's no punctuation: ".2" may be a slip
-// for "1.2", and mustn't be read as 2.
-fn has_dropped_digit(word: Str) -> Bool {
-  start = word.skip(0, punctuation)
-  word.get(start - 1) == '.' and word.get(start) is some('0'..='9')
+// Drops the punctuation round a word. Returns none for a number with a full stop straight before
+// it, since ".2" may be a slip for "1.2", and mustn't be read as 2.
+fn unpunctuated(word: Str) -> Str? {
+  bare = word.trim_chars(punctuation)
+  is_number = bare.get(0) is some('0'..='9')
+  if is_number and word.get(word.skip(0, punctuation) - 1) == '.' { none } else { bare }
 }
 
 // Returns none if the line isn't a command.
@@ -145,8 +146,8 @@ pub fn parse(line: Str) -> Command? {
   lowered = line.lower_ascii()
   var words = List<Str>()
   for word in lowered.words() {
-    if has_dropped_digit(word) { return :garbled(try verb_of(words)) }
-    words.push(word.trim_chars(punctuation))
+    bare = unpunctuated(word) else return :garbled(try verb_of(words))
+    words.push(bare)
   }
 
   if verb_of(words) is some(verb) {
