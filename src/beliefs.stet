@@ -1,7 +1,8 @@
 // Shows what she believes, and where each belief came from.
 import ./command { Topic }
-import ./evidence { Cause, Fit }
-import ./limits { Deduction, Limit }
+import ./entries { Statement, moment_line }
+import ./evidence { Cause }
+import ./limits { Deduction }
 import ./memory { Memory }
 import ./mind { Mind, nerves, nervous_cause }
 import ./page { Page, capitalized, signed_tenths, tenths }
@@ -105,25 +106,12 @@ pub fn routes(edit page: Page, mind: Mind) {
   }
 }
 
-fn moment_line(edit page: Page, memory: Memory) {
-  what = "{capitalized(memory.leg.situation.word)} {memory.leg.place}"
-  page.hang("{memory.id}".pad_start(5) + " ", "{what}: {memory.evidence.outcome.label}.")
-}
-
 fn describe(memory: Memory, source: Source) -> Text {
   match source {
-    :own_thought => "she put it down to {memory.first_thought.name}"
-    :remark(remark) => {
-      "after flight {remark.evening} you said {remark.cause.name}, and she believed it {remark.credence}%"
-    }
-    :contradiction(clash) => {
-      "after flight {clash.evening} you said {clash.cause.name}, and she threw it all out"
-    }
+    :own_thought => entries.first_thought(memory)
+    :remark(remark) => Statement.of_remark(remark).history()
+    :contradiction(clash) => Statement.of_contradiction(clash).history()
   }
-}
-
-fn describe_limit(situation: Situation, limit: Limit) -> Text {
-  "after flight {limit.evening} you said {situation.word} limit {limit.level}, and she believed it {limit.credence}%"
 }
 
 fn amount_line(edit page: Page, amount: Int, text: Str) {
@@ -162,7 +150,7 @@ pub fn why_confident(edit page: Page, mind: Mind, situation: Situation) {
   if mind.deduction(situation) is some(Deduction { source, amount }) {
     reach = if source.situation == situation { "" } else { ", at half the belief" }
     page.line("      The limit that you set on {source.moment}{reach}:")
-    amount_line(edit page, -amount, describe_limit(source.situation, source.limit))
+    amount_line(edit page, -amount, Statement.of_limit(source.situation, source.limit).history())
   }
 
   page.line(
@@ -175,7 +163,7 @@ pub fn why_confident(edit page: Page, mind: Mind, situation: Situation) {
   }
 }
 
-// A memory with all that was thought and said about it.
+// A memory with her first thought, and each explanation of it.
 fn history(edit page: Page, memory: Memory) {
   moment_line(edit page, memory)
   for influence in tracing.influences(memory, memory.leg.situation) {
@@ -247,12 +235,6 @@ pub fn why_drilling(edit page: Page, mind: Mind) {
   if drilling_creed(mind) is some(words) { page.paragraph("So she says: \"{words}\"") }
 }
 
-table fit_words(fit: Fit) -> Str {
-  :against => "against her evidence"
-  :open    => "which she couldn't check"
-  :backed  => "which her evidence backed"
-}
-
 pub fn why_trust(edit page: Page, mind: Mind) {
   page.heading("\"{opinion_of_bird(mind.trust)}\"")
   page.paragraph(
@@ -260,47 +242,18 @@ pub fn why_trust(edit page: Page, mind: Mind) {
   )
   page.gap()
   for memory in mind.memories {
-    for remark in memory.remarks {
-      said = "you said {remark.cause.name}, {fit_words(remark.judgment.fit)}"
-      trust_line(edit page, remark.trust_change, memory, remark.evening, said)
-    }
-
-    if memory.contradiction is some(clash) {
-      said = "you said {clash.cause.name}, having said {clash.earlier.cause.name}"
-      trust_line(edit page, clash.trust_change, memory, clash.evening, said)
-      if clash.apology is some(apology) {
-        trust_line(edit page, apology.trust_change, memory, apology.evening, "you said sorry")
-      }
-    }
-
-    limit = memory.limit else continue
-    you_said = "you said {memory.leg.situation.word} limit"
-    weighed = "{you_said} {limit.level}, {fit_words(limit.fit)}"
-    trust_line(edit page, limit.trust_change, memory, limit.evening, weighed)
-    if limit.contradiction is some(clash) {
-      said = "{you_said} {clash.level}, having said {limit.level}"
-      trust_line(edit page, clash.trust_change, memory, clash.evening, said)
+    for statement in entries.statements(memory) {
+      change = statement.trust_change
+      signed = if change > 0 { "+{change}" } else { "{change}" }
+      page.hang("{signed.pad_start(5)}  ", statement.trust_entry(memory.id))
     }
   }
 }
 
-fn trust_line(edit page: Page, change: Int, memory: Memory, evening: Int, said: Str) {
-  signed = if change > 0 { "+{change}" } else { "{change}" }
-  page.hang("{signed.pad_start(5)}  ", "Of {memory.id}, after flight {evening}, {said}.")
-}
-
-// The limit that was set on a moment, if any, and what became of it.
-fn limit_history(edit page: Page, mind: Mind, memory: Memory) {
-  limit = memory.limit else return
-  page.hang("        ", describe_limit(memory.leg.situation, limit))
-  if limit.contradiction is some(clash) {
-    page.hang(
-      "        ",
-      "after flight {clash.evening} you said {memory.leg.situation.word} limit {clash.level}, and she threw both out",
-    )
-  }
-
+// Says when she outgrew the limit on this moment, if she has.
+fn outgrowing(edit page: Page, mind: Mind, memory: Memory) {
   for at, later in mind.memories {
+    if later.leg.situation != memory.leg.situation { continue }
     if limits.outgrown(mind.memories, at)?.moment == memory.id {
       page.line("        she outgrew that limit at {later.id}")
     }
@@ -312,11 +265,9 @@ pub fn logbook(edit page: Page, mind: Mind) {
   if mind.memories.is_empty() { return page.paragraph("Its pages are blank.") }
   for memory in mind.memories {
     if memory.id.number == 1 { page.gap() }
-    history(edit page, memory)
-    if memory.contradiction?.apology is some(apology) {
-      page.line("        after flight {apology.evening} you said sorry")
-    }
-
-    limit_history(edit page, mind, memory)
+    moment_line(edit page, memory)
+    page.hang("        ", entries.first_thought(memory))
+    for statement in entries.statements(memory) { page.hang("        ", statement.history()) }
+    if memory.limit is not none { outgrowing(edit page, mind, memory) }
   }
 }

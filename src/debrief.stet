@@ -2,7 +2,7 @@
 import ./evidence { Cause }
 import ./limits
 import ./memory { MomentId }
-import ./page { Page, capitalized }
+import ./page { Page }
 import ./scenes
 import ./season { Balk, Flight, Season, flights_per_season }
 import ./sky { Forecast }
@@ -95,10 +95,7 @@ pub fn report(edit page: Page, season: Season, flight: Flight) {
     thought =
       first_thought_lines(memory.went_well(), memory.first_thought)[(flight.number + at) % 3]
     page.gap()
-    page.hang(
-      " {id.number}. ",
-      "{capitalized(event.leg.situation.word)} {event.leg.place}: {event.outcome.label}.",
-    )
+    page.hang(" {id.number}. ", scenes.headline(event.leg, event.outcome))
     page.hang("    ", scenes.account(event, retellings % 2 == 1))
     page.hang("    ", "({scenes.aside(event)})")
     page.hang("    ", "Nell: \"{thought}\" [{memory.first_thought.name}]")

@@ -2,6 +2,7 @@
 import ./coaches { Coach }
 import ./dialogue
 import ./flying { Event }
+import ./page { capitalized }
 import ./sittings { Sitting, evenings, praise, read_tenths, sample_seeds, two_limits }
 import ./world { Situation }
 

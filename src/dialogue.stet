@@ -3,6 +3,7 @@ import ./evidence { Cause, Fit, Ground, convincing }
 import ./limits { LimitResponse }
 import ./memory { ApologyResponse, Memory, Remark, ExplanationResponse }
 import ./page { capitalized }
+import ./scenes
 import ./world { Level, Situation }
 
 // Each of these can stand beside one other, so none may say that it's the only cause.
@@ -17,13 +18,8 @@ pub table birds_words(went_well: Bool, cause: Cause) -> Str {
   false | :luck    => "That was bad luck. It fell against you."
 }
 
-// How the bird brings up a moment.
-fn mention(memory: Memory) -> Text {
-  "{capitalized(memory.leg.situation.word)} {memory.leg.place}?"
-}
-
 pub fn birds_explanation(memory: Memory, cause: Cause) -> Text {
-  "{mention(memory)} {birds_words(memory.went_well(), cause)}"
+  "{scenes.title(memory.leg)}? {birds_words(memory.went_well(), cause)}"
 }
 
 table evidence_words(ground: Ground, went_well: Bool) -> Str {
@@ -169,7 +165,7 @@ pub fn explanation_reply(memory: Memory, response: ExplanationResponse) -> Text 
 }
 
 pub fn birds_apology(memory: Memory) -> Text {
-  "{mention(memory)} I told you two different things. I'm sorry."
+  "{scenes.title(memory.leg)}? I told you two different things. I'm sorry."
 }
 
 pub fn apology_reply(response: ApologyResponse) -> Text {

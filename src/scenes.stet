@@ -1,7 +1,13 @@
 // The words for what happened in a moment of a flight.
 import ./flying { Event, Outcome }
+import ./page { capitalized }
 import ./sky { Luck, Weather }
-import ./world { Situation }
+import ./world { Leg, Situation }
+
+// What a moment is called, as in "Fog in the Narrows".
+pub fn title(leg: Leg) -> Text { "{capitalized(leg.situation.word)} {leg.place}" }
+
+pub fn headline(leg: Leg, outcome: Outcome) -> Text { "{title(leg)}: {outcome.label}." }
 
 // Each has two tellings, so that a route that she flies again doesn't read the same.
 table action(situation: Situation, outcome: Outcome, is_retold: Bool) -> Str {
