@@ -1,15 +1,18 @@
 // The conversation with the player: a line comes in, and a page goes out. It uses no ports.
 import ./beliefs
-import ./command { Slant, Talk, Target, Topic, Verb }
+import ./command { Slant, Talk, Target, Verb }
 import ./debrief
 import ./dialogue
 import ./ending
 import ./evidence { Cause }
 import ./letters { Letter }
+import ./logbook
 import ./memory { Memory, MomentId }
 import ./mind { Mind }
 import ./page { Page, signed_tenths }
+import ./routes
 import ./season { Season }
+import ./why
 import ./world { Level, Situation }
 
 pub type Game {
@@ -273,16 +276,6 @@ fn Game.apologise(edit self, edit page: Page, target: Target) {
   show_exchange(edit page, dialogue.birds_apology(memory), reply, before, @season.mind)
 }
 
-fn why(edit page: Page, mind: Mind, topic: Topic) {
-  match topic {
-    :situation(situation) => beliefs.why_confident(edit page, mind, situation)
-    :cause(cause) => beliefs.why_cause(edit page, mind, cause)
-    :storms => beliefs.why_storms(edit page, mind)
-    :drilling => beliefs.why_drilling(edit page, mind)
-    :trust => beliefs.why_trust(edit page, mind)
-  }
-}
-
 pub fn Game.respond(edit self, line: Str) -> Page {
   // What the bird says reaches her as it was typed. Only that and a flight can change her.
   claim if not line.is_blank() and command.parse(line) is some(:talk(talk)) {
@@ -301,10 +294,10 @@ pub fn Game.respond(edit self, line: Str) -> Page {
     some(:fly) => @fly(edit page)
     some(:talk(talk)) => @talk(edit page, talk)
     some(:garbled(verb)) => page.paragraph(usage(verb))
-    some(:beliefs) => beliefs.summary(edit page, @season.mind)
-    some(:why(topic)) => why(edit page, @season.mind, topic)
-    some(:routes) => beliefs.routes(edit page, @season.mind)
-    some(:log) => beliefs.logbook(edit page, @season.mind)
+    some(:beliefs) => beliefs.show(edit page, @season.mind)
+    some(:why(topic)) => why.show(edit page, @season.mind, topic)
+    some(:routes) => routes.show(edit page, @season.mind)
+    some(:log) => logbook.show(edit page, @season.mind)
     some(:letters) => {
       if @sent.is_empty() { page.paragraph("She hasn't written home yet.") }
       for letter in @sent { letter.show(edit page) }

@@ -4,6 +4,7 @@ import ./flying { Event, Outcome }
 import ./limits { LimitResponse }
 import ./memory { Memory, MomentId }
 import ./mind { Mind }
+import ./page { capitalized }
 import ./sky { Conditions, Weather }
 import ./world { Leg, Level, Situation }
 
@@ -53,4 +54,25 @@ pub fn mind_after(steps: [Step]) -> Mind {
   }
 
   mind
+}
+
+// What `why` or `log` has to say of a memory: the moment, her thought, and each explanation.
+pub fn record_of(memory: Memory) -> List<Text> {
+  Memory { id, leg, evidence, first_thought, .. } = memory
+  var lines: List<Text> = [
+    "{id.flight}.{id.number} {capitalized(leg.situation.name)} {leg.place}: {evidence.outcome.label}.",
+    "she put it down to {first_thought.name}",
+  ]
+
+  for remark in memory.remarks {
+    lines.push(
+      "after flight {remark.evening} you said {remark.cause.name}, and she believed it {remark.credence}%"
+    )
+  }
+
+  if memory.contradiction is some(clash) {
+    lines.push("after flight {clash.evening} you said {clash.cause.name}, and she threw it all out")
+  }
+
+  lines
 }

@@ -1,5 +1,5 @@
 // Her letters home to her sister.
-import ./beliefs
+import ./creeds { creed, self_image }
 import ./dialogue
 import ./evidence { Cause, convincing }
 import ./limits
@@ -115,8 +115,7 @@ fn anecdote(mind: Mind, after_flight: Int) -> Text {
 fn stocktaking(mind: Mind) -> Text {
   ranked = Situation.all.sorted_by(situation => mind.confidence(situation))
   (worst, best) = (ranked[0], ranked[ranked.size - 1])
-  (low, high) =
-    (beliefs.self_image(mind.confidence(worst)), beliefs.self_image(mind.confidence(best)))
+  (low, high) = (self_image(mind.confidence(worst)), self_image(mind.confidence(best)))
   if low == high {
     "Ask me about anything from {best.noun} to {worst.noun}, and it's the same: {high}"
   } else {
@@ -127,7 +126,7 @@ fn stocktaking(mind: Mind) -> Text {
 // She sets out her story in the first letter, and after that only when it changes.
 fn reflection(creeds: [Text], sent: [Letter]) -> Text {
   previous = sent.last() else return " I have it all worked out. {creeds.join(" ")}"
-  changed = creeds.filter(creed => not previous.creeds.has(creed))
+  changed = creeds.filter(each => not previous.creeds.has(each))
   if changed.is_empty() { "" } else { " I see it differently now. {changed.join(" ")}" }
 }
 
@@ -183,7 +182,7 @@ pub fn write(season: Season, sent: [Letter]) -> Letter {
     voices.confession(voice, earlier, mind.story(true), has_drilled)
   }
 
-  creeds = [true, false].map(went_well => "{beliefs.creed(went_well, mind.story(went_well))}")
+  creeds = [true, false].map(went_well => "{creed(went_well, mind.story(went_well))}")
   paragraphs: List<Text> = [
     "{voices.home_news[sent.size]} My last two trips were {travels(season.flights[since..])}.",
     anecdote(mind, since),

@@ -131,7 +131,7 @@ test "each letter that's printed is true to her flights, her beliefs and who she
   levels = Situation.all.map(situation => mind.confidence(situation))
   for extreme in [levels.min(), levels.max()] {
     expect Situation.all.any(situation => {
-      image = beliefs.self_image(mind.confidence(situation))
+      image = self_image(mind.confidence(situation))
       mind.confidence(situation) == extreme
         and (prose.contains("{page.capitalized(situation.noun)}? {image}")
           or prose.contains("it's the same: {image}"))
@@ -140,7 +140,7 @@ test "each letter that's printed is true to her flights, her beliefs and who she
 
   for went_well in [true, false] {
     for cause in Cause.all {
-      if prose.contains(beliefs.creed(went_well, cause)) { expect mind.story(went_well) == cause }
+      if prose.contains(creed(went_well, cause)) { expect mind.story(went_well) == cause }
     }
   }
 }

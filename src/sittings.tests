@@ -3,8 +3,9 @@ import random
 import ./coaches { Coach, start_of_latest_flight }
 import ./evidence { Cause }
 import ./game { Game }
+import ./plans
 import ./season { Season }
-import ./world { Level, Situation }
+import ./world { Level, Route, Situation }
 
 // Pieces of scripts.
 pub const praise = "1 skill; 2 skill; 3 skill"
@@ -128,4 +129,25 @@ pub fn read_tenths(word: Str) -> Int? {
   (_, some(fraction)) = word.cut('.') else return none
   if fraction.size != 1 { return none }
   ((try word.to_float()) * 10.0).round().to_int()
+}
+
+// The evenings of one season. A test that calls this is run for each coach and sample seed.
+pub fn a_season() -> List<Sitting> { evenings(each(Coach.all), each(sample_seeds)) }
+
+test "those seasons reach every state that changes what's printed" {
+  minds = Coach.all
+    .flat_map(coach => sample_seeds.map(seed => evenings(coach, seed)))
+    .flat_map(season => season.map(sitting => sitting.game.season.mind))
+  expect minds.any(mind => Situation.all.any(situation => mind.confidence(situation) < 0))
+  expect minds.any(mind => Route.all.any(route => {
+    route.rank > 0 and plans.dares(mind, route, :fair) != plans.dares(mind, route, :stormy)
+  }))
+
+  expect minds.any(
+    mind => plans.thinks_worth_practising(mind, :fog)
+      and not plans.thinks_worth_practising(mind, :ice)
+  )
+  expect minds.any(mind => mind.memories.any(memory => memory.remarks.size == 2))
+  expect minds.any(mind => mind.memories.any(memory => memory.contradiction is not none))
+  expect minds.any(mind => mind.trust == 0) and minds.any(mind => mind.trust == 100)
 }
