@@ -24,8 +24,8 @@ None.
 9. If a remark of mine fed a habit behind her confidence in a situation, `why` names it, and names
    none that came too late to count.
 10. A limit only holds her back. It never lifts her confidence above the sum of her lessons, never
-    drags it below that limit's number, and never touches unlike situations or her real skill. But it
-    may change what surprises her later, and so leave her more confident in the end.
+    drags it below that limit's number, and never touches unlike situations or her real skill. But
+    it may change what surprises her later, and so leave her more confident in the end.
 11. An apology moves only her trust. It changes no lesson, confidence, story or limit, nor how far
     she believed an earlier remark, nor her real skill. It never gives back more than its
     contradiction cost.
@@ -37,28 +37,26 @@ None.
 ## Other rules
 
 ### Flying
-- The similar situations are crosswind and swell, fog and navigation, and ice and engine.
-- Effort reaches a flight only by practice, of one leg at most, which raises her real skill. She also
-  improves on a leg that goes well, unless it's far too easy for her.
+- Effort reaches a flight only by practice, of one leg at most, which raises her real skill. She
+  also improves on a leg that goes well, unless it's far too easy for her.
 - Luck is a fluke that's drawn with the day's weather, and it counts for less than the weather does.
   She misses a third of flukes.
 - She heeds the storm cone while she blames the weather for one whole failure in all.
-- She thinks a situation worth drilling while she puts half a moment there down to effort, unless she
-  puts twice as much or more down to luck. Moments in the similar situation count by half. A promise
-  to practise doesn't bind her.
-- A mishap ends the flight and loses the mail, but never ends the season. A botched leg does neither.
+- She thinks a situation worth drilling while she puts half a moment there down to effort, unless
+  she puts twice as much or more down to luck. Moments in the similar situation count by half. A
+  promise to practise doesn't bind her.
+- A mishap ends the flight and loses the mail, but never ends the season. A botched leg does
+  neither.
 - After her first flight to the Last Light, later ones carry lamp oil and the week's post. If the
   keeper's letters were lost and a later flight got through, the ending says both, and names the
   first such flight.
 
 ### Explanations
-- She starts with no confidence, and with a leaning to thank luck and blame herself. That leaning is
-  her temperament, and the one thing about her that comes from no flight.
-- Skill and effort both say "it was you", and weather and luck both say "it wasn't", so each pair can
-  stand together. A second, compatible remark takes its share from the first, as far as she believes
-  it. One from each pair is a contradiction, and what she ignores after it costs no more trust.
-- Her story of her successes, or her failures, is the cause with the largest total. A tie goes to the
-  first of skill, effort, weather and luck.
+- She starts with no confidence. Her leaning to thank luck and blame herself is her temperament, and
+  the one thing about her that comes from no flight.
+- A second, compatible remark takes its share from the first, as far as she believes it. What she
+  ignores after a contradiction costs no more trust.
+- A tie for her story goes to the first of skill, effort, weather and luck.
 - A run of like results, in her evidence, is her last two tries at that sort of thing going the same
   way as this one.
 - A moment that surprises her counts for up to twice as much.
@@ -68,10 +66,9 @@ None.
 
 ### Limits
 - A limit belongs to her latest moment in that very situation. It never clashes with an explanation.
-- A success is unaided if it had neither kind weather nor a good fluke that she saw. Her best is the
-  hardest such leg in that very situation, or 0. Her evidence is against a limit below her best,
-  backs one from there to 10 above, and leaves a higher one open. Her belief and the change in trust
-  are those of an explanation that's new to her, and are fixed when she hears it.
+- Her best is her hardest unaided leg in that very situation, or 0. Her evidence is against a limit
+  below her best, backs one from there to 10 above, and leaves a higher one open. Her belief and the
+  change in trust are those of an explanation that's new to her, and are fixed when she hears it.
 - In the similar situation, a limit takes from that situation's own excess. Only what comes off is
   rounded, down to a tenth, and two limits are compared once rounded. So a low limit next door can
   take her below a situation's own, higher one. What's left is her confidence for every purpose.
@@ -84,35 +81,34 @@ None.
   and it isn't recorded.
 
 ### What can be typed
-- An explanation with a word that the game doesn't know, such as "not", is refused and not guessed at.
-  "Were" pads an explanation wherever "was" does.
-- A number with a full stop straight before it, such as `.2`, `'.2'` or `.1.2`, can't be read, so its
-  explanation, apology or limit is refused for its form. A full stop after a number is fine.
+- An explanation with a word that the game doesn't know, such as "not", is refused and not guessed
+  at. "Were" pads an explanation wherever "was" does.
+- A number with a full stop straight before it, such as `.2`, `'.2'` or `.1.2`, can't be read, so
+  its explanation, apology or limit is refused for its form. A full stop after a number is fine.
 - "Crosswinds", "swell landings" and "engine trouble" name their situations, in an explanation and
   after `why`, `limit` or `sorry`, and `why storm` is `why storms`. "Trouble" or "landings" anywhere
   but straight after its own situation is refused. The printed list of topics has one word for each.
 - `limit` takes a situation and a whole number, and `sorry` one moment, named as in an explanation.
-  Neither takes padding. Each is refused first for any other form, and next when she wouldn't hear an
-  explanation. A limit is then refused for a situation that she hasn't flown. An apology is refused
-  for a moment that she doesn't remember, and last for one with no explanation thrown out, even if
-  she threw out its limits.
+  Neither takes padding. Each is refused first for any other form, and next when she wouldn't hear
+  an explanation. A limit is then refused for a situation that she hasn't flown. An apology is
+  refused for a moment that she doesn't remember, and last for one with no explanation thrown out,
+  even if she threw out its limits.
 - The end of the input ends the program quietly, with exit code 0. It touches no files.
 
 ### `beliefs`, `why` and `log`
 - After its total, `why` of a situation has a paragraph for each habit behind the moments that it
   lists. A habit is a kind of result, with a cause that was her first thought about a listed moment
-  of that kind. Successes come first, and causes go skill, effort, weather, luck. The paragraph names
-  the moments of the remarks that fed it, from any situation and in the log's order, and marks one
-  that she threw out on a later evening. A habit with nothing to name has no paragraph.
-- `beliefs` marks each standing limit on its own situation. `why` of a situation shows the limit that
-  counts just before the total, if it takes anything off. If it's the similar situation's, its
+  of that kind. Successes come first, and causes go skill, effort, weather, luck. The paragraph
+  names the moments of the remarks that fed it, from any situation and in the log's order, and marks
+  one that she threw out on a later evening. A habit with nothing to name has no paragraph.
+- `beliefs` marks each standing limit on its own situation. `why` of a situation shows the limit
+  that counts just before the total, if it takes anything off. If it's the similar situation's, its
   heading adds "at half the belief", over her whole belief.
 - For each moment, `log` and `why trust` give its explanations, then its apology, and then the limit
   that she weighed and any contradiction of it. `log` says when she outgrew a limit.
 
 ### Letters
-- She writes after every second flight, once the evening's talk is over. After the last letter,
-  everything can still be read.
+- After the last letter, everything can still be read.
 - In her first boastful letter, unless it's the season's last, what follows "I believe that" goes by
   her story of success as she writes: "I have a gift" for skill, "I have nothing left to learn" for
   effort, "the sky is fond of me" for weather, and "I was born lucky" for luck.
